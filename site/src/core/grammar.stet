@@ -30,7 +30,9 @@ pub spec fn size_of(construction: Construction) -> Int {
 }
 
 // Whether following the rule `id` can give this construction.
-pub spec fn builds(rules: [Rule], id: RuleId, construction: Construction) -> Bool {
+pub fn builds(rules: [Rule], id: RuleId, construction: Construction) -> Bool {
+  claim terminates
+
   rule = rules.get(id) else return false
   match construction {
     :atom(size) => rule == :atom(size)
