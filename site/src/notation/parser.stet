@@ -1,0 +1,263 @@
+// Reads a notepad. A definition ends with its line, unless a bracket is open or a | carries it on.
+import ./syntax { Color, Definition, Form, Notes, Pattern, Piece, Problem, Span, Times }
+import ./tokens { Token }
+
+pub const max_text_size = 10_000
+const max_nesting = 30
+const max_number = 30
+
+type Parser {
+  tokens: List<Token>,
+  at: Size = 0,
+  open_brackets: Size = 0,
+  // These are checked at the end, since a name may be used before it's defined.
+  used_names: List<(Text, Span)> = [],
+  used_pieces: Set<Piece> = Set(),
+  sized_pieces: List<(Piece, Span)> = [],
+}
+
+pub fn parse(text: Str) -> Notes fails Problem {
+  if text.size > max_text_size {
+    fail Problem { message: "This notepad is too long to read.", span: Span { start: 0, end: 0 } }
+  }
+
+  var parser = Parser { tokens: tokens.split(text) }, notes = Notes { text }
+  while parser.next().kind is not :end {
+    match parser.next().kind {
+      :word("size") => parser.size_line(edit notes)
+      else => parser.definition(edit notes)
+    }
+
+    if not parser.next().starts_line { fail parser.stray_token() }
+  }
+
+  parser.check_uses(notes)
+  notes
+}
+
+fn Parser.definition(edit self, edit notes: Notes) {
+  span = @next().span
+  :name(name) = @advance().kind else fail Problem {
+    message: "Begin a definition with a capitalized name, as in Tree = leaf.",
+    span,
+  }
+
+  if notes.find(name) is not none {
+    fail Problem { message: "{name} is already defined. Join its choices with | instead.", span }
+  }
+
+  if not @eat('=') {
+    fail Problem { message: "Put = after {name}, and then say what it is.", span }
+  }
+
+  _ = @eat('|')
+  notes.definitions.push(Definition { name, span, choices: @choices() })
+}
+
+fn Parser.size_line(edit self, edit notes: Notes) {
+  keyword = @advance().span
+  usage = `Set the size of one node or one letter, as in size leaf = 0 or size "a" = 2.`
+  span = @next().span
+  piece: Piece = match @advance().kind {
+    :word(name) => :node(name)
+    :quoted(letter) if letter.char_count() == 1 => :letter(letter)
+    else => fail Problem { message: usage, span: keyword }
+  }
+
+  if not @eat('=') { fail Problem { message: usage, span: keyword } }
+  if notes.sizes.has(piece) { fail Problem { message: "This already has a size.", span } }
+  notes.sizes[piece] = @number("A size", least: 0)
+  @sized_pieces.push((piece, span))
+}
+
+fn Parser.choices(edit self) -> List<Pattern> {
+  var choices: List<Pattern> = [@row()]
+  while @eat('|') { choices.push(@row()) }
+  choices
+}
+
+fn Parser.choice(edit self) -> Pattern {
+  start = @next().span.start
+  choices = @choices()
+  if choices is [only] { only } else { @since(start, :choice(choices)) }
+}
+
+fn Parser.row(edit self) -> Pattern {
+  if not @has_term() {
+    message = `Something has to follow this, such as a name, "letters", a tile like [2], or empty.`
+    fail if @next().kind is :sign(')' | '|' | ',') or @next().starts_line {
+      Problem { message, span: @tokens[@at - 1].span }
+    } else {
+      @stray_token()
+    }
+  }
+
+  start = @next().span.start
+  var items: List<Pattern> = [@repeated()]
+  while @has_term() and @is_on_same_line() { items.push(@repeated()) }
+  if items is [only] { only } else { @since(start, :row(items)) }
+}
+
+fn Parser.repeated(edit self) -> Pattern {
+  start = @next().span.start
+  item = @term()
+  times = @times() else return item
+  if @times() is not none {
+    message = "To repeat something twice over, use brackets, as in (A+)*."
+    fail Problem { message, span: @tokens[@at - 1].span }
+  }
+
+  @since(start, :repeat(item, times))
+}
+
+fn Parser.times(edit self) -> Times? {
+  if not @is_on_same_line() { return none }
+  if @eat('*') { return :any_number }
+  if @eat('+') { return :at_least_one }
+  if @eat('?') { return :at_most_one }
+  if @eat('^') { return :exactly(@number("The number of copies", least: 1)) }
+  none
+}
+
+fn Parser.term(edit self) -> Pattern {
+  if @next().kind is :sign('(') { return @group() }
+  Token { kind, span, .. } = @advance()
+  form: Form = match kind {
+    :name(name) => {
+      @used_names.push((name, span))
+      :name(name)
+    }
+    :word("empty" | "ε") | :quoted("") => :empty
+    :word(name) => @node(name)
+    :quoted(letters) => @letters(letters, span)
+    else => @tile(span)
+  }
+
+  @since(span.start, form)
+}
+
+// Brackets only group what's in them, unless it has commas, which make it a pair.
+fn Parser.group(edit self) -> Pattern {
+  start = @next().span.start
+  slots = @slots()
+  @since(start, if slots is [only] { only.form } else { :branch("", slots) })
+}
+
+fn Parser.node(edit self, name: Str) -> Form {
+  _ = @used_pieces.add(:node(name))
+  if @next().kind is :sign('(') and @is_on_same_line() { return :branch(name, @slots()) }
+  :piece(:node(name))
+}
+
+fn Parser.slots(edit self) -> List<Pattern> {
+  span = @advance().span
+  if @open_brackets == max_nesting {
+    fail Problem { message: "These brackets are too deep.", span }
+  }
+
+  @open_brackets += 1
+  var slots: List<Pattern> = [@choice()]
+  while @eat(',') { slots.push(@choice()) }
+  if not @eat(')') {
+    if not @next().starts_line { fail @stray_token() }
+    fail Problem { message: "This bracket is never closed.", span }
+  }
+
+  @open_brackets -= 1
+  slots
+}
+
+fn Parser.letters(edit self, letters: Str, span: Span) -> Form {
+  var row = List<Pattern>()
+  for c in letters.chars {
+    _ = @used_pieces.add(:letter("{c}"))
+    row.push(Pattern { form: :piece(:letter("{c}")), span })
+  }
+
+  :row(row)
+}
+
+fn Parser.tile(edit self, opening: Span) -> Form {
+  length = @number("A tile's length", least: 1)
+  var color: Color? = none
+  if @next().kind is :word(word) {
+    colors = Color.all.map(it => it.name).join(", ")
+    color = Color.from_name(word)
+      else fail Problem { message: "A tile's color is one of these: {colors}.", span: @next().span }
+    @at += 1
+  }
+
+  if not @eat(']') {
+    fail Problem { message: "Write a tile as [2] or [2 red].", span: opening }
+  }
+
+  :piece(:tile(length, color))
+}
+
+fn Parser.number(edit self, what: Str, least: Size) -> Size {
+  span = if @next().starts_line { @tokens[@at - 1].span } else { @next().span }
+  if @advance().kind is :number(digits)
+      and digits.to_int() is some(n)
+      and least <= n <= max_number {
+    return n
+  }
+
+  fail Problem { message: "{what} has to be a whole number from {least} to {max_number}.", span }
+}
+
+fn Parser.check_uses(self, notes: Notes) {
+  for (name, span) in @used_names {
+    if notes.find(name) is none {
+      message = "{name} isn't defined. Add a line for it, or use small letters if it's a node."
+      fail Problem { message, span }
+    }
+  }
+
+  for (piece, span) in @sized_pieces {
+    if not @used_pieces.has(piece) { fail Problem { message: "No definition uses this.", span } }
+  }
+}
+
+fn Parser.stray_token(self) -> Problem {
+  message = match @next().kind {
+    :sign(',') => "A pair needs brackets, as in (A, B) or node(A, B)."
+    :sign(')') => "This bracket was never opened."
+    :sign('=') => "Put each definition on a line of its own."
+    :number(digits) => "Write \"{digits}\" for a string of digits, or [{digits}] for a tile."
+    else => "This doesn't belong here. To use it as a letter, put it in double quotes."
+  }
+
+  Problem { message, span: @next().span }
+}
+
+// Whether a term comes next, and not the start of the next line's definition or size.
+fn Parser.has_term(self) -> Bool {
+  is_equals_at = @tokens[@at..min(@at + 3, @tokens.size)].map(token => token.kind is :sign('='))
+  match @next().kind {
+    :word("size") => not (@next().starts_line and is_equals_at.get(2) == true)
+    :name(_) | :word(_) => not (@next().starts_line and is_equals_at.get(1) == true)
+    :quoted(_) | :sign('(' | '[') => true
+    else => false
+  }
+}
+
+fn Parser.is_on_same_line(self) -> Bool { @open_brackets > 0 or not @next().starts_line }
+
+fn Parser.next(self) -> read Token { @tokens[@at] }
+
+fn Parser.advance(edit self) -> Token {
+  token = copy @next()
+  if token.kind is not :end { @at += 1 }
+  token
+}
+
+fn Parser.eat(edit self, sign: Char) -> Bool {
+  if @next().kind != :sign(sign) { return false }
+  @at += 1
+  true
+}
+
+// A pattern that runs from `start` to the end of the last token that was read.
+fn Parser.since(self, start: Size, take form: Form) -> Pattern {
+  Pattern { form, span: Span { start, end: @tokens[@at - 1].span.end } }
+}
