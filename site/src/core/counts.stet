@@ -43,11 +43,12 @@ pub spec fn is_row(finite: Finite, size: Size, row: [Nat]) -> Bool {
 
 pub fn Counts.new(take finite: Finite) -> Counts { Counts { finite, rows: [] } }
 
-// Counts one more size.
-pub fn Counts.grow(edit self) {
-  claim @finite == old @finite and @rows.size == old @rows.size + 1
+// Counts one more size, unless a count would need more than `max_bits`. Nothing is ever rounded.
+pub fn Counts.grow(edit self, max_bits: Int) -> Bool {
+  claim @finite == old @finite and @rows.size == old @rows.size + if result { 1 } else { 0 }
 
-  @rows.push(next_row(@finite, @rows))
+  @rows.push(next_row(@finite, @rows, max_bits) else return false)
+  true
 }
 
 pub fn Counts.has(self, id: RuleId, size: Size) -> Bool {
@@ -66,9 +67,9 @@ pub fn can_share(finite: Finite, left: RuleId, right: RuleId, size: Size, share:
   (share > 0 or finite.may_be_empty[left]) and (share < size or finite.may_be_empty[right])
 }
 
-fn next_row(finite: Finite, rows: [List<Nat>]) -> List<Nat> {
+fn next_row(finite: Finite, rows: [List<Nat>], max_bits: Int) -> List<Nat>? {
   proved require every size, row in rows { is_row(finite, size, row) }
-  claim is_row(finite, rows.size, result)
+  claim if result is some(row) { is_row(finite, rows.size, row) }
 
   var row = List.filled(finite.rules.size, Nat.zero())
   for place, id in finite.order {
@@ -80,6 +81,8 @@ fn next_row(finite: Finite, rows: [List<Nat>]) -> List<Nat> {
       :either(first, second) => row[first].add(row[second])
       :pair(_, _) => count_pairs(finite, id, rows, row)
     }
+
+    if row[id].bit_length() > max_bits { return none }
   }
 
   row

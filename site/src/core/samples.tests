@@ -13,6 +13,6 @@ pub const strips: List<Rule> = [
 
 pub fn counts_up_to(rules: [Rule], largest: Size) -> Counts {
   var counts = Counts(Finite.of(rules) else panic("the sample is finite"))
-  for _ in 0..=largest { counts.grow() }
+  for _ in 0..=largest { _ = counts.grow(1000) }
   counts
 }

@@ -128,7 +128,7 @@ fn Parser.term(edit self) -> Pattern {
       :name(name)
     }
     :word("empty" | "ε") | :quoted("") => :empty
-    :word(name) => @node(name)
+    :word(name) => @node(name, span)
     :quoted(letters) => @letters(letters, span)
     else => @tile(span)
   }
@@ -143,9 +143,13 @@ fn Parser.group(edit self) -> Pattern {
   @since(start, if slots is [only] { only.form } else { :branch("", slots) })
 }
 
-fn Parser.node(edit self, name: Str) -> Form {
+// Only a bracket that touches the name holds its children, so that a (b | c)* begins with one a.
+fn Parser.node(edit self, name: Str, span: Span) -> Form {
   _ = @used_pieces.add(:node(name))
-  if @next().kind is :sign('(') and @is_on_same_line() { return :branch(name, @slots()) }
+  if @next().kind is :sign('(') and @next().span.start == span.end {
+    return :branch(name, @slots())
+  }
+
   :piece(:node(name))
 }
 
