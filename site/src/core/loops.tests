@@ -1,4 +1,3 @@
-import ./finite { Finite }
 import ./samples { strips, trees }
 
 fn loop_in(rules: [Rule]) -> Endless? { find(rules, smallest.costs(rules), 0) }

@@ -1,0 +1,22 @@
+.app { display: grid; grid-template: auto minmax(0, 1fr) / minmax(0, 1fr); height: 100dvh }
+
+.top {
+  display: flex;
+  align-items: center;
+  gap: 0.5rem;
+  padding: 0.5rem 1rem;
+  border-bottom: 1px solid var(--border);
+  background: var(--sidebar);
+}
+
+h1 { margin: 0 auto 0 0; font-size: 1.2rem; white-space: nowrap }
+h1 span { font-weight: 400; font-style: italic; color: var(--muted-foreground) }
+
+.logo { flex: none; width: 1.75rem; fill: var(--primary-text) }
+.logo path { fill: none; stroke: var(--primary-text); stroke-width: 1.5 }
+
+@media (max-width: 760px) {
+  .app { height: auto }
+  h1 { font-size: 1rem }
+  h1 span { display: none }
+}

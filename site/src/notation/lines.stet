@@ -1,0 +1,23 @@
+// Finds spans by line, as the editor needs them.
+import ./syntax { Span }
+
+// The part of a span that's on one line. Lines count from 1, and offsets are in the line's bytes.
+pub data Stretch { line: Size, start: Size, end: Size }
+
+pub fn line_of(text: Str, span: Span) -> Size { text.bytes[..span.start].count(c => c == '\n') + 1 }
+
+pub fn stretches(text: Str, span: Span) -> List<Stretch> {
+  var found = List<Stretch>(), offset = 0
+  for index, line in text.split('\n').list() {
+    (start, end) = (max(span.start - offset, 0), min(span.end - offset, line.size))
+    if start < end { found.push(Stretch { line: index + 1, start, end }) }
+    offset += line.size + 1
+  }
+
+  found
+}
+
+expect line_of("é\n\nab", Span { start: 4, end: 5 }) == 3
+
+expect stretches("é\nab\ncd\ne", Span { start: 4, end: 7 })
+  == [Stretch { line: 2, start: 1, end: 2 }, Stretch { line: 3, start: 0, end: 1 }]

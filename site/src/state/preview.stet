@@ -1,0 +1,53 @@
+// What has been worked out about the chosen definition. That's done in a worker, so that a heavy
+// definition never holds up typing.
+import worker
+import ../notation/parser
+import ../notation/study { Study }
+import ../notation/syntax { Notes, Problem }
+import ./notebook
+
+pub type Reading = read(Notes) | faulty(Problem)
+pub type Finding = studied(Study) | rejected(Problem)
+
+// A finding, with the notes that it's about. Those may have been edited since.
+pub data Preview { notes: Notes, name: Text, largest_size: Size, finding: Finding }
+
+const pause_in_typing = 150ms
+
+pub live reading = read_notes(notebook.text)
+pub var largest_size: Size = 30
+pub var shown: Preview? = none
+var wanted_name = ""
+
+// Whether the preview is of the text that's in the editor now.
+pub live is_current = @shown is some(it) and it.notes.text == notebook.text
+
+pub live problem: Problem? = match (@reading, @shown) {
+  (:faulty(found), _) => found
+  (_, some(Preview { finding: :rejected(found), .. })) if @is_current => found
+  else => none
+}
+
+pub fn choose(name: Str) { @wanted_name = name }
+
+pub fn count_up_to(size: Size) { @largest_size = size }
+
+task keep_up {
+  restart on @reading, @wanted_name, @largest_size
+
+  if @shown is not none and not @is_current { await sleep(pause_in_typing) }
+  :read(notes) = copy @reading else return
+  (wanted, largest) = (copy @wanted_name, @largest_size)
+  @shown =
+    await worker.run(() => prepare(notes, wanted, largest)) else prepare(notes, wanted, largest)
+}
+
+fn read_notes(text: Str) -> Reading {
+  :read(parser.parse(text) catch found { return :faulty(found) })
+}
+
+fn prepare(notes: Notes, wanted: Str, largest: Size) -> Preview? {
+  definition = notes.find(wanted) else try notes.definitions.first()
+  finding: Finding = :studied(Study.of(notes, definition, largest)) catch found { :rejected(found) }
+  Preview { notes, name: definition.name, largest_size: largest, finding }
+}

@@ -1,0 +1,35 @@
+// Steps and questions that the page tests share.
+import test_tabs { BrowserTab, css, open_tab, wait }
+
+pub fn open_page() -> BrowserTab {
+  tab = open_tab("/")
+  wait(1s)
+  tab
+}
+
+pub fn write(tab: BrowserTab, text: Str) {
+  tab.type("Definitions", "")
+  tab.paste("Definitions", text)
+  wait(1s)
+}
+
+pub fn open_with(text: Str) -> BrowserTab {
+  tab = open_page()
+  write(tab, text)
+  tab
+}
+
+pub fn click(tab: BrowserTab, target: Str) {
+  tab.click(target)
+  wait(1s)
+}
+
+// One column of the table of counts, without the spaces between thousands.
+pub fn column(tab: BrowserTab, number: Int) -> List<Text> {
+  tab.texts(css(".count-table tbody td:nth-child({number})")).map(it => it.replace(" ", ""))
+}
+
+// The text that's highlighted in the editor.
+pub fn marked(tab: BrowserTab) -> Text {
+  tab.texts(css(".editor .is-marked")).join("").replace(" ", "")
+}

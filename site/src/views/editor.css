@@ -1,0 +1,26 @@
+.editor {
+  --code-min-height: 13rem;
+  --code-max-height: 50dvh;
+  display: flex;
+  flex-direction: column;
+  gap: 0.75rem;
+  height: 100%;
+  padding: 1rem;
+  overflow-y: auto;
+  background: var(--sidebar);
+}
+
+.editor > :global(*) { flex: none }
+.editor :global(.is-marked) { background: var(--highlighter); border-radius: 2px }
+
+.problem {
+  margin: 0;
+  padding: 0.5rem 0.75rem;
+  border-left: 3px solid var(--destructive);
+  background: var(--destructive-soft);
+  overflow-wrap: anywhere;
+}
+
+@media (max-width: 760px) {
+  .editor { --code-min-height: 8rem; height: auto }
+}

@@ -1,0 +1,18 @@
+import big { Nat }
+
+// Puts narrow spaces between the thousands, which reads the same in Hungarian and in English.
+pub fn grouped(number: Nat) -> Text {
+  digits = number.decimal()
+  if digits.size <= 4 { return digits }
+  var out = ""
+  for i, digit in digits.bytes {
+    if i > 0 and (digits.size - i) % 3 == 0 { out.add("\u{2009}") }
+    out.push_char(Char(digit))
+  }
+
+  out
+}
+
+expect grouped(Nat.from_u64(4862)) == "4862"
+expect grouped(Nat.from_u64(2674440)) == "2\u{2009}674\u{2009}440"
+expect grouped(Nat.from_u64(208012)) == "208\u{2009}012"
