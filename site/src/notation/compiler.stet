@@ -9,7 +9,17 @@ const max_rules = 1000
 pub const root: RuleId = 0
 
 // One of the alternatives on either side of a |, or the whole of a definition that has none.
-pub data Clause { owner: Text, text: Text, span: Span, is_nested: Bool }
+pub data Clause {
+  // The definition that it's in.
+  owner: Text,
+  // Its place among the alternatives beside it, from 1, and how many of those there are.
+  number: Size,
+  out_of: Size,
+  text: Text,
+  span: Span,
+  // Whether it's inside the brackets of another clause.
+  is_nested: Bool,
+}
 
 pub type Label =
   | plain
@@ -85,9 +95,17 @@ fn Compiler.pattern(edit self, pattern: Pattern) -> RuleId {
 
 fn Compiler.choice(edit self, choices: [Pattern], is_nested: Bool = false) -> RuleId {
   var ids = List<RuleId>()
-  for choice in choices {
+  for i, choice in choices {
     (index, text) = (@grammar.clauses.size, @notes.quote(choice.span))
-    @grammar.clauses.push(Clause { owner: @owner, text, span: choice.span, is_nested })
+    @grammar.clauses.push(Clause {
+      owner: @owner,
+      number: i + 1,
+      out_of: choices.size,
+      text,
+      span: choice.span,
+      is_nested,
+    })
+
     ids.push(@add(:wrap(@pattern(choice)), :clause(index)))
   }
 
