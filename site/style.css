@@ -13,3 +13,30 @@
 }
 
 code { font-family: var(--font-code); font-variant-ligatures: none }
+
+/* Each clause has an ink, in the pictures and in the list of clauses. */
+.ink-0 { --clause: light-dark(#1f7a4d, #6fd39c) }
+.ink-1 { --clause: light-dark(#2f55c4, #8fb0ff) }
+.ink-2 { --clause: light-dark(#c8402b, #ff9784) }
+.ink-3 { --clause: light-dark(#8244b8, #cfa2f7) }
+.ink-4 { --clause: light-dark(#9a6200, #eebb55) }
+.ink-5 { --clause: light-dark(#0b7688, #63cfe0) }
+.ink-6 { --clause: light-dark(#bb3181, #f991c9) }
+.ink-7 { --clause: light-dark(#5d6573, #b4bcca) }
+
+/* A row of pictures, each on its own card. */
+.cards { display: flex; flex-wrap: wrap; gap: 0.5rem; margin: 0; padding: 0; list-style: none }
+
+.cards > li {
+  display: grid;
+  place-content: start center;
+  justify-items: center;
+  min-width: 2.5rem;
+  max-width: 100%;
+  margin: 0;
+  padding: 0.4rem;
+  border: 1px solid var(--border);
+  border-radius: 6px;
+  background: var(--card);
+  box-shadow: 0 1px 2px #0000000d;
+}

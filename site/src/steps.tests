@@ -33,3 +33,10 @@ pub fn column(tab: BrowserTab, number: Int) -> List<Text> {
 pub fn marked(tab: BrowserTab) -> Text {
   tab.texts(css(".editor .is-marked")).join("").replace(" ", "")
 }
+
+// What each picture inside an element is of, as a screen reader is told.
+pub fn pictures(tab: BrowserTab, inside: Str) -> List<Text> {
+  List.filled_by(tab.count(css("{inside} .picture")), i => {
+    tab.attribute(css("{inside} li:nth-child({i + 1}) .picture"), "aria-label") else ""
+  })
+}

@@ -121,8 +121,7 @@ test "counts match the model, and a refused size never stops growing there" (a: 
 
   match found.outcome {
     :counted(counts) => {
-      exact =
-        study.sequence(counts).map(count => min(count.to_integer().to_int() else flood, flood))
+      exact = counts.rows.map(row => min(row[0].to_integer().to_int() else flood, flood))
       expect exact == expanded(notes, 6, 20)[..exact.size]
     }
     :infinite(evidence, _, _) => {

@@ -1,5 +1,4 @@
 // Decides whether a definition can be counted, and either counts it or says why not.
-import big { Nat }
 import ../core/counts { Counts }
 import ../core/endless { Endless }
 import ../core/finite { Finite }
@@ -19,7 +18,7 @@ pub type Outcome = counted(Counts) | infinite(evidence: Endless, reason: Text, s
 
 pub type Study { pub readonly grammar: Grammar, pub readonly outcome: Outcome }
   claim match @outcome {
-    :counted(counts) => counts.finite.rules == @grammar.rules and counts.rows.size > 0
+    :counted(counts) => counts.finite.rules == @grammar.rules and root < @grammar.rules.size
     :infinite(evidence, _, _) => evidence.rules == @grammar.rules and evidence.root == root
   }
 
@@ -40,9 +39,6 @@ pub fn Study.of(notes: Notes, definition: Definition, largest: Size) -> Study fa
   (reason, spans) = explain_loop(grammar, evidence)
   Study { grammar, outcome: :infinite(evidence, reason, spans) }
 }
-
-// The definition's own count at each size.
-pub fn sequence(counts: Counts) -> List<Nat> { counts.rows.map(row => row[root]) }
 
 fn count_up_to(finite: Finite, largest: Size) -> Counts? {
   claim if result is some(counts) {

@@ -9,7 +9,7 @@ fn study(text: Str, largest: Size) -> Study {
 fn report(text: Str, largest: Size = 7) -> Text {
   found = study(text, largest) catch problem { return problem.message }
   match found.outcome {
-    :counted(counts) => sequence(counts).map(count => count.decimal()).join(" ")
+    :counted(counts) => counts.rows.map(row => row[root].decimal()).join(" ")
     :infinite(evidence, reason, _) => "Size {evidence.size()}: {reason}"
   }
 }

@@ -2,20 +2,18 @@
 // definition never holds up typing.
 import worker
 import ../notation/parser
-import ../notation/study { Study }
 import ../notation/syntax { Notes, Problem }
+import ../pictures/previews { Preview }
 import ./notebook
 
 pub type Reading = read(Notes) | faulty(Problem)
-pub type Finding = studied(Study) | rejected(Problem)
-
-// A finding, with the notes that it's about. Those may have been edited since.
-pub data Preview { notes: Notes, name: Text, largest_size: Size, finding: Finding }
 
 const pause_in_typing = 150ms
 
 pub live reading = read_notes(notebook.text)
 pub var largest_size: Size = 30
+
+// The latest preview that could be made. Its notes may have been edited since.
 pub var shown: Preview? = none
 var wanted_name = ""
 
@@ -38,16 +36,10 @@ task keep_up {
   if @shown is not none and not @is_current { await sleep(pause_in_typing) }
   :read(notes) = copy @reading else return
   (wanted, largest) = (copy @wanted_name, @largest_size)
-  @shown =
-    await worker.run(() => prepare(notes, wanted, largest)) else prepare(notes, wanted, largest)
+  @shown = await worker.run(() => Preview.of(notes, wanted, largest))
+    else Preview.of(notes, wanted, largest)
 }
 
 fn read_notes(text: Str) -> Reading {
   :read(parser.parse(text) catch found { return :faulty(found) })
-}
-
-fn prepare(notes: Notes, wanted: Str, largest: Size) -> Preview? {
-  definition = notes.find(wanted) else try notes.definitions.first()
-  finding: Finding = :studied(Study.of(notes, definition, largest)) catch found { :rejected(found) }
-  Preview { notes, name: definition.name, largest_size: largest, finding }
 }

@@ -7,10 +7,7 @@ import ../state/preview
 
 live marked: List<Span> = match (preview.problem, preview.shown) {
   (some(problem), _) => [problem.span]
-  (_, some(shown))
-    if preview.is_current
-      and shown.finding is :studied(study)
-      and study.outcome is :infinite(_, _, spans) => spans
+  (_, some(shown)) if preview.is_current and shown.finding is :infinite(it) => it.spans
   else => []
 }
 

@@ -28,6 +28,7 @@ header :global([role="tablist"]) { max-width: 100%; margin: 0 }
 }
 
 .paper {
+  padding: 1rem 1.25rem 3rem;
   overflow-y: auto;
   background:
     linear-gradient(var(--rule) 1px, transparent 1px) 0 0 / 20px 20px local,

@@ -1,9 +1,11 @@
 // The preview of the chosen definition.
 import big { Nat }
 import widgets/tabs
-import ../notation/study
-import ../state/preview { Preview }
+import ../pictures/previews { Preview }
+import ../state/preview
 import ./counts { CountTable }
+import ./galleries { Galleries }
+import ./refusals { Infinite, Rejected }
 
 pub view Results() {
   <section class="results" aria-label="Preview">
@@ -41,25 +43,21 @@ view Definition(shown: Preview) {
       >
         view label(name) { {name} }
       </tabs.Tabs>
-      if shown.finding is :studied(found) and found.outcome is :counted(counts) {
-        <p class="sequence">{opening(study.sequence(counts))}</p>
+      if shown.finding is :counted(exhibit) {
+        <p class="sequence">{opening(exhibit.sequence())}</p>
       }
     </header>
     <tabs.Panel id="names" class="findings">
       match shown.finding {
-        :rejected(problem) => <p class="alert danger">{problem.message}</p>
-        :studied(found) => match found.outcome {
-          :counted(counts) => {
-            <div class="paper"></div>
-            <aside aria-label="Counts">
-              <CountTable
-                name={shown.name}
-                counts={study.sequence(counts)}
-                asked={shown.largest_size}
-              />
-            </aside>
-          }
-          :infinite(_, reason, _) => <p class="alert danger">{reason}</p>
+        :rejected(problem) => <div class="paper"><Rejected problem={problem}/></div>
+        :infinite(refusal) => <div class="paper"><Infinite shown={shown} refusal={refusal}/></div>
+        :counted(exhibit) => {
+          <div class="paper" key={shown.name}>
+            <Galleries grammar={shown.grammar} exhibit={exhibit}/>
+          </div>
+          <aside aria-label="Counts">
+            <CountTable name={shown.name} counts={exhibit.sequence()} asked={shown.largest_size}/>
+          </aside>
         }
       }
     </tabs.Panel>

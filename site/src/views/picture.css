@@ -1,0 +1,34 @@
+.picture { display: block; max-width: 100%; height: auto; overflow: visible }
+
+line { stroke: var(--ink); stroke-width: 1.3; stroke-linecap: round }
+line.to-gap { stroke-dasharray: 1 3.5; opacity: 0.4 }
+line.to-step, line.to-empty { opacity: 0.55 }
+
+.body { fill: var(--clause); stroke-width: 1.3; rx: 9px }
+text { fill: var(--paper); font: 600 11px var(--font-code); text-anchor: middle; dominant-baseline: central }
+
+.is-bud .body { fill: var(--paper); stroke: var(--clause); stroke-width: 1.6; rx: 1.5px }
+.is-bud text { fill: var(--clause) }
+.is-gap .body { fill: transparent }
+
+.is-letter .body, .is-empty .body { fill: var(--card); rx: 2px }
+.is-letter text { fill: var(--clause); font-size: 16px }
+.is-empty text { fill: var(--muted-foreground); font: italic 17px var(--font-heading) }
+
+.is-step .body { fill: color-mix(in oklab, var(--clause) 12%, var(--card)); stroke: var(--clause); stroke-width: 1; rx: 5px }
+.is-step text { fill: var(--clause); font-weight: 500 }
+
+.is-tile .body { fill: var(--paint); stroke: light-dark(#3a3226, #0c0c0e); rx: 3px }
+.is-tile circle { fill: #3a322666 }
+.paint-black ~ circle { fill: #fff8 }
+
+/* A tile that has no color of its own is tinted by the clause that laid it. */
+.paint-wood { --paint: color-mix(in oklab, var(--clause) 22%, #f6ead0) }
+.paint-red { --paint: #e5564a }
+.paint-orange { --paint: #f59638 }
+.paint-yellow { --paint: #fad937 }
+.paint-green { --paint: #4aad62 }
+.paint-blue { --paint: #4b8ce8 }
+.paint-purple { --paint: #a56ddb }
+.paint-white { --paint: #fff }
+.paint-black { --paint: #45454d }
