@@ -12,6 +12,7 @@
   --highlighter: light-dark(#ffe469, #6b5a10);
 }
 
+h2, h3 { font-family: var(--font-heading); letter-spacing: 0 }
 code { font-family: var(--font-code); font-variant-ligatures: none }
 
 /* Each clause has an ink, in the pictures and in the list of clauses. */

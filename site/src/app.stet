@@ -1,4 +1,6 @@
 import extra/panes { Pane, Panes }
+import ./state/screen
+import ./state/selection
 import ./views/editor { Editor }
 import ./views/results { Results }
 
@@ -7,19 +9,8 @@ const layout = [
   Pane { label: "Preview", least: 420 },
 ]
 
-const narrow_screen = "(max-width: 760px)"
-
-var is_narrow = Window.matches_media(narrow_screen)
-
-task follow_width {
-  loop {
-    await Window.wait_for(["resize"])
-    @is_narrow = Window.matches_media(narrow_screen)
-  }
-}
-
 view Page() {
-  <div class="app">
+  <div class="app" on.keydown.escape={selection.clear()}>
     <header class="top">
       <svg class="logo" viewBox="0 0 28 28" aria-hidden="true">
         <path d="M14 5 7 14l-3 9m3-9 5 9M14 5l8 9"/>
@@ -32,7 +23,7 @@ view Page() {
       <h1>"Counting Structures " <span>"Notepad"</span></h1>
     </header>
     <main>
-      if @is_narrow {
+      if screen.is_narrow {
         <Editor/>
         <Results/>
       } else {

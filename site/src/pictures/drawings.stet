@@ -10,7 +10,7 @@ pub table Style | title: Str {
 }
 
 // `x` and `y` are the glyph's middle, and `above` is where its parent is.
-pub data Mark { key part: Size, glyph: Glyph, x: F64, y: F64, above: (F64, F64)? }
+pub data Mark { key part: Size, clause: Size, glyph: Glyph, x: F64, y: F64, above: (F64, F64)? }
 
 pub data Drawing { width: F64, height: F64, marks: List<Mark> }
 
@@ -43,6 +43,7 @@ pub fn draw(grammar: Grammar, figure: Figure, style: Style) -> Drawing {
     above = it.parent.map(parent => (marks[parent].x, marks[parent].y))
     marks.push(Mark {
       part: it.part,
+      clause: figure.parts[it.part].clause,
       glyph: it.glyph,
       x: centers[i],
       y: F64(levels[i]) * rise,

@@ -47,6 +47,17 @@ pub fn Figure.shape(self) -> Shape {
   shape
 }
 
+// All that was built by the one use of a clause that built this part.
+pub fn Figure.built_with(self, part: Size) -> Set<Size> {
+  maker = @parts[part].maker
+  Set.of(List<Size>.filled_by(@parts[maker].end - maker, i => maker + i))
+}
+
+// The parts that a clause built itself, in any of its uses.
+pub fn Figure.built_by(self, clause: Size) -> Set<Size> {
+  Set.of(List<Size>.filled_by(@parts.size, i => i).filter(i => @parts[i].clause == clause))
+}
+
 // The object in writing, such as abba, [1][2] or node(leaf, leaf).
 pub fn Figure.spelled(self) -> Text {
   var text = "", open = 0, is_after_node = false

@@ -23,7 +23,7 @@ pub fn glyph_for(grammar: Grammar, part: Part) -> Glyph {
   match part.kind {
     :piece(:letter(letter)) => {
       text = spell(:letter(letter))
-      Glyph { form: :letter, width: 6.0 + text_width(text, 9.0), height: 24.0, text }
+      Glyph { form: :letter, width: 6.0 + text_width(text, 9.0), height: cell, text }
     }
     :piece(:tile(cells, color)) => Glyph {
       form: :tile,

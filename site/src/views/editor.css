@@ -11,7 +11,7 @@
 }
 
 .editor > :global(*) { flex: none }
-.editor :global(.is-marked) { background: var(--highlighter); border-radius: 2px }
+.editor :global(.is-marked) { background: var(--highlighter); border-radius: 0 }
 
 .problem {
   margin: 0;

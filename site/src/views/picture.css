@@ -1,4 +1,5 @@
 .picture { display: block; max-width: 100%; height: auto; overflow: visible }
+.picture:focus:not(:focus-visible) { outline: none }
 
 line { stroke: var(--ink); stroke-width: 1.3; stroke-linecap: round }
 line.to-gap { stroke-dasharray: 1 3.5; opacity: 0.4 }
@@ -11,7 +12,7 @@ text { fill: var(--paper); font: 600 11px var(--font-code); text-anchor: middle;
 .is-bud text { fill: var(--clause) }
 .is-gap .body { fill: transparent }
 
-.is-letter .body, .is-empty .body { fill: var(--card); rx: 2px }
+.is-letter .body, .is-empty .body { fill: transparent; rx: 2px }
 .is-letter text { fill: var(--clause); font-size: 16px }
 .is-empty text { fill: var(--muted-foreground); font: italic 17px var(--font-heading) }
 
@@ -22,8 +23,21 @@ text { fill: var(--paper); font: 600 11px var(--font-code); text-anchor: middle;
 .is-tile circle { fill: #3a322666 }
 .paint-black ~ circle { fill: #fff8 }
 
+.mark { cursor: pointer }
+.halo { fill: var(--card); stroke: transparent; stroke-width: 7; rx: 9px }
+.is-letter .halo, .is-empty .halo { stroke-width: 0; rx: 0 }
+.is-gap .halo { fill: transparent }
+.is-tile .halo { stroke-width: 0; rx: 3px }
+.mark:hover .halo, .mark.lit .halo { fill: var(--highlighter); stroke: var(--highlighter) }
+.is-tile.lit .halo { stroke-width: 7 }
+.is-tile:hover .body { filter: brightness(1.08) }
+.clicked:not(.is-letter, .is-empty) .body { stroke: var(--ink); stroke-width: 2 }
+.clicked.is-letter text { text-decoration: underline }
+.has-pick line { opacity: 0.35 }
+.has-pick .mark:not(.lit) > :not(.halo) { opacity: 0.35 }
+
 /* A tile that has no color of its own is tinted by the clause that laid it. */
-.paint-wood { --paint: color-mix(in oklab, var(--clause) 22%, #f6ead0) }
+.paint-wood { --paint: color-mix(in oklab, var(--clause) 38%, #fff) }
 .paint-red { --paint: #e5564a }
 .paint-orange { --paint: #f59638 }
 .paint-yellow { --paint: #fad937 }

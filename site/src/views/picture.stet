@@ -1,9 +1,10 @@
-// One construction, drawn.
+// One construction, drawn. Clicking a part of it picks the clause that built that part.
 import ../core/grammar { Construction }
 import ../notation/compiler { Grammar }
 import ../pictures/drawings { Mark, Style }
 import ../pictures/figures { Figure }
 import ../pictures/glyphs { Glyph, cell }
+import ../state/selection { Pick, Spot }
 
 // The clauses take turns through this many colors.
 pub const inks = 8
@@ -11,13 +12,38 @@ pub const inks = 8
 pub view Picture(grammar: Grammar, construction: Construction, style: Style) {
   live figure = Figure.of(grammar, construction)
   live drawing = drawings.draw(grammar, @figure, style)
+  live picked_part: Size? = match selection.pick?.spot {
+    some(spot) if spot.construction == construction => spot.part
+    else => none
+  }
+
+  live lit: Set<Size>? = match (@picked_part, selection.pick) {
+    (some(part), _) => @figure.built_with(part)
+    (_, some(Pick { clause, spot: none })) => @figure.built_by(clause)
+    else => none
+  }
+
+  fn pick_for(part: Size) -> Pick {
+    Pick { clause: @figure.parts[part].clause, spot: Spot { construction, part } }
+  }
+
+  // The arrow keys go through the marks in reading order.
+  fn move_pick(by: Int) {
+    marks = @drawing.marks
+    next = marks.find_where(mark => mark.part == @picked_part).map(at => at + by) else 0
+    selection.select(pick_for(marks[next.floor_mod(marks.size)].part))
+  }
 
   <svg
     class="picture"
+    class.has-pick={@lit is not none}
     role="img"
+    tabindex="0"
     aria-label={@figure.spelled()}
     viewBox="0 0 {@drawing.width} {@drawing.height}"
     width={@drawing.width}
+    on.keydown.right.prevent={move_pick(1)}
+    on.keydown.left.prevent={move_pick(-1)}
   >
     for mark in @drawing.marks {
       if mark.above is some((x, y)) {
@@ -26,8 +52,11 @@ pub view Picture(grammar: Grammar, construction: Construction, style: Style) {
     }
     for mark in @drawing.marks {
       <g
-        class="mark is-{mark.glyph.form.name} ink-{@figure.parts[mark.part].clause % inks}"
+        class="mark is-{mark.glyph.form.name} ink-{mark.clause % inks}"
+        class.lit={@lit?.has(mark.part) else false}
+        class.clicked={mark.part == @picked_part}
         transform="translate({mark.x} {mark.y})"
+        on.click={selection.toggle(pick_for(mark.part))}
       >
         <Symbol glyph={mark.glyph}/>
       </g>
@@ -38,6 +67,8 @@ pub view Picture(grammar: Grammar, construction: Construction, style: Style) {
 view Symbol(glyph: Glyph) {
   live left = -glyph.width / 2.0
 
+  // The halo shows a pick, and makes a small mark easier to click.
+  <rect class="halo" x={@left} y={-glyph.height / 2.0} width={glyph.width} height={glyph.height}/>
   <rect
     class="body paint-{glyph.color?.name else "wood"}"
     x={@left}

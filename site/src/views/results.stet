@@ -3,6 +3,7 @@ import big { Nat }
 import widgets/tabs
 import ../pictures/previews { Preview }
 import ../state/preview
+import ./clauses { PickedClause }
 import ./counts { CountTable }
 import ./galleries { Galleries }
 import ./refusals { Infinite, Rejected }
@@ -61,6 +62,7 @@ view Definition(shown: Preview) {
         }
       }
     </tabs.Panel>
+    if shown.finding is not :rejected(_) { <PickedClause shown={shown}/> }
   </div>
 }
 
