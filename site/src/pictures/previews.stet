@@ -6,11 +6,12 @@ import ../notation/study { Study, max_parts }
 import ../notation/syntax { Notes, Problem, Span }
 import ./exhibits { Exhibit }
 import ./figures { Figure }
+import ./twins { Search }
 
 // `examples` are the first few of the infinitely many constructions of this size.
 pub data Refusal { size: Int, reason: Text, spans: List<Span>, examples: List<Construction> }
 
-pub type Finding = counted(Exhibit) | infinite(Refusal) | rejected(Problem)
+pub type Finding = counted(Exhibit, Search) | infinite(Refusal) | rejected(Problem)
 
 pub type Preview {
   pub readonly notes: Notes,
@@ -19,7 +20,7 @@ pub type Preview {
   pub readonly grammar: Grammar,
   pub readonly finding: Finding,
 }
-  claim if @finding is :counted(exhibit) { exhibit.counts.finite.rules == @grammar.rules }
+  claim if @finding is :counted(exhibit, _) { exhibit.counts.finite.rules == @grammar.rules }
 
 // Previews the definition that's wanted, or else the first. Returns none if there isn't one.
 pub fn Preview.of(notes: Notes, wanted: Str, largest_size: Size) -> Preview? {
@@ -30,7 +31,10 @@ pub fn Preview.of(notes: Notes, wanted: Str, largest_size: Size) -> Preview? {
   }
 
   finding: Finding = match found.outcome {
-    :counted(counts) => :counted(Exhibit.of(counts))
+    :counted(counts) => {
+      exhibit = Exhibit.of(counts)
+      :counted(exhibit, twins.search(found.grammar, exhibit))
+    }
     :infinite(evidence, reason, spans) => :infinite(Refusal {
       size: evidence.size(),
       reason,

@@ -2,6 +2,7 @@
 import ../notation/compiler { Grammar }
 import ../pictures/drawings { Style }
 import ../pictures/exhibits { Exhibit, Gallery }
+import ../pictures/twins
 import ./picture { Picture }
 
 var style = Style.object
@@ -23,18 +24,28 @@ pub view Galleries(grammar: Grammar, exhibit: Exhibit) {
 }
 
 view Shelf(grammar: Grammar, gallery: Gallery) {
-  live count = gallery.constructions.size
+  live cards = twins.side_by_side(grammar, gallery.constructions)
+  live objects = Set.of(@cards.map(card => card.object)).size
 
   <section class="shelf" id="size-{gallery.size}">
     <h3>
       "Size {gallery.size} "
       <small>
-        if @count == 1 { "just 1" } else { "all {@count}" }
+        if @cards.size == 1 { "just 1" } else { "all {@cards.size}" }
       </small>
+      if @objects < @cards.size {
+        <small class="warning">" of {@objects.with_noun("object", "objects")}"</small>
+      }
     </h3>
     <ol class="cards">
-      for i, construction in gallery.constructions key i {
-        <li><Picture grammar={grammar} construction={construction} style={@style}/></li>
+      for i, card in @cards key i {
+        is_repeat = @cards.get(i - 1)?.object == card.object
+        <li
+          class.twin={is_repeat or @cards.get(i + 1)?.object == card.object}
+          class.repeat={is_repeat}
+        >
+          <Picture grammar={grammar} construction={card.construction} style={@style}/>
+        </li>
       }
     </ol>
   </section>

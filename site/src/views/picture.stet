@@ -56,6 +56,7 @@ pub view Picture(grammar: Grammar, construction: Construction, style: Style) {
         class.lit={@lit?.has(mark.part) else false}
         class.clicked={mark.part == @picked_part}
         transform="translate({mark.x} {mark.y})"
+        role="presentation"
         on.click={selection.toggle(pick_for(mark.part))}
       >
         <Symbol glyph={mark.glyph}/>

@@ -3,6 +3,7 @@ import big { Nat }
 import widgets/tabs
 import ../pictures/previews { Preview }
 import ../state/preview
+import ./ambiguity { Ambiguity }
 import ./clauses { PickedClause }
 import ./counts { CountTable }
 import ./galleries { Galleries }
@@ -44,7 +45,7 @@ view Definition(shown: Preview) {
       >
         view label(name) { {name} }
       </tabs.Tabs>
-      if shown.finding is :counted(exhibit) {
+      if shown.finding is :counted(exhibit, _) {
         <p class="sequence">{opening(exhibit.sequence())}</p>
       }
     </header>
@@ -52,8 +53,9 @@ view Definition(shown: Preview) {
       match shown.finding {
         :rejected(problem) => <div class="paper"><Rejected problem={problem}/></div>
         :infinite(refusal) => <div class="paper"><Infinite shown={shown} refusal={refusal}/></div>
-        :counted(exhibit) => {
+        :counted(exhibit, search) => {
           <div class="paper" key={shown.name}>
+            <Ambiguity name={shown.name} grammar={shown.grammar} search={search}/>
             <Galleries grammar={shown.grammar} exhibit={exhibit}/>
           </div>
           <aside aria-label="Counts">

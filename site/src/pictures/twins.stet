@@ -1,0 +1,101 @@
+// Looks for ambiguity: two constructions of the same object. No search can settle that for every
+// size, so the answer says how far this one got.
+import ../core/galleries
+import ../core/grammar { Construction, builds, size_of }
+import ../notation/compiler { Grammar, root }
+import ./exhibits { Exhibit }
+import ./figures { Figure, Shape }
+
+// A size that would take the search past this many constructions isn't searched.
+const most_to_search = 6000
+
+pub data Twins { size: Size, one: Construction, other: Construction }
+
+// Every size below `clear_sizes` was searched in full, and has no twins.
+pub data Search { clear_sizes: Size, twins: Twins? }
+
+pub fn search(grammar: Grammar, exhibit: Exhibit) -> Search {
+  require exhibit.counts.finite.rules == grammar.rules
+  claim every size in 0..result.clear_sizes { has_no_twins(grammar, size) }
+  claim if result.twins is some(twins) {
+    twins.size == result.clear_sizes and are_twins(grammar, twins)
+  }
+
+  var budget: Size = most_to_search
+  for size in 0..exhibit.drawn_sizes {
+    invariant every smaller in 0..size { has_no_twins(grammar, smaller) }
+
+    all = galleries.complete(exhibit.counts, root, size, budget)
+      else return Search { clear_sizes: size, twins: none }
+    if first_repeat(grammar, all) is some((i, j)) {
+      return Search { clear_sizes: size, twins: Twins { size, one: all[i], other: all[j] } }
+    }
+
+    budget -= all.size
+  }
+
+  Search { clear_sizes: exhibit.drawn_sizes, twins: none }
+}
+
+pub spec fn are_twins(grammar: Grammar, twins: Twins) -> Bool {
+  is_of_size(grammar, twins.size, twins.one)
+    and is_of_size(grammar, twins.size, twins.other)
+    and twins.one != twins.other
+    and shape_of(grammar, twins.one) == shape_of(grammar, twins.other)
+}
+
+pub spec fn has_no_twins(grammar: Grammar, size: Size) -> Bool {
+  every one: Construction {
+    every other: Construction { not are_twins(grammar, Twins { size, one, other }) }
+  }
+}
+
+spec fn is_of_size(grammar: Grammar, size: Size, one: Construction) -> Bool {
+  builds(grammar.rules, root, one) and size_of(one) == size
+}
+
+// The result is optional only so that a proof needn't show that the call returns.
+pub fn shape_of(grammar: Grammar, construction: Construction) -> Shape? {
+  Figure.of(grammar, construction).shape()
+}
+
+// The positions of the first two constructions that have the same shape.
+fn first_repeat(grammar: Grammar, all: [Construction]) -> (Size, Size)? {
+  claim if result is some((i, j)) {
+    i < j < all.size and shape_of(grammar, all[i]) == shape_of(grammar, all[j])
+  } else {
+    every j in 0..all.size {
+      every i in 0..j { shape_of(grammar, all[i]) != shape_of(grammar, all[j]) }
+    }
+  }
+
+  var seen = Map<Shape?, Size>()
+  for j, construction in all {
+    invariant every i in 0..j { seen.get(shape_of(grammar, all[i])) == some(i) }
+    invariant every shape, i in seen { i < j and shape_of(grammar, all[i]) == shape }
+
+    shape = shape_of(grammar, construction)
+    if seen.get(shape) is some(i) { return (i, j) }
+    seen[shape] = j
+  }
+
+  none
+}
+
+// A construction in a gallery, with the number of its object among the different ones there.
+pub data Card { construction: Construction, object: Size }
+
+// Puts the constructions of each object next to each other.
+pub fn side_by_side(grammar: Grammar, all: [Construction]) -> List<Card> {
+  claim is_permutation(result.map(card => card.construction), all)
+
+  var objects = Map<Shape?, Size>(), cards = List<Card>()
+  for i, construction in all {
+    invariant cards.map(card => card.construction) == all[..i]
+
+    object = objects.get_or_insert(shape_of(grammar, construction), objects.size)
+    cards.push(Card { construction, object })
+  }
+
+  cards.sorted_by(card => card.object)
+}

@@ -1,0 +1,35 @@
+import ./samples { exhibit_of }
+
+fn outcome(text: Str) -> Text {
+  (grammar, exhibit) = exhibit_of(text)
+  found = search(grammar, exhibit)
+  twins = found.twins else return "none below {found.clear_sizes}"
+  "{Figure.of(grammar, twins.one).spelled()} at {twins.size}"
+}
+
+test "the smallest object that's built twice is found" {
+  expect outcome(`S = "1" | S "+" S`) == "1+1+1 at 5"
+  expect outcome(`W = "a"* "a"*`) == "a at 1"
+  expect outcome(`W = empty | "a"?`) == "ε at 0"
+  expect outcome("T = n(T* T*)") == "n(n) at 2"
+  expect outcome("S = ([1] | [1] [1])*") == "[1][1] at 2"
+  expect outcome(`W = ("aaaaa" | "aaaaaaa")*`) == "{"a".repeat(12)} at 12"
+}
+
+test "objects that only look alike aren't twins" {
+  expect outcome("S = [2] | [1] [1] | [2 red]") == "none below 31"
+  expect outcome(`S = a | "a" | ab | a b | a(b) | (a, b)`) == "none below 31"
+  expect outcome("T = n(a?, a?)") == "none below 31"
+}
+
+test "the search stops before a size that it can't finish" {
+  // Sizes 0 to 11 have 4095 words in all, and size 12 has 4096 more.
+  expect outcome(`W = ("a" | "b")*`) == "none below 12"
+}
+
+test "the constructions of one object are put side by side" {
+  (grammar, exhibit) = exhibit_of(`W = ("a" | "b")* "a"*`)
+  cards = side_by_side(grammar, exhibit.galleries[2].constructions)
+  expect cards.map(card => "{card.object} {Figure.of(grammar, card.construction).spelled()}")
+    == ["0 aa", "0 aa", "0 aa", "1 ba", "1 ba", "2 ab", "3 bb"]
+}
