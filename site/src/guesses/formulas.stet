@@ -1,0 +1,164 @@
+// Reads a guess such as C(2n, n) / (n + 1), or a(n-1) + a(n-2) for n >= 2.
+import big { Nat }
+import scan
+
+// Why a guess can't be read.
+pub data Unreadable { message: Text }
+
+pub type Operator = add | subtract | multiply | divide | modulo | power | binomial
+pub type Function = negate | factorial | fibonacci | floor | ceiling | earlier_count
+
+pub type Formula =
+  | number(Nat)
+  | variable(Text)
+  | apply(function: Function, argument: Formula)
+  | combine(operator: Operator, left: Formula, right: Formula)
+  | sum(variable: Text, from: Formula, to: Formula, term: Formula)
+
+// The guess is only about the sizes from `first_size` on.
+pub data Guess { formula: Formula, first_size: Size }
+
+// This also limits how deep a formula can be.
+pub const max_length = 300
+
+const letters = ascii_set_where(c => c is 'a'..='z' | 'A'..='Z')
+const digits = ascii_set("0123456789")
+
+const plain_signs: List<(Text, Text)> = [
+  ("−", "-"), ("×", "*"), ("·", "*"), ("÷", "/"), ("**", "^"), ("²", "^2"), ("³", "^3"),
+  ("≥", ">="),
+]
+
+type Reader { input: scan.Scanner, variables: List<Text> = ["n"] }
+
+pub fn parse(typed: Str) -> Guess fails Unreadable {
+  if typed.char_count() > max_length { fail Unreadable { message: "That’s too long for a guess." } }
+  var text: Text = typed
+  for (fancy, plain) in plain_signs { text = text.replace(fancy, plain) }
+
+  var reader = Reader { input: scan.new(text) }
+  _ = reader.input.eat_token("a(n) =") or reader.input.eat_token("a(n)=")
+  guess = Guess { formula: reader.terms(), first_size: reader.first_size() }
+  if reader.input.skip_to_token() is not none { fail reader.unexpected("the end of the guess") }
+  guess
+}
+
+fn Reader.first_size(edit self) -> Size {
+  if not @input.eat_keyword("for", letters) { return 0 }
+  usage = Unreadable { message: "To skip the first sizes, end with something like “for n >= 1”." }
+  if not @input.eat_token("n") or not @input.eat_token(">") { fail usage }
+  skipped = if @input.eat("=") { 0 } else { 1 }
+  bound = @input.eat_word(digits).to_int().map(n => u16.of(n)) else fail usage
+  Size(bound else fail usage) + skipped
+}
+
+fn Reader.terms(edit self) -> Formula {
+  var total = @factors()
+  loop {
+    operator: Operator = if @input.eat_token("+") {
+      :add
+    } else if @input.eat_token("-") {
+      :subtract
+    } else {
+      return total
+    }
+
+    total = :combine(operator, total, @factors())
+  }
+}
+
+fn Reader.factors(edit self) -> Formula {
+  var product = @signed(), last = Operator.multiply
+  loop {
+    if @input.eat_token("*") {
+      last = :multiply
+    } else if @input.eat_token("/") {
+      last = :divide
+    } else if @input.eat_keyword("mod", letters) {
+      last = :modulo
+    } else if not @has_factor() {
+      return product
+    } else if last != :multiply {
+      // People mean different things by 1/2n, so it isn't for the page to choose.
+      fail Unreadable { message: "That could be read in two ways. Write 1/(2n) or 1/2 * n." }
+    }
+
+    product = :combine(last, product, @signed())
+  }
+}
+
+// Whether a factor follows with no sign before it, as in 2n or n(n + 1).
+fn Reader.has_factor(edit self) -> Bool {
+  next = @input.skip_to_token() else return false
+  var ahead = copy @input
+  next == '(' or (letters.has(next) and not ahead.eat_keyword("for", letters))
+}
+
+fn Reader.signed(edit self) -> Formula {
+  if @input.eat_token("-") { return :apply(:negate, @signed()) }
+  var base = @simple()
+  if @input.eat_token("!") { base = :apply(:factorial, base) }
+  if @input.eat_token("^") { :combine(:power, base, @signed()) } else { base }
+}
+
+fn Reader.simple(edit self) -> Formula {
+  if @input.skip_to_token() == '(' { return @bracketed() }
+  if Nat.parse_decimal(@input.eat_word(digits)) is some(number) { return :number(number) }
+  name: Text = @input.eat_word(letters)
+  if @variables.has(name) { return :variable(name) }
+  match name {
+    "" => fail @unexpected("a number, n or a bracket")
+    "a" => :apply(:earlier_count, @bracketed())
+    "F" | "fib" => :apply(:fibonacci, @bracketed())
+    "floor" => :apply(:floor, @bracketed())
+    "ceil" => :apply(:ceiling, @bracketed())
+    "C" | "binomial" => @binomial()
+    "sum" => @sum()
+    else => fail Unreadable {
+      message: "“{name}” isn’t known. A guess can use n, C, F, a, sum, floor, ceil and mod.",
+    }
+  }
+}
+
+fn Reader.bracketed(edit self) -> Formula {
+  @need("(")
+  @terms_before(")")
+}
+
+fn Reader.binomial(edit self) -> Formula {
+  @need("(")
+  :combine(:binomial, @terms_before(","), @terms_before(")"))
+}
+
+fn Reader.sum(edit self) -> Formula {
+  @need("(")
+  variable: Text = @input.eat_word(letters)
+  if variable.is_empty() or @variables.has(variable) or not @input.eat_token("=") {
+    fail Unreadable { message: "Write a sum with a new letter, as in sum(k = 0..n, k^2)." }
+  }
+
+  (from, to) = (@terms_before(".."), @terms_before(","))
+  @variables.push(variable)
+  term = @terms_before(")")
+  _ = @variables.pop()
+  :sum(variable, from, to, term)
+}
+
+fn Reader.terms_before(edit self, sign: Str) -> Formula {
+  formula = @terms()
+  @need(sign)
+  formula
+}
+
+fn Reader.need(edit self, sign: Str) {
+  if not @input.eat_token(sign) { fail @unexpected("“{sign}”") }
+}
+
+fn Reader.unexpected(self, wanted: Str) -> Unreadable {
+  found = @input.peek() else return Unreadable { message: "It still needs {wanted}." }
+  if found == '.' {
+    return Unreadable { message: "Write a fraction such as 1/2, and not a decimal." }
+  }
+
+  Unreadable { message: "There’s a “{found}” where {wanted} should be." }
+}

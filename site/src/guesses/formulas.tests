@@ -1,0 +1,30 @@
+fn complaint(typed: Str) -> Text {
+  _ = parse(typed) catch problem { return problem.message }
+  "no problem"
+}
+
+test "a formula can be written as it is on paper" {
+  expect parse("a(n) = 2n(n − 1)²") == parse("2 * n * ((n - 1)^2)")
+  expect parse("-2^n!") == parse("-(2^(n!))")
+  expect parse("2^3^n") == parse("2^(3^n)")
+  expect parse("n - 1 - 2 / n / 3") == parse("(n - 1) - ((2 / n) / 3)")
+}
+
+test "a guess can begin at a later size" {
+  expect ["n", "n for n >= 2", "n for n>2", "n for n ≥ 0"].map(it => parse(it).first_size)
+    == [0, 2, 3, 0]
+}
+
+test "each mistake gets a sentence" {
+  expect complaint("2 +") == "It still needs a number, n or a bracket."
+  expect complaint("C(n") == "It still needs “,”."
+  expect complaint("n)") == "There’s a “)” where the end of the guess should be."
+  expect complaint("n!!") == "There’s a “!” where the end of the guess should be."
+  expect complaint("0.5n") == "Write a fraction such as 1/2, and not a decimal."
+  expect complaint("(2n)!/n!(n+1)!").starts_with("That could be read in two ways.")
+  expect complaint("sqrt(5)").starts_with("“sqrt” isn’t known.")
+  expect complaint("sum(k = 0..n, k) + k").starts_with("“k” isn’t known.")
+  expect complaint("sum(n = 0..3, n)").starts_with("Write a sum with a new letter")
+  expect complaint("n for n < 3").starts_with("To skip the first sizes")
+  expect complaint("(".repeat(301)) == "That’s too long for a guess."
+}
