@@ -26,7 +26,8 @@ pub fn click(tab: BrowserTab, target: Str) {
 
 // One column of the table of counts, without the spaces between thousands.
 pub fn column(tab: BrowserTab, number: Int) -> List<Text> {
-  tab.texts(css(".count-table tbody td:nth-child({number})")).map(it => it.replace(" ", ""))
+  tab.texts(css(".count-table tbody td:nth-child({number})"))
+    .map(it => if it[0].is_digit() { it.replace(" ", "") } else { copy it })
 }
 
 // The text that's highlighted in the editor.

@@ -15,12 +15,12 @@ pub fn Fraction.is_whole(self) -> Bool { @bottom.to_u64() == 1 }
 pub fn Fraction.equals(self, count: Nat) -> Bool {
   claim result == (@bottom.value() == 1 and @top.value() == count.value())
 
-  @is_whole() and not @top.negative and @top.magnitude.compare(count) == 0
+  @is_whole() and @top.compare(count.to_integer()) == 0
 }
 
 pub fn Fraction.bits(self) -> Int { max(@top.magnitude.bit_length(), @bottom.bit_length()) }
 
-pub fn Fraction.negated(self) -> Fraction { Fraction { top: @top.neg(), bottom: @bottom } }
+pub fn Fraction.negated(self) -> Fraction { Fraction { top: @top.neg(), bottom: copy @bottom } }
 
 pub fn Fraction.plus(self, other: Fraction) -> Fraction {
   top = @top.mul(other.bottom.to_integer()).add(other.top.mul(@bottom.to_integer()))

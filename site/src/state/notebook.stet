@@ -9,6 +9,13 @@ pub var text = """
   size leaf = 0
   """
 
+// The guess for each definition, by its name.
+var guesses = Map<Text, Text>()
+
+pub fn guess_for(name: Str) -> Text { @guesses.get(name) else "" }
+
+pub fn set_guess(name: Str, typed: Str) { @guesses[name] = typed }
+
 // This is here because only a var's own file can tie it to a field. Python's colors suit the
 // notation, which has the same comments and strings.
 pub view TextField(marks: [Mark]) {

@@ -2,21 +2,25 @@
 import big { Nat }
 import fields
 import extra/data_table
+import ../guesses/verdicts { Comparison, is_match }
 import ../state/preview
-import ./numerals { grouped }
+import ./numerals { grouped, written }
 
 const size_limits: List<Size> = [10, 30, 60, 100]
 
-pub data Row { size: Int, count: Text }
+pub data Row { size: Int, count: Text, guess: Text = "", is_match: Bool? = none }
 pub Row is fields.Fields
 
-pub view CountTable(name: Str, counts: [Nat], asked: Size) {
+pub view CountTable(name: Str, counts: [Nat], asked: Size, comparison: Comparison?) {
   live columns = [
-    data_table.column("size", "n", sortable: false, width: 52, numeric: true),
-    data_table.column("count", "Count a(n)", sortable: false, numeric: true),
+    data_table.column("size", "n", sortable: false, width: 48, numeric: true),
+    data_table.column("count", "Count", sortable: false, numeric: true),
+    data_table.column("guess", "Guess", sortable: false, numeric: true),
   ]
-  live rows = List.filled_by(counts.size, size => Row { size, count: grouped(counts[size]) })
-  live table = data_table.table(@rows, row => "{row.size}", @columns, is_paged: false)
+
+  live rows = List.filled_by(counts.size, size => row_for(size, counts[size], comparison))
+  live shown_columns = @columns.filter(column => column.field != "guess" or comparison is not none)
+  live table = data_table.table(@rows, row => "{row.size}", @shown_columns, is_paged: false)
 
   <div class="reach">
     <span id="reach-label">"Count up to size"</span>
@@ -38,5 +42,24 @@ pub view CountTable(name: Str, counts: [Nat], asked: Size) {
       "Counting stops at size {counts.size - 1}, since the next size needs over 300 digits."
     </p>
   }
-  <data_table.Table table={@table} label="Counts of {name}" cards={false} class="count-table"/>
+  <data_table.Table table={@table} label="Counts of {name}" cards={false} class="count-table">
+    view cell(row, field) {
+      match (field, row.is_match) {
+        ("size", _) => <span class="muted">"{row.size}"</span>
+        ("count", _) => "{row.count}"
+        (_, some(true)) => <span class="success" role="img" aria-label="The same">"✓"</span>
+        (_, some(false)) => <span class="danger">{row.guess}</span>
+        (_, none) => <span class="muted">"not checked"</span>
+      }
+    }
+  </data_table.Table>
+}
+
+fn row_for(size: Size, count: Nat, comparison: Comparison?) -> Row {
+  row = Row { size, count: grouped(count) }
+  found = comparison else return row
+  if not found.is_checked(size) { return row }
+  value = found.values[size]
+  guess = if value is :number(x) { written(x) } else { "?" }
+  Row { ..row, guess, is_match: is_match(value, count) }
 }

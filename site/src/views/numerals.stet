@@ -1,4 +1,5 @@
 import big { Nat }
+import ../guesses/fractions { Fraction }
 
 // Puts narrow spaces between the thousands, which reads the same in Hungarian and in English.
 pub fn grouped(number: Nat) -> Text {
@@ -11,6 +12,11 @@ pub fn grouped(number: Nat) -> Text {
   }
 
   out
+}
+
+pub fn written(x: Fraction) -> Text {
+  top = if x.top.negative { "−" + grouped(x.top.magnitude) } else { grouped(x.top.magnitude) }
+  if x.is_whole() { top } else { "{top}/{grouped(x.bottom)}" }
 }
 
 expect grouped(Nat.from_u64(4862)) == "4862"

@@ -5,8 +5,8 @@ import ../pictures/previews { Preview }
 import ../state/preview
 import ./ambiguity { Ambiguity }
 import ./clauses { PickedClause }
-import ./counts { CountTable }
 import ./galleries { Galleries }
+import ./guess { CountsAndGuess }
 import ./refusals { Infinite, Rejected }
 
 pub view Results() {
@@ -59,7 +59,11 @@ view Definition(shown: Preview) {
             <Galleries grammar={shown.grammar} exhibit={exhibit}/>
           </div>
           <aside aria-label="Counts">
-            <CountTable name={shown.name} counts={exhibit.sequence()} asked={shown.largest_size}/>
+            <CountsAndGuess
+              name={shown.name}
+              counts={exhibit.sequence()}
+              asked={shown.largest_size}
+            />
           </aside>
         }
       }

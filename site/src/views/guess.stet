@@ -1,0 +1,76 @@
+// A guessed formula, and how it compares with the counts.
+import big { Nat }
+import ../guesses/formulas
+import ../guesses/verdicts { Comparison }
+import ../state/notebook
+import ./counts { CountTable }
+import ./numerals { grouped, written }
+
+type Attempt = blank | unreadable(Text) | compared(Comparison)
+
+pub view CountsAndGuess(name: Str, counts: List<Nat>, asked: Size) {
+  live typed = notebook.guess_for(name)
+  live attempt = try_guess(@typed, counts)
+  live comparison: Comparison? = if @attempt is :compared(it) { it } else { none }
+
+  <h2><label for="guess">"Guess a formula"</label></h2>
+  <div class="input">
+    <span class="equation">"a(n) ="</span>
+    <input
+      id="guess"
+      key={name}
+      autocomplete="off"
+      autocapitalize="off"
+      spellcheck="false"
+      aria-describedby="verdict"
+      value={@typed}
+      on.input={notebook.set_guess(name, value)}
+    />
+  </div>
+  <div id="verdict" role="status">
+    match @attempt {
+      :blank => <p class="muted">
+        "Try " <code>"2^n"</code> ", " <code>"C(2n, n)/(n+1)"</code> " or "
+        <code>"a(n-1) + a(n-2)"</code> "."
+      </p>
+      :unreadable(message) => <p class="verdict">{message}</p>
+      :compared(found) => <Verdict found={found}/>
+    }
+  </div>
+  <CountTable name={name} counts={counts} asked={asked} comparison={@comparison}/>
+}
+
+view Verdict(found: Comparison) {
+  match found.verdict {
+    :nothing_to_check => <p class="verdict">
+      "Nothing was checked, since the guess only begins after size {found.counts.size - 1}."
+    </p>
+    :agrees(first, last) => <p class="verdict agrees">
+      <b>"Agrees up to size {last}"</b>
+      if first > 0 { ", starting from size {first}" }
+      ". That’s as far as it was checked, so it isn’t a proof."
+    </p>
+    :breaks(first, size) => <p class="verdict breaks">
+      match found.values[size] {
+        :number(x) => {
+          <b>"Differs at size {size}"</b>
+          ", where it gives {written(x)} and the count is {grouped(found.counts[size])}."
+        }
+        :missing(trouble) => {
+          <b>"Can’t be compared at size {size}"</b>
+          ", where it {trouble.reason}."
+        }
+      }
+      if size > first + 1 { " It agrees from size {first} to size {size - 1}." }
+      if found.settles_at() is some(start) {
+        " To check only the later sizes, add " <code>"for n >= {start}"</code> "."
+      }
+    </p>
+  }
+}
+
+fn try_guess(typed: Str, counts: [Nat]) -> Attempt {
+  if typed.is_blank() { return :blank }
+  guess = formulas.parse(typed) catch problem { return :unreadable(problem.message) }
+  :compared(Comparison.of(guess, counts))
+}

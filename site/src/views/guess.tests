@@ -1,0 +1,60 @@
+import test_tabs { BrowserTab, css, role }
+import ../steps { click, column, open_page, open_with, write }
+
+with test_tabs
+
+fn verdict(tab: BrowserTab) -> Text { tab.texts(css("#verdict")).join("") }
+
+fn guess(tab: BrowserTab, formula: Str) -> Text {
+  tab.type("Guess a formula", formula)
+  verdict(tab)
+}
+
+const caveat = "That’s as far as it was checked, so it isn’t a proof."
+
+test "a matching guess only agrees up to the size that was checked" {
+  tab = open_page()
+  expect guess(tab, "C(2n, n)/(n + 1)") == "Agrees up to size 30. {caveat}"
+  click(tab, "Count up to size 100")
+  expect verdict(tab) == "Agrees up to size 100. {caveat}"
+}
+
+test "a guess that agrees at first is caught by counting further" {
+  tab = open_with("A = a*")
+  click(tab, "Count up to size 10")
+  expect guess(tab, "1 + C(n, 11)") == "Agrees up to size 10. {caveat}"
+  click(tab, "Count up to size 30")
+  expect verdict(tab)
+    == "Differs at size 11, where it gives 2 and the count is 1. It agrees from size 0 to size 10."
+  expect column(tab, 3)[9..13] == ["✓", "✓", "2", "13"]
+}
+
+test "a guess that's only wrong at the start can be told to skip it" {
+  tab = open_with("Sum = Part*\nPart = x+")
+  expect guess(tab, "2^(n-1)")
+    == "Differs at size 0, where it gives 1/2 and the count is 1. "
+      + "To check only the later sizes, add for n >= 1."
+  expect guess(tab, "2^(n-1) for n >= 1") == "Agrees up to size 30, starting from size 1. {caveat}"
+  expect column(tab, 3)[..2] == ["not checked", "✓"]
+}
+
+test "a guess that's unfinished, undefined or about no size never agrees" {
+  tab = open_with("A = a*")
+  expect guess(tab, "1 +") == "It still needs a number, n or a bracket." and column(tab, 3) == []
+  expect guess(tab, "(n-1)/(n-1)")
+    .starts_with("Can’t be compared at size 1, where it divides by zero.")
+  expect guess(tab, "-1").starts_with("Differs at size 0, where it gives −1 and")
+  expect guess(tab, "1 for n > 30")
+    == "Nothing was checked, since the guess only begins after size 30."
+  expect guess(tab, " ").starts_with("Try")
+}
+
+test "each definition keeps its own guess, which is checked again after an edit" {
+  tab = open_with("S = T*\nT = [1] | [2]")
+  expect guess(tab, "a(n-1) + a(n-2)") == "Agrees up to size 30, starting from size 2. {caveat}"
+  click(tab, role(:tab, "T"))
+  expect tab.value("Guess a formula") == ""
+  click(tab, role(:tab, "S"))
+  write(tab, "S = T*\nT = [1] | [2] | [3]")
+  expect verdict(tab).starts_with("Differs at size 3, where it gives 3 and the count is 4.")
+}
