@@ -20,7 +20,7 @@ pub fn Fraction.equals(self, count: Nat) -> Bool {
 
 pub fn Fraction.bits(self) -> Int { max(@top.magnitude.bit_length(), @bottom.bit_length()) }
 
-pub fn Fraction.negated(self) -> Fraction { Fraction { top: @top.neg(), bottom: copy @bottom } }
+pub fn Fraction.negated(take self) -> Fraction { Fraction { ..self, top: @top.neg() } }
 
 pub fn Fraction.plus(self, other: Fraction) -> Fraction {
   top = @top.mul(other.bottom.to_integer()).add(other.top.mul(@bottom.to_integer()))

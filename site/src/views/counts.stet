@@ -3,12 +3,13 @@ import big { Nat }
 import fields
 import extra/data_table
 import ../guesses/verdicts { Comparison, is_match }
+import ../state/browsing
 import ../state/preview
 import ./numerals { grouped, written }
 
 const size_limits: List<Size> = [10, 30, 60, 100]
 
-pub data Row { size: Int, count: Text, guess: Text = "", is_match: Bool? = none }
+pub data Row { size: Size, count: Text, guess: Text = "", is_match: Bool? = none }
 pub Row is fields.Fields
 
 pub view CountTable(name: Str, counts: [Nat], asked: Size, comparison: Comparison?) {
@@ -45,7 +46,7 @@ pub view CountTable(name: Str, counts: [Nat], asked: Size, comparison: Compariso
   <data_table.Table table={@table} label="Counts of {name}" cards={false} class="count-table">
     view cell(row, field) {
       match (field, row.is_match) {
-        ("size", _) => <span class="muted">"{row.size}"</span>
+        ("size", _) => <SizeLink size={row.size}/>
         ("count", _) => "{row.count}"
         (_, some(true)) => <span class="success" role="img" aria-label="The same">"✓"</span>
         (_, some(false)) => <span class="danger">{row.guess}</span>
@@ -53,6 +54,17 @@ pub view CountTable(name: Str, counts: [Nat], asked: Size, comparison: Compariso
       }
     }
   </data_table.Table>
+}
+
+// A size that has pictures leads to them.
+view SizeLink(size: Size) {
+  if browsing.has_gallery(size) or browsing.sizes.has(size) {
+    <button class="link" aria-label="See size {size}" on.click={browsing.scroll_to(size)}>
+      "{size}"
+    </button>
+  } else {
+    <span class="muted">"{size}"</span>
+  }
 }
 
 fn row_for(size: Size, count: Nat, comparison: Comparison?) -> Row {

@@ -3,16 +3,20 @@ import ../notation/compiler { Grammar }
 import ../pictures/drawings { Style }
 import ../pictures/exhibits { Exhibit, Gallery }
 import ../pictures/twins
+import ../state/browsing
+import ./bigger { Bigger }
 import ./picture { Picture }
-
-var style = Style.object
 
 pub view Galleries(grammar: Grammar, exhibit: Exhibit) {
   <div class="toolbar">
     <h2>"All the small ones"</h2>
     <div class="segmented" role="group" aria-label="What to draw">
       for choice in Style.all {
-        <button class="small" aria-pressed={choice == @style} on.click={@style = choice}>
+        <button
+          class="small"
+          aria-pressed={choice == browsing.style}
+          on.click={browsing.draw_as(choice)}
+        >
           {choice.title}
         </button>
       }
@@ -20,6 +24,12 @@ pub view Galleries(grammar: Grammar, exhibit: Exhibit) {
   </div>
   for gallery in exhibit.galleries key gallery.size {
     if not gallery.constructions.is_empty() { <Shelf grammar={grammar} gallery={gallery}/> }
+  }
+  if exhibit.galleries.all(gallery => gallery.constructions.is_empty()) {
+    <p class="no-gallery">{why_no_gallery(exhibit)}</p>
+  }
+  if browsing.size is some(size) {
+    <Bigger grammar={grammar} exhibit={exhibit} size={size}/>
   }
 }
 
@@ -44,9 +54,17 @@ view Shelf(grammar: Grammar, gallery: Gallery) {
           class.twin={is_repeat or @cards.get(i + 1)?.object == card.object}
           class.repeat={is_repeat}
         >
-          <Picture grammar={grammar} construction={card.construction} style={@style}/>
+          <Picture grammar={grammar} construction={card.construction} style={browsing.style}/>
         </li>
       }
     </ol>
   </section>
+}
+
+fn why_no_gallery(exhibit: Exhibit) -> Text {
+  counts = exhibit.sequence()
+  smallest = counts.find_where(count => not count.is_zero())
+    else return "There are no objects up to size {counts.size - 1}."
+  if smallest < exhibit.drawn_sizes { return "Even size {smallest} has too many to draw them all." }
+  "The smallest objects have size {smallest}, and are too big to draw."
 }

@@ -1,0 +1,62 @@
+// How the objects are drawn, and which of the bigger ones are on show.
+import big { Nat }
+import ../pictures/drawings { Style }
+import ../pictures/handfuls { Choice }
+import ./preview
+
+const from_the_start: Choice = :run(Nat.zero())
+
+pub var style = Style.object
+
+// Where someone has browsed to only means something for the counts that it was chosen among.
+data Place { size: Size, total: Nat, choice: Choice }
+var place: Place? = none
+
+live counts: List<Nat> = if preview.shown?.finding is some(:counted(exhibit, _)) {
+  exhibit.sequence()
+} else {
+  []
+}
+
+pub live sizes: List<Size> = if preview.shown?.finding is some(:counted(exhibit, _)) {
+  handfuls.sizes(exhibit)
+} else {
+  []
+}
+
+pub live size: Size? = if @place is some(it) and @sizes.has(it.size) {
+  it.size
+} else {
+  @sizes.first()
+}
+
+pub live choice: Choice = match @place {
+  some(it) if it.size == @size and @counts.get(it.size) == it.total => it.choice
+  else => from_the_start
+}
+
+pub fn draw_as(chosen: Style) { @style = chosen }
+
+// Someone who's looking at random ones goes on doing so at the new size.
+pub fn show_size(chosen: Size) {
+  go_to(chosen, if @choice is :lucky(_) { @choice } else { from_the_start })
+}
+
+pub fn show(chosen: Choice) { go_to(@size else return, chosen) }
+
+pub fn has_gallery(wanted: Size) -> Bool {
+  some(:counted(exhibit, _)) = preview.shown?.finding else return false
+  exhibit.galleries.get(wanted) is some(gallery) and not gallery.constructions.is_empty()
+}
+
+pub fn scroll_to(wanted: Size) {
+  if has_gallery(wanted) { return Window.scroll_to("size-{wanted}") }
+  show_size(wanted)
+  Window.scroll_to("bigger")
+}
+
+pub fn shuffle() { show(:lucky(u64(Random.below(1 << 40)))) }
+
+fn go_to(chosen_size: Size, chosen: Choice) {
+  @place = Place { size: chosen_size, total: @counts.get(chosen_size) else return, choice: chosen }
+}
