@@ -2,10 +2,11 @@ import extra/panes { Pane, Panes }
 import ./state/screen
 import ./state/selection
 import ./views/editor { Editor }
+import ./views/menus { ExampleMenu }
 import ./views/results { Results }
 
 const layout = [
-  Pane { label: "Notepad", size: 380, least: 260 },
+  Pane { label: "Notepad", size: 410, least: 260 },
   Pane { label: "Preview", least: 420 },
 ]
 
@@ -21,6 +22,7 @@ view Page() {
         <circle cx="12" cy="23" r="2"/>
       </svg>
       <h1>"Counting Structures " <span>"Notepad"</span></h1>
+      <ExampleMenu/>
     </header>
     <main>
       if screen.is_narrow {

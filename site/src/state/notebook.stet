@@ -1,16 +1,18 @@
 // The notepad that's open.
 import extra/code_view { CodeField, Mark }
+import ../sheets/examples
 
-pub var text = """
-  # Binary trees
-  Tree = leaf
-       | node(Tree, Tree)
+pub var text = examples.all[0].sheet.text
+var guesses = examples.all[0].sheet.guesses
 
-  size leaf = 0
-  """
+// How many times a sheet has been opened, so that what's about one sheet can start over.
+pub var openings = 0
 
-// The guess for each definition, by its name.
-var guesses = Map<Text, Text>()
+pub fn open(id: Str) {
+  sheet = examples.find(id) else return
+  (@text, @guesses) = (sheet.text, sheet.guesses)
+  @openings += 1
+}
 
 pub fn guess_for(name: Str) -> Text { @guesses.get(name) else "" }
 
@@ -21,6 +23,7 @@ pub fn set_guess(name: Str, typed: Str) { @guesses[name] = typed }
 pub view TextField(marks: [Mark]) {
   <CodeField
     id="notepad"
+    key={@openings}
     aria-label="Definitions"
     language="python"
     value={edit @text}

@@ -30,8 +30,15 @@ pub fn choose(name: Str) { @wanted_name = name }
 
 pub fn count_up_to(size: Size) { @largest_size = size }
 
+// The last sheet's preview would be misleading beside a new one that can't be read.
+task start_afresh {
+  restart on notebook.openings
+
+  (@shown, @wanted_name) = (none, "")
+}
+
 task keep_up {
-  restart on @reading, @wanted_name, @largest_size
+  restart on @reading, @wanted_name, @largest_size, notebook.openings
 
   if @shown is not none and not @is_current { await sleep(pause_in_typing) }
   :read(notes) = copy @reading else return
