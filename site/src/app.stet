@@ -1,8 +1,9 @@
 import extra/panes { Pane, Panes }
+import widgets/toasts
 import ./state/screen
 import ./state/selection
 import ./views/editor { Editor }
-import ./views/menus { ExampleMenu }
+import ./views/menus { ExampleMenu, NotepadMenu }
 import ./views/results { Results }
 
 const layout = [
@@ -22,6 +23,7 @@ view Page() {
         <circle cx="12" cy="23" r="2"/>
       </svg>
       <h1>"Counting Structures " <span>"Notepad"</span></h1>
+      <NotepadMenu/>
       <ExampleMenu/>
     </header>
     <main>
@@ -36,5 +38,6 @@ view Page() {
         </Panes>
       }
     </main>
+    <toasts.ToastList/>
   </div>
 }

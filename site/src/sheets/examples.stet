@@ -133,7 +133,7 @@ pub const all: List<Example> = [
     :traps,
     text: """
       # 1, 2, 4, 8, 16, and then?
-      # Words with at most four b's.
+      # Words with at most four letters b.
       # A pattern can start well and fail.
 
       Word = As (B (B (B B?)?)?)?

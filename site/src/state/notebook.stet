@@ -1,22 +1,79 @@
-// The notepad that's open.
+// The sheet that's open, and those that are saved in this browser. Editing an example saves a copy
+// of it, so opening something else never loses anyone's work.
+import json { Json }
+import page
+import storage
 import extra/code_view { CodeField, Mark }
+import widgets/toasts
 import ../sheets/examples
+import ../sheets/sheets { Sheet }
 
-pub var text = examples.all[0].sheet.text
-var guesses = examples.all[0].sheet.guesses
+pub data Saved { key id: Text, sheet: Sheet }
+pub Saved is Json
+
+// The latest to be edited comes first.
+data Library { sheets: List<Saved> = [], last_open: Text = "" }
+Library is Json
+
+const blank = "# My notepad\n\n"
+
+live library = storage.slot("notepads", Library {}, on.outside_change: take_in_edits())
+pub live saved = @library.value.sheets
+pub live has_failed = @library.has_failed
+
+pub var open_id = ""
+pub var text = ""
+var guesses = Map<Text, Text>()
+pub live sheet = Sheet { text: @text, guesses: @guesses }
+pub live is_example = examples.find(@open_id) is not none
+
+// The open sheet as it was when it was last opened or saved.
+var unedited = Sheet { text: "" }
 
 // How many times a sheet has been opened, so that what's about one sheet can start over.
 pub var openings = 0
 
+task reopen_last { show(@library.value.last_open) }
+
+task save_edits {
+  restart on @sheet
+
+  if @sheet == @unedited { return }
+  if @is_example { @open_id = page.uuid() }
+  @unedited = @sheet
+  store(Saved { id: @open_id, sheet: @sheet })
+}
+
 pub fn open(id: Str) {
-  sheet = examples.find(id) else return
-  (@text, @guesses) = (sheet.text, sheet.guesses)
-  @openings += 1
+  show(id)
+  @library.change(it => it.last_open = id)
+}
+
+// Opens a sheet from elsewhere, and saves it unless it's here already.
+pub fn add(sheet: Sheet) {
+  if @saved.first_where(it => it.sheet == sheet) is some(same) { return open(copy same.id) }
+  if examples.all.first_where(it => it.sheet == sheet) is some(same) { return open(same.id) }
+  id = page.uuid()
+  store(Saved { id, sheet })
+  load(id, sheet)
+}
+
+pub fn start_new() { add(Sheet { text: blank }) }
+
+pub action delete_open() {
+  overlap if running
+
+  (id, deleted) = (copy @open_id, copy @sheet)
+  @library.change(it => it.sheets.retain(other => other.id != id))
+  open(@saved.first()?.id else "")
+  if await toasts.show_with_button("Deleted “{deleted.title()}”", "Undo") { add(deleted) }
 }
 
 pub fn guess_for(name: Str) -> Text { @guesses.get(name) else "" }
 
-pub fn set_guess(name: Str, typed: Str) { @guesses[name] = typed }
+pub fn set_guess(name: Str, typed: Str) {
+  if typed.is_empty() { _ = @guesses.swap_remove(name) } else { @guesses[name] = typed }
+}
 
 // This is here because only a var's own file can tie it to a field. Python's colors suit the
 // notation, which has the same comments and strings.
@@ -29,4 +86,32 @@ pub view TextField(marks: [Mark]) {
     value={edit @text}
     marks={marks}
   />
+}
+
+// An id that nothing has any more gets the first example.
+fn show(id: Str) {
+  found = @saved.first_where(it => it.id == id)?.sheet
+  match (found, examples.find(id)) {
+    (some(sheet), _) | (_, some(sheet)) => load(id, copy sheet)
+    else => load(examples.all[0].id, examples.all[0].sheet)
+  }
+}
+
+fn load(id: Str, sheet: Sheet) {
+  (@open_id, @text, @guesses, @unedited) = (id, sheet.text, sheet.guesses, sheet)
+  @openings += 1
+}
+
+fn store(entry: Saved) {
+  @library.change(it => {
+    it.sheets.retain(other => other.id != entry.id)
+    it.sheets.insert(0, entry)
+    it.last_open = entry.id
+  })
+}
+
+// Another tab may be editing the same sheet, and the next edit here mustn't undo its work.
+fn take_in_edits() {
+  newest = @saved.first_where(it => it.id == @open_id)?.sheet else return
+  (@text, @guesses, @unedited) = (newest.text, newest.guesses, newest)
 }

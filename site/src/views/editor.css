@@ -13,6 +13,10 @@
 .editor > :global(*) { flex: none }
 .editor :global(.is-marked) { background: var(--highlighter); border-radius: 0 }
 
+header { display: flex; align-items: baseline; justify-content: space-between; gap: 0.5rem }
+h2 { margin: 0; font-size: 1.15rem }
+small { color: var(--muted-foreground) }
+
 .problem {
   margin: 0;
   padding: 0.5rem 0.75rem;

@@ -31,6 +31,18 @@ task show_picked_clause {
 
 pub view Editor() {
   <section class="editor" aria-label="Notepad">
+    <header>
+      <h2>"Definitions"</h2>
+      <small>
+        if notebook.has_failed {
+          "Couldn’t be saved"
+        } else if notebook.is_example {
+          "An example. Try changing it!"
+        } else {
+          "Saved in this browser"
+        }
+      </small>
+    </header>
     <notebook.TextField marks={@marks}/>
     <div role="status">
       if preview.problem is some(problem) {

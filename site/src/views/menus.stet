@@ -1,6 +1,6 @@
 // The menus in the top bar.
 import icons { Icon }
-import widgets/menus { Menu, MenuItem }
+import widgets/menus { Menu, MenuItem, RadioItem }
 import ../sheets/examples { Topic }
 import ../state/notebook
 
@@ -14,6 +14,32 @@ pub view ExampleMenu() {
           <MenuItem on.click={notebook.open(example.id)}>{example.sheet.title()}</MenuItem>
         }
       </div>
+    }
+  </Menu>
+}
+
+pub view NotepadMenu() {
+  <Menu class="ghost" aria-label="My notepads">
+    view label() {
+      <Icon name={icons.notebook_pen}/><span class="wide-only">"My notepads"</span>
+    }
+    <MenuItem on.click={notebook.start_new()}><Icon name={icons.plus}/>"New notepad"</MenuItem>
+    if not notebook.is_example {
+      <MenuItem on.click={notebook.delete_open()}>
+        <Icon name={icons.trash}/>"Delete this notepad"
+      </MenuItem>
+    }
+    <p class="heading" aria-hidden="true">
+      if notebook.saved.is_empty() {
+        "Whatever you edit is saved here"
+      } else {
+        "Saved in this browser"
+      }
+    </p>
+    for it in notebook.saved {
+      <RadioItem checked={it.id == notebook.open_id} on.click={notebook.open(it.id)}>
+        {it.sheet.title()}
+      </RadioItem>
     }
   </Menu>
 }

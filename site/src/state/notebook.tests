@@ -1,0 +1,76 @@
+import test_tabs { BrowserTab, css, open_blank_tab, role, wait }
+import ../steps { click, column, open_page, open_with, write }
+
+with test_tabs
+
+fn saved_titles(tab: BrowserTab) -> List<Text> {
+  tab.click("My notepads")
+  titles = tab.texts(role(:menuitemradio))
+  tab.press("escape")
+  titles
+}
+
+fn choose(tab: BrowserTab, menu: Str, item: Str) {
+  tab.click(menu)
+  click(tab, item)
+}
+
+test "an edit and a guess outlast a reload, and opening an example doesn't lose them" {
+  tab = open_page()
+  expect saved_titles(tab) == []
+  write(tab, "# Mine\nA = a*")
+  tab.type("Guess a formula", "1")
+  tab.reload()
+  wait(1s)
+  expect tab.value("Definitions") == "# Mine\nA = a*" and tab.value("Guess a formula") == "1"
+
+  choose(tab, "Examples", "Binary trees")
+  expect column(tab, 2)[3] == "5" and saved_titles(tab) == ["Mine"]
+  choose(tab, "My notepads", "Mine")
+  expect column(tab, 2)[3] == "1" and tab.value("Guess a formula") == "1"
+}
+
+test "a new notepad is blank, however often it's asked for" {
+  tab = open_with("# Mine\nA = a*")
+  choose(tab, "My notepads", "New notepad")
+  choose(tab, "My notepads", "New notepad")
+  expect saved_titles(tab) == ["My notepad", "Mine"] and column(tab, 2) == []
+}
+
+test "a deleted notepad can be brought back" {
+  tab = open_with("# Mine\nA = a*")
+  choose(tab, "My notepads", "Delete this notepad")
+  expect saved_titles(tab) == [] and tab.value("Definitions").starts_with("# Binary trees")
+  click(tab, "Undo")
+  expect saved_titles(tab) == ["Mine"] and tab.value("Definitions") == "# Mine\nA = a*"
+}
+
+test "a notepad that can't be read doesn't open beside another's preview" {
+  tab = open_with("# Broken\nA = (")
+  choose(tab, "Examples", "Bushes")
+  choose(tab, "My notepads", "Broken")
+  expect tab.count(css(".problem")) == 1 and tab.count(css(".sequence")) == 0
+}
+
+test "two tabs keep each other's work" {
+  one = open_with("# First\nA = a*")
+  other = open_page()
+  write(other, "# First\nA = b*")
+  one.type("Guess a formula", "1")
+  wait(1s)
+  expect one.value("Definitions") == "# First\nA = b*" and other.value("Guess a formula") == "1"
+
+  choose(other, "My notepads", "New notepad")
+  write(other, "# Second")
+  write(one, "# First again")
+  expect saved_titles(one) == ["First again", "Second"] and other.value("Definitions") == "# Second"
+}
+
+test "the page still works when storage is full, and says that it couldn't save" {
+  tab = open_blank_tab()
+  tab.store(:local, "notepads", "not JSON")
+  tab.set_storage_full(true)
+  tab.visit("/")
+  write(tab, "A = [2]*")
+  expect column(tab, 2)[..3] == ["1", "0", "1"] and tab.is_visible("Couldn’t be saved")
+}
