@@ -1,10 +1,14 @@
+import site
 import extra/panes { Pane, Panes }
 import widgets/toasts
 import ./state/screen
 import ./state/selection
 import ./views/editor { Editor }
-import ./views/menus { ExampleMenu, NotepadMenu }
+import ./views/menus { ExampleMenu, NotepadMenu, ShareButton }
 import ./views/results { Results }
+
+// The built page works in any folder of any site.
+const config = site.Config { base: "./" }
 
 const layout = [
   Pane { label: "Notepad", size: 410, least: 260 },
@@ -23,6 +27,7 @@ view Page() {
         <circle cx="12" cy="23" r="2"/>
       </svg>
       <h1>"Counting Structures " <span>"Notepad"</span></h1>
+      <ShareButton/>
       <NotepadMenu/>
       <ExampleMenu/>
     </header>

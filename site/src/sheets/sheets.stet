@@ -1,4 +1,5 @@
 // A notepad, as it's saved.
+import codec
 import json { Json }
 import unicode
 
@@ -14,6 +15,18 @@ pub fn Sheet.title(self) -> Text {
   }
 
   "Untitled"
+}
+
+// The sheet in letters that are safe in a link.
+pub fn Sheet.pack(self) -> Text { codec.base64_url(json.encode(self)) }
+
+pub fn Sheet.unpack(packed: Str) -> Sheet? {
+  bytes = try codec.from_base64(packed)
+  json.try_decode<Sheet>(try bytes.utf8())
+}
+
+test "a packed sheet unpacks unchanged" (sheet: Sheet) {
+  expect Sheet.unpack(sheet.pack()) == sheet
 }
 
 expect Sheet { text: "\n #\n # Fák \nA = a" }.title() == "Fák"

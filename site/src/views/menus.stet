@@ -3,6 +3,7 @@ import icons { Icon }
 import widgets/menus { Menu, MenuItem, RadioItem }
 import ../sheets/examples { Topic }
 import ../state/notebook
+import ../state/sharing
 
 pub view ExampleMenu() {
   <Menu class="primary">
@@ -42,4 +43,11 @@ pub view NotepadMenu() {
       </RadioItem>
     }
   </Menu>
+}
+
+pub view ShareButton() {
+  <button class="ghost" aria-label="Copy a link" on.click={sharing.copy_link()}>
+    <Icon name={icons.link}/>
+    <span class="wide-only">"Copy a link"</span>
+  </button>
 }
