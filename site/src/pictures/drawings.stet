@@ -1,25 +1,35 @@
 // Turns a figure into marks at places, which a view can draw one by one.
 import ../notation/compiler { Grammar }
 import ./figures { Figure }
-import ./glyphs { Glyph, empty_glyph, glyph_for }
+import ./glyphs { Glyph, climb_of, empty_glyph, glyph_for, slope_glyph, stride }
 import ./layout { Item }
 
 pub table Style | title: Str {
   object        | "Objects"
+  path          | "Paths"
   steps         | "How they’re built"
 }
 
 // `x` and `y` are the glyph's middle, and `above` is where its parent is.
 pub data Mark { key part: Size, clause: Size, glyph: Glyph, x: F64, y: F64, above: (F64, F64)? }
 
-pub data Drawing { width: F64, height: F64, marks: List<Mark> }
+// A path has a `ground`, which is the level that it starts from.
+pub data Drawing { width: F64, height: F64, marks: List<Mark>, ground: F64? = none }
 
 // A part that's drawn. Its parent is a position among the others that are.
 type Shown { part: Size, glyph: Glyph, parent: Size?, level: Size }
 
 const margin = 4.0
 
+// Words can be paths if every letter is a step, and some go up and some go down.
+pub fn styles_for(grammar: Grammar) -> List<Style> {
+  climbs = grammar.pieces.keys().map(piece => climb_of(piece))
+  has_paths = not climbs.has(none) and climbs.has(1) and climbs.has(-1)
+  Style.all.filter(style => style != :path or has_paths)
+}
+
 pub fn draw(grammar: Grammar, figure: Figure, style: Style) -> Drawing {
+  if style == :path and draw_path(figure) is some(drawing) { return drawing }
   shown = choose_parts(grammar, figure, style)
   is_flat = not grammar.pieces.any((piece, _) => piece is :node(_))
   lowest = shown.map(it => it.level).max() else 0
@@ -33,7 +43,7 @@ pub fn draw(grammar: Grammar, figure: Figure, style: Style) -> Drawing {
   })
 
   (gap, rise) = match style {
-    :object => (if is_flat { 0.0 } else { 7.0 }, 23.0)
+    :object | :path => (if is_flat { 0.0 } else { 7.0 }, 23.0)
     :steps => (5.0, 30.0)
   }
 
@@ -52,6 +62,23 @@ pub fn draw(grammar: Grammar, figure: Figure, style: Style) -> Drawing {
   }
 
   framed(marks)
+}
+
+// Returns none for the empty word, and for anything that isn't a path.
+fn draw_path(figure: Figure) -> Drawing? {
+  var marks = List<Mark>(), height = 0
+  for i, part in figure.parts {
+    :piece(piece) = part.kind else continue
+    climb = try climb_of(piece)
+    (x, y) = ((F64(marks.size) + 0.5) * stride, -(F64(height) + F64(climb) / 2.0) * stride)
+    marks.push(Mark { part: i, clause: part.clause, glyph: slope_glyph(climb), x, y, above: none })
+    height += climb
+  }
+
+  if marks.is_empty() { return none }
+  drawing = framed(marks)
+  first = drawing.marks[0]
+  Drawing { ..drawing, ground: first.y + F64(first.glyph.climb) * stride / 2.0 }
 }
 
 fn choose_parts(grammar: Grammar, figure: Figure, style: Style) -> List<Shown> {

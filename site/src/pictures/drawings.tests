@@ -37,3 +37,13 @@ test "nodes are labeled just enough to tell them apart" {
 test "the empty object is still drawn" {
   expect drawn(`W = "a"*`, 0, 0).map(mark => mark.glyph.text) == ["ε"]
 }
+
+test "a path climbs and falls from the ground, letter by letter" {
+  text = `P = "UUFDDD"`
+  drawing = draw(exhibit_of(text).0, figures_of(text, 6)[0], :path)
+  ground = drawing.ground else panic("a path has one")
+  expect drawing.marks.map(mark => (mark.glyph.climb, (ground - mark.y) / stride))
+    == [(1, 0.5), (1, 1.5), (0, 2.0), (-1, 1.5), (-1, 0.5), (-1, -0.5)]
+}
+
+expect styles_for(exhibit_of(`P = "U" "D" "x"`).0) == [:object, :steps]

@@ -5,7 +5,7 @@ import ../notation/syntax { Color, Piece }
 import ./figures { Part, spell }
 
 // A node of size 0 is a `bud`, and the use of a clause or a repetition is a `step`.
-pub type Form = node | bud | joint | gap | letter | tile | step | empty
+pub type Form = node | bud | joint | gap | letter | tile | step | slope | empty
 
 pub data Glyph {
   form: Form,
@@ -13,10 +13,13 @@ pub data Glyph {
   height: F64,
   text: Text = "",
   color: Color? = none,
+  // How many cells a tile covers, and how far a slope climbs.
   cells: Size = 0,
+  climb: Int = 0,
 }
 
 pub const cell = 20.0
+pub const stride = 14.0
 pub const empty_glyph = Glyph { form: :empty, width: 16.0, height: cell, text: "ε" }
 
 pub fn glyph_for(grammar: Grammar, part: Part) -> Glyph {
@@ -39,6 +42,18 @@ pub fn glyph_for(grammar: Grammar, part: Part) -> Glyph {
     :repeat(text) => step_glyph(text)
     :empty => empty_glyph
   }
+}
+
+// The letters that can be drawn as the steps of a path.
+pub table climb_of(piece: Piece) -> Int? {
+  :letter("U" | "(" | "/") => 1
+  :letter("D" | ")" | `\`) => -1
+  :letter("F" | "_")       => 0
+  else                     => none
+}
+
+pub fn slope_glyph(climb: Int) -> Glyph {
+  Glyph { form: :slope, width: stride, height: stride, climb }
 }
 
 // A definition's own choices go by its name and their numbers, as in Tree₂.

@@ -2,11 +2,25 @@
 import big { Nat }
 import ../pictures/drawings { Style }
 import ../pictures/handfuls { Choice }
+import ./notebook
 import ./preview
 
 const from_the_start: Choice = :run(Nat.zero())
 
-pub var style = Style.object
+var wanted_style: Style? = none
+
+pub live styles: List<Style> = if preview.shown is some(shown) {
+  drawings.styles_for(shown.grammar)
+} else {
+  []
+}
+
+// Until someone chooses, words of U and D are drawn as paths.
+pub live style: Style = match @wanted_style {
+  some(wanted) if @styles.has(wanted) => wanted
+  _ if @styles.has(:path) and preview.shown?.grammar.pieces.has(:letter("U")) == true => :path
+  else => :object
+}
 
 // Where someone has browsed to only means something for the counts that it was chosen among.
 data Place { size: Size, total: Nat, choice: Choice }
@@ -35,7 +49,13 @@ pub live choice: Choice = match @place {
   else => from_the_start
 }
 
-pub fn draw_as(chosen: Style) { @style = chosen }
+task start_afresh {
+  restart on notebook.openings
+
+  (@wanted_style, @place) = (none, none)
+}
+
+pub fn draw_as(chosen: Style) { @wanted_style = chosen }
 
 // Someone who's looking at random ones goes on doing so at the new size.
 pub fn show_size(chosen: Size) {

@@ -1,6 +1,5 @@
 // Every construction of each small size.
 import ../notation/compiler { Grammar }
-import ../pictures/drawings { Style }
 import ../pictures/exhibits { Exhibit, Gallery }
 import ../pictures/twins
 import ../state/browsing
@@ -11,7 +10,7 @@ pub view Galleries(grammar: Grammar, exhibit: Exhibit) {
   <div class="toolbar">
     <h2>"All the small ones"</h2>
     <div class="segmented" role="group" aria-label="What to draw">
-      for choice in Style.all {
+      for choice in browsing.styles {
         <button
           class="small"
           aria-pressed={choice == browsing.style}

@@ -1,5 +1,5 @@
 import test_tabs { css }
-import ../steps { click, column, open_page, open_with, pictures }
+import ../steps { click, column, open_page, open_with, pictures, write }
 
 with test_tabs
 
@@ -35,4 +35,14 @@ test "the steps behind each object can be shown" {
   tab = open_page()
   click(tab, "How they’re built")
   expect tab.texts(css("#size-1 .is-step text")) == ["Tree₂", "Tree₁", "Tree₁"]
+}
+
+test "words of U and D are paths, which go back to being words when a letter isn't a step" {
+  tab = open_with(`P = empty | "U" P "D" P`)
+  expect tab.attribute(css("#size-2 g:first-of-type path"), "d") == "M-7 7 7 -7"
+  click(tab, "Objects")
+  expect tab.texts(css("#size-2 text")) == ["U", "D"]
+  click(tab, "Paths")
+  write(tab, `P = empty | "U" P "x" P`)
+  expect tab.texts(css("#size-2 text")) == ["U", "x"] and not tab.is_visible("Paths")
 }

@@ -23,15 +23,19 @@ text { fill: var(--paper); font: 600 11px var(--font-code); text-anchor: middle;
 .is-tile circle { fill: #3a322666 }
 .paint-black ~ circle { fill: #fff8 }
 
+.is-slope path { fill: none; stroke: var(--clause); stroke-width: 2.5; stroke-linecap: round }
+.is-slope .body, .mark.is-slope .halo { fill: transparent; stroke-width: 0; rx: 0 }
+line.ground { stroke-dasharray: 2 3; stroke-width: 1; opacity: 0.4 }
+
 .mark { cursor: pointer }
 .halo { fill: var(--card); stroke: transparent; stroke-width: 7; rx: 9px }
 .is-letter .halo, .is-empty .halo { stroke-width: 0; rx: 0 }
 .is-gap .halo { fill: transparent }
 .is-tile .halo { stroke-width: 0; rx: 3px }
-.mark:hover .halo, .mark.lit .halo { fill: var(--highlighter); stroke: var(--highlighter) }
+.picture .mark:hover .halo, .picture .mark.lit .halo { fill: var(--highlighter); stroke: var(--highlighter) }
 .is-tile.lit .halo { stroke-width: 7 }
 .is-tile:hover .body { filter: brightness(1.08) }
-.clicked:not(.is-letter, .is-empty) .body { stroke: var(--ink); stroke-width: 2 }
+.clicked:not(.is-letter, .is-empty, .is-slope) .body { stroke: var(--ink); stroke-width: 2 }
 .clicked.is-letter text { text-decoration: underline }
 .has-pick line { opacity: 0.35 }
 .has-pick .mark:not(.lit) > :not(.halo) { opacity: 0.35 }

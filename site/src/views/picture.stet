@@ -45,6 +45,9 @@ pub view Picture(grammar: Grammar, construction: Construction, style: Style) {
     on.keydown.right.prevent={move_pick(1)}
     on.keydown.left.prevent={move_pick(-1)}
   >
+    if @drawing.ground is some(y) {
+      <line class="ground" x1="0" y1={y} x2={@drawing.width} y2={y}/>
+    }
     for mark in @drawing.marks {
       if mark.above is some((x, y)) {
         <line class="to-{mark.glyph.form.name}" x1={x} y1={y} x2={mark.x} y2={mark.y}/>
@@ -80,5 +83,8 @@ view Symbol(glyph: Glyph) {
 
   // A tile has a dot on each cell that it covers.
   for i in 0..glyph.cells { <circle cx={@left + (F64(i) + 0.5) * cell} r="1.5"/> }
+  if glyph.form == :slope {
+    <path d="M{@left} {-@left * F64(glyph.climb)} {-@left} {@left * F64(glyph.climb)}"/>
+  }
   if not glyph.text.is_empty() { <text>{glyph.text}</text> }
 }
