@@ -8,6 +8,7 @@ import ../state/preview
 import ../state/screen
 import ../state/selection
 import ./clauses { ClauseList }
+import ./crib { Crib }
 
 live marked: List<Span> = match (preview.problem, selection.clause, preview.shown?.finding) {
   (some(problem), _, _) => [problem.span]
@@ -55,5 +56,6 @@ pub view Editor() {
     if preview.shown is some(shown) and shown.finding is not :rejected(_) {
       <ClauseList shown={shown}/>
     }
+    <Crib/>
   </section>
 }

@@ -1,0 +1,54 @@
+// The whole notation, in two short lists.
+import ../state/screen
+
+data Entry { codes: List<Text>, key meaning: Text }
+
+fn entry(codes: List<Text>, meaning: Str) -> Entry { Entry { codes, meaning } }
+
+const notation = [
+  entry(["A | B"], "a choice: an A or a B"),
+  entry(["A B"], "a pair: an A, then a B"),
+  entry(["A*", "A+"], "a sequence of As; of at least one"),
+  entry(["A?", "A^3"], "one A or none; exactly three"),
+  entry([`"ab"`], "letters, each of size 1"),
+  entry(["[2]", "[2 red]"], "a tile, whose size is its length"),
+  entry(["leaf", "node(A, B)"], "a node of size 1, and its children"),
+  entry(["(A, B)"], "a pair, joined as a tree"),
+  entry(["empty"], "nothing, of size 0"),
+  entry(["size leaf = 0"], "another size for a node or a letter"),
+]
+
+const formulas = [
+  entry(["2n", "n^2", "n!"], "with + − * / and brackets, all exact"),
+  entry(["C(n, 2)"], "n choose 2"),
+  entry(["F(n)"], "Fibonacci: F(0) = 0 and F(1) = 1"),
+  entry(["a(n-1)"], "the true count at a smaller size"),
+  entry(["sum(k = 0..n, k)"], "a sum, with both ends included"),
+  entry(["floor(n/2)"], "rounded down, or up with ceil"),
+  entry(["n mod 3"], "the remainder"),
+  entry(["… for n >= 1"], "leaves out the first sizes"),
+]
+
+pub view Crib() {
+  // On a phone the notepad is above the pictures, which an open list would push out of sight.
+  <details open={not screen.is_narrow}>
+    <summary>"Writing a definition"</summary>
+    <p>"Give each kind of object a capitalized name. It may use its own name, or another’s."</p>
+    <Entries entries={notation}/>
+  </details>
+  <details>
+    <summary>"Writing a guess"</summary>
+    <Entries entries={formulas}/>
+  </details>
+}
+
+view Entries(entries: [Entry]) {
+  <dl>
+    for it in entries {
+      <dt>
+        for code in it.codes { <code>{code}</code> }
+      </dt>
+      <dd>{it.meaning}</dd>
+    }
+  </dl>
+}
