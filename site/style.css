@@ -6,8 +6,8 @@
 :root {
   --font-heading: "Iowan Old Style", "Palatino Linotype", Palatino, Charter, Georgia, serif;
   --font-code: ui-monospace, "SF Mono", Menlo, Consolas, "DejaVu Sans Mono", monospace;
-  --paper: light-dark(#fffdf7, #1b1c20);
-  --rule: light-dark(#e9edf3, #24272e);
+  --paper: light-dark(#fffdf7, #141311);
+  --rule: light-dark(#e9edf3, #1e1c19);
   --ink: light-dark(#2b3040, #d9dce6);
   --highlighter: light-dark(#ffe469, #6b5a10);
 }
@@ -41,3 +41,6 @@ code { font-family: var(--font-code); font-variant-ligatures: none }
   background: var(--card);
   box-shadow: 0 1px 2px #0000000d;
 }
+
+/* Trees hang from the top of their cards, and paths stand on the bottom. */
+.cards > li:has(.ground) { align-content: end }

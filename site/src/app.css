@@ -17,6 +17,7 @@ h1 span { font-weight: 400; font-style: italic; color: var(--muted-foreground) }
 
 @media (max-width: 760px) {
   .app { height: auto }
-  h1 { font-size: 1rem }
+  .top { gap: 0.25rem }
+  h1 { margin-left: 0.25rem; font-size: 1rem; line-height: 1; white-space: normal }
   h1 span { display: none }
 }

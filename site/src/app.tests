@@ -1,4 +1,4 @@
-import test_tabs { css, role }
+import test_tabs { css, role, wait }
 import ./steps { click, column, marked, open_page, open_with, write }
 
 with test_tabs
@@ -45,4 +45,17 @@ test "the table says so when it stops early" {
   tab = open_with("A = (a (B^30)^4)*\nB = empty | empty")
   expect tab.is_visible("Counting stops at size 8, since the next size needs over 300 digits.")
   expect column(tab, 2)[1] == "1329227995784915872903807060280344576"
+}
+
+test "on a phone, the pictures and the counts take turns, and nothing is too wide" {
+  set_time_limit(120s)
+  tab = open_with("Strip = ([1] | [9])*")
+  tab.resize(360, 740)
+  wait(1s)
+  expect tab.is_visible("All the small ones") and not tab.is_visible("Guess a formula")
+  click(tab, "Counts and guess")
+  expect tab.is_visible("Guess a formula") and not tab.is_visible("All the small ones")
+  expect not tab.overflows_horizontally(css("html"))
+  click(tab, "See size 10")
+  expect tab.is_visible("All 3 of size 10.") and not tab.overflows_horizontally(css("html"))
 }

@@ -20,10 +20,10 @@ pub fn Fraction.equals(self, count: Nat) -> Bool {
 
 pub fn Fraction.bits(self) -> Int { max(@top.magnitude.bit_length(), @bottom.bit_length()) }
 
-pub fn Fraction.negated(take self) -> Fraction { Fraction { ..self, top: @top.neg() } }
+pub fn Fraction.negated(self) -> Fraction { Fraction { top: @top.neg(), bottom: @bottom } }
 
 pub fn Fraction.plus(self, other: Fraction) -> Fraction {
-  top = @top.mul(other.bottom.to_integer()).add(other.top.mul(@bottom.to_integer()))
+  top = scaled(@top, other.bottom).add(scaled(other.top, @bottom))
   reduced(top, @bottom.mul(other.bottom))
 }
 
@@ -44,6 +44,10 @@ pub fn Fraction.power(self, exponent: Size) -> Fraction {
 pub fn Fraction.floor(self) -> Fraction {
   division = @top.div_rem_floor(@bottom.to_integer()) else panic("the bottom is never zero")
   Fraction.whole(division.quotient)
+}
+
+fn scaled(number: Integer, factor: Nat) -> Integer {
+  Integer.from_sign_and_magnitude(number.negative, number.magnitude.mul(factor))
 }
 
 fn reduced(take top: Integer, take bottom: Nat) -> Fraction {

@@ -7,6 +7,13 @@ import ./preview
 
 const from_the_start: Choice = :run(Nat.zero())
 
+// A narrow preview shows one of these at a time.
+pub table Side | title: Str {
+  pictures     | "Pictures"
+  counts       | "Counts and guess"
+}
+
+pub var side = Side.pictures
 var wanted_style: Style? = none
 
 pub live styles: List<Style> = if preview.shown is some(shown) {
@@ -69,10 +76,15 @@ pub fn has_gallery(wanted: Size) -> Bool {
   exhibit.galleries.get(wanted) is some(gallery) and not gallery.constructions.is_empty()
 }
 
-pub fn scroll_to(wanted: Size) {
-  if has_gallery(wanted) { return Window.scroll_to("size-{wanted}") }
-  show_size(wanted)
-  Window.scroll_to("bigger")
+pub fn show_side(chosen: Side) { @side = chosen }
+
+pub action scroll_to(wanted: Size) {
+  restart if running
+
+  @side = :pictures
+  if not has_gallery(wanted) { show_size(wanted) }
+  await next_draw()
+  Window.scroll_to(if has_gallery(wanted) { "size-{wanted}" } else { "bigger" })
 }
 
 pub fn shuffle() { show(:lucky(u64(Random.below(1 << 40)))) }

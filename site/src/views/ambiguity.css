@@ -8,8 +8,7 @@
   background: var(--warning-soft);
 }
 
-header { display: flex; flex-wrap: wrap; align-items: center; gap: 0.5rem; margin-bottom: 0.75rem }
-h2 { margin: 0; font-size: 1.15rem }
+h2 { display: flex; flex-wrap: wrap; align-items: center; gap: 0.25rem 0.5rem; margin: 0 0 0.75rem; font-size: 1.15rem }
 .object { max-width: 100%; padding: 0.1rem 0.25rem; border: 1px solid var(--border); border-radius: 6px; background: var(--card) }
 .cards > li { flex: 1 1 auto; padding: 0.6rem }
 small { margin-bottom: 0.3rem; color: var(--muted-foreground) }

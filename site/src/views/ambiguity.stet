@@ -21,13 +21,13 @@ pub view Ambiguity(name: Str, grammar: Grammar, search: Search) {
 
 view BothWays(name: Str, grammar: Grammar, twins: Twins) {
   <article class="twins">
-    <header>
-      <h2>"{name} is ambiguous: it builds"</h2>
-      <div class="object">
+    <h2>
+      <span>"{name} is ambiguous: it builds"</span>
+      <span class="object">
         <Picture grammar={grammar} construction={twins.one} style={:object}/>
-      </div>
-      <h2>"in more than one way"</h2>
-    </header>
+      </span>
+      <span>"in more than one way"</span>
+    </h2>
     <ol class="cards">
       <li>
         <small>"One way"</small>

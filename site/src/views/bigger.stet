@@ -3,7 +3,7 @@ import big { Nat }
 import icons { Icon }
 import ../notation/compiler { Grammar, root }
 import ../pictures/exhibits { Exhibit }
-import ../pictures/handfuls { Choice }
+import ../pictures/handfuls { Choice, Numbered }
 import ../state/browsing
 import ./numerals { grouped }
 import ./picture { Picture }
@@ -11,11 +11,6 @@ import ./picture { Picture }
 pub view Bigger(grammar: Grammar, exhibit: Exhibit, size: Size) {
   live total = exhibit.counts.at(root, size)
   live handful = handfuls.handful(exhibit, size, browsing.choice)
-  live extent = match (browsing.choice, @handful.first(), @handful.last()) {
-    _ if handfuls.is_all(@total) => "Size {size} has just {grouped(@total)}."
-    (:run(_), some(first), some(last)) => "Numbers {grouped(first.number)} to {grouped(last.number)} of the {grouped(@total)} of size {size}."
-    else => "{@handful.size} picked at random from the {grouped(@total)} of size {size}."
-  }
 
   <section class="bigger" id="bigger">
     <h2>"Bigger ones"</h2>
@@ -34,7 +29,9 @@ pub view Bigger(grammar: Grammar, exhibit: Exhibit, size: Size) {
       </label>
       if not handfuls.is_all(@total) { <Pager total={@total}/> }
     </div>
-    <p class="extent" role="status">{@extent}</p>
+    <p class="extent" role="status">
+      "{extent(@handful, browsing.choice, @total)} of size {size}."
+    </p>
     <ol class="cards">
       for i, it in @handful key i {
         <li>
@@ -64,4 +61,17 @@ view Turn(label: Str, to: Choice?) {
   <button class="small" disabled={to is none} on.click={browsing.show(to else return)}>
     {label}
   </button>
+}
+
+fn extent(handful: [Numbered], choice: Choice, total: Nat) -> Text {
+  if handfuls.is_all(total) {
+    return if handful.size == 1 { "The only one" } else { "All {handful.size}" }
+  }
+
+  if choice is :run(_) and handful is [first, ..] {
+    last = handful[handful.size - 1]
+    return "Numbers {grouped(first.number)} to {grouped(last.number)} of the {grouped(total)}"
+  }
+
+  "{handful.size} picked at random from the {grouped(total)}"
 }

@@ -3,19 +3,19 @@ import ../steps { click, open_page, open_with, pictures, write }
 
 with test_tabs
 
-fn extent(tab: BrowserTab) -> Text { tab.texts(css(".extent")).join("") }
+fn caption(tab: BrowserTab) -> Text { tab.texts(css(".extent")).join("") }
 
 test "paging through a size meets each of its objects once" {
   set_time_limit(120s)
   tab = open_with(`Word = ("a" | "b")*`)
-  expect extent(tab) == "Numbers 1 to 12 of the 128 of size 7." and tab.is_disabled("Previous")
+  expect caption(tab) == "Numbers 1 to 12 of the 128 of size 7." and tab.is_disabled("Previous")
   var seen = pictures(tab, "#bigger")
   while tab.is_enabled("Next") {
     tab.click("Next")
     seen += pictures(tab, "#bigger")
   }
 
-  expect extent(tab) == "Numbers 121 to 128 of the 128 of size 7."
+  expect caption(tab) == "Numbers 121 to 128 of the 128 of size 7."
   expect seen.size == 128 and Set.of(seen).size == 128 and seen.all(word => word.size == 7)
   tab.click("Previous")
   expect tab.texts(css("#bigger li:first-child small")) == ["No. 109"]
@@ -29,15 +29,15 @@ test "a size in the table leads to its pictures, which can be picked at random" 
   click(tab, "See size 20")
   expect tab.bounding_box(css("#bigger")).y < 300.0
   click(tab, "At random")
-  expect extent(tab) == "12 picked at random from the 6 564 120 420 of size 20."
+  expect caption(tab) == "12 picked at random from the 6 564 120 420 of size 20."
   expect tab.count(css("#bigger .is-node")) == 12 * 20
   before = pictures(tab, "#bigger")
   click(tab, "At random")
   expect pictures(tab, "#bigger") != before
   tab.type("Size to browse", "1")
-  expect extent(tab) == "12 picked at random from the 429 of size 7."
+  expect caption(tab) == "12 picked at random from the 429 of size 7."
   click(tab, "In order")
-  expect extent(tab) == "Numbers 1 to 12 of the 429 of size 7."
+  expect caption(tab) == "Numbers 1 to 12 of the 429 of size 7."
 }
 
 test "browsing starts over when an edit or a lower limit takes its place away" {
@@ -45,9 +45,9 @@ test "browsing starts over when an edit or a lower limit takes its place away" {
   click(tab, "See size 12")
   click(tab, "Next")
   write(tab, `Word = "a"*`)
-  expect extent(tab) == "Size 12 has just 1." and pictures(tab, "#bigger") == ["a".repeat(12)]
+  expect caption(tab) == "The only one of size 12." and pictures(tab, "#bigger") == ["a".repeat(12)]
   click(tab, "Count up to size 10")
-  expect extent(tab) == "Size 9 has just 1."
+  expect caption(tab) == "The only one of size 9."
   write(tab, `Word = "a"`)
   expect tab.count(css("#bigger")) == 0
 }

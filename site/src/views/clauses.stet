@@ -13,7 +13,7 @@ pub view ClauseList(shown: Preview) {
     List<Size>.filled_by(@clauses.size, i => i).sorted_by(i => @clauses[i].span.start)
 
   <section class="clauses" inert={preview.reading is :faulty(_)}>
-    <h2>"Clauses, by color"</h2>
+    <h2>"Clauses"</h2>
     <ul>
       for index in @as_written {
         clause = @clauses.get(index) else continue

@@ -13,15 +13,8 @@ pub data Row { size: Size, count: Text, guess: Text = "", is_match: Bool? = none
 pub Row is fields.Fields
 
 pub view CountTable(name: Str, counts: [Nat], asked: Size, comparison: Comparison?) {
-  live columns = [
-    data_table.column("size", "n", sortable: false, width: 48, numeric: true),
-    data_table.column("count", "Count", sortable: false, numeric: true),
-    data_table.column("guess", "Guess", sortable: false, numeric: true),
-  ]
-
   live rows = List.filled_by(counts.size, size => row_for(size, counts[size], comparison))
-  live shown_columns = @columns.filter(column => column.field != "guess" or comparison is not none)
-  live table = data_table.table(@rows, row => "{row.size}", @shown_columns, is_paged: false)
+  live table = data_table.table(@rows, row => "{row.size}", columns(comparison), is_paged: false)
 
   <div class="reach">
     <span id="reach-label">"Count up to size"</span>
@@ -50,7 +43,7 @@ pub view CountTable(name: Str, counts: [Nat], asked: Size, comparison: Compariso
         ("count", _) => "{row.count}"
         (_, some(true)) => <span class="success" role="img" aria-label="The same">"✓"</span>
         (_, some(false)) => <span class="danger">{row.guess}</span>
-        (_, none) => <span class="muted">"not checked"</span>
+        (_, none) => <span class="muted">"skipped"</span>
       }
     }
   </data_table.Table>
@@ -65,6 +58,19 @@ view SizeLink(size: Size) {
   } else {
     <span class="muted">"{size}"</span>
   }
+}
+
+fn columns(comparison: Comparison?) -> List<data_table.Column> {
+  always = [
+    data_table.column("size", "n", sortable: false, width: 48, numeric: true),
+    data_table.column("count", "Count", sortable: false, numeric: true),
+  ]
+
+  found = comparison else return always
+
+  // A column of ticks leaves more room for the counts.
+  width: data_table.Width? = if found.verdict is :breaks(_, _) { none } else { 68 }
+  always + [data_table.column("guess", "Guess", sortable: false, width: width, numeric: true)]
 }
 
 fn row_for(size: Size, count: Nat, comparison: Comparison?) -> Row {

@@ -35,7 +35,7 @@ test "a guess that's only wrong at the start can be told to skip it" {
     == "Differs at size 0, where it gives 1/2 and the count is 1. "
       + "To check only the later sizes, add for n >= 1."
   expect guess(tab, "2^(n-1) for n >= 1") == "Agrees up to size 30, starting from size 1. {caveat}"
-  expect column(tab, 3)[..2] == ["not checked", "✓"]
+  expect column(tab, 3)[..2] == ["skipped", "✓"]
 }
 
 test "a guess that's unfinished, undefined or about no size never agrees" {
@@ -57,4 +57,12 @@ test "each definition keeps its own guess, which is checked again after an edit"
   click(tab, role(:tab, "S"))
   write(tab, "S = T*\nT = [1] | [2] | [3]")
   expect verdict(tab).starts_with("Differs at size 3, where it gives 3 and the count is 4.")
+}
+
+test "no digit of a wrong guess is cut off" {
+  tab = open_page()
+  tab.resize(1200, 700)
+  _ = guess(tab, "9^n")
+  (aside, cells) = (tab.bounding_box(css("aside")), tab.bounding_box(css(".count-table table")))
+  expect cells.x + cells.width <= aside.x + aside.width - 8.0
 }

@@ -1,8 +1,26 @@
-.results { container: results / inline-size; display: flex; flex-direction: column; height: 100% }
+.results { container: results / inline-size; position: relative; display: flex; flex-direction: column; height: 100% }
 .sheet { display: flex; flex: 1; flex-direction: column; min-height: 0; transition: opacity 0.2s }
-.stale { opacity: 0.4 }
 
-.stale-note { margin: 0; padding: 0.4rem 1.25rem; background: var(--warning-soft); font-size: 0.875rem }
+/* The delay keeps the preview from flickering at every key. */
+.stale { opacity: 0.4; transition-delay: 0.5s }
+.sides { display: none }
+
+/* This floats, so that the pictures don't jump while a line is half typed. */
+.stale-note {
+  position: absolute;
+  top: 5rem;
+  left: 50%;
+  z-index: 1;
+  width: max-content;
+  max-width: 90%;
+  margin: 0;
+  padding: 0.5rem 1rem;
+  translate: -50%;
+  border: 1px solid var(--warning-mark);
+  border-radius: 6px;
+  background: var(--warning-soft);
+}
+
 .blank { margin: auto; padding: 3rem 2rem; color: var(--muted-foreground); text-align: center }
 
 header {
@@ -20,7 +38,7 @@ header :global([role="tablist"]) { max-width: 100%; margin: 0 }
 .findings {
   display: grid;
   flex: 1;
-  grid-template: minmax(0, 1fr) / minmax(0, 1fr) clamp(18rem, 32%, 30rem);
+  grid-template: minmax(0, 1fr) / minmax(0, 1fr) clamp(20rem, 32%, 30rem);
   gap: 0;
   min-height: 0;
   margin: 0;
@@ -28,6 +46,7 @@ header :global([role="tablist"]) { max-width: 100%; margin: 0 }
 }
 
 .paper {
+  grid-area: 1 / 1;
   padding: 1rem 1.25rem 3rem;
   overflow-y: auto;
   background:
@@ -39,6 +58,7 @@ header :global([role="tablist"]) { max-width: 100%; margin: 0 }
 .paper:only-child { grid-column: 1 / -1 }
 
 aside {
+  grid-area: 1 / 2;
   display: flex;
   flex-direction: column;
   gap: 0.75rem;
@@ -47,14 +67,16 @@ aside {
   border-left: 1px solid var(--border);
 }
 
-@container results (max-width: 640px) {
-  .findings { display: block; overflow-y: auto }
-  .paper { overflow: visible }
-  aside { border-top: 1px solid var(--border); border-left: 0 }
+@container results (max-width: 700px) {
+  .findings { grid-template-columns: minmax(0, 1fr) }
+  aside { grid-area: 1 / 1; border-left: 0 }
+  .shows-pictures aside, .shows-counts aside + .paper { display: none }
+  .sides { display: flex; flex: 1 0 100%; margin-top: 0.25rem }
+  .sides button { flex: 1 }
   .sequence { font-size: 1.1rem }
 }
 
 @media (max-width: 760px) {
-  .results { height: auto; border-top: 1px solid var(--border) }
-  .findings { overflow: visible }
+  .results { height: auto; min-height: 70dvh; border-top: 1px solid var(--border) }
+  .paper { padding-inline: 1rem }
 }
