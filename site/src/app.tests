@@ -59,3 +59,9 @@ test "on a phone, the pictures and the counts take turns, and nothing is too wid
   click(tab, "See size 10")
   expect tab.is_visible("All 3 of size 10.") and not tab.overflows_horizontally(css("html"))
 }
+
+test "the page survives being used at random" {
+  set_time_limit(300s)
+  tab = open_page()
+  tab.run_random_steps(80)
+}

@@ -33,6 +33,7 @@ pub fn nth(counts: Counts, id: RuleId, size: Size, number: Nat) -> Construction 
   claim builds(counts.finite.rules, id, result) and size_of(result) == size
   claim number_of(counts.finite, id, result) == number.value()
   claim terminates
+  claim never panics except ["deep recursion"]
   decreases (size, counts.finite.places[id])
 
   match counts.finite.rules[id] {

@@ -61,9 +61,11 @@ fn product(a: [Int], b: [Int]) -> List<Int> {
 }
 
 fn star(item: [Int]) -> List<Int> {
-  one = single(0, item.size)
-  var all = copy one
-  for _ in 0..item.size { all = sum(one, product(item, all)) }
+  var all = single(0, item.size)
+  for n in 1..item.size {
+    for first in 1..=n { all[n] = min(all[n] + item[first] * all[n - first], flood) }
+  }
+
   if item[0] > 0 { all.map(count => min(count * flood, flood)) } else { all }
 }
 
