@@ -69,7 +69,7 @@ fn Calculator.combine(edit self, operator: Operator, x: Fraction, y: Fraction) -
     :subtract => x.plus(y.negated())
     :multiply => x.times(y)
     :divide => x.times(inverse(y))
-    :modulo => x.plus(x.times(inverse(y)).floor().times(y).negated())
+    :modulo => x.plus(@checked(x.times(inverse(y))).floor().times(y).negated())
     :power => power(x, small(y))
     :binomial => @binomial(small(x), small(y))
   }
@@ -114,7 +114,8 @@ fn Calculator.binomial(edit self, n: Int, k: Int) -> Fraction {
 // Charges for a result. Putting a fraction in its lowest terms is what costs the most.
 fn Calculator.checked(edit self, take x: Fraction) -> Fraction {
   if x.bits() > max_bits { fail Trouble.too_large }
-  @work_left -= 1 + x.bits() / 256 + x.bottom.bit_length() / 2
+  length = x.bits() / 256
+  @work_left -= 1 + length * length / 4 + x.bottom.bit_length() / 2 * (1 + length / 8)
   if @work_left < 0 { fail Trouble.too_slow }
   x
 }

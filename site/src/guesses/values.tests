@@ -43,4 +43,5 @@ test "a guess that can't be worked out says why, and doesn't hang" {
   expect worked_out("9^9^9^n").ends_with("too_large")
   expect worked_out("(10^9)!").starts_with("too_large")
   expect worked_out("sum(k = 0..10^11, 0)").starts_with("too_slow")
+  expect worked_out("sum(k = 0..999, 3^4000 mod 7^2000)").starts_with("too_slow")
 }
