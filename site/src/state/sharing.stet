@@ -17,7 +17,7 @@ task open_link {
       toasts.show("That link doesn’t hold a notepad. It may have been cut short.", kind: :error)
   }
 
-  router.replace("/")
+  router.replace("#")
 }
 
 pub action copy_link() {

@@ -9,10 +9,13 @@ test "a link opens the same notepad and guess for someone else, who can then edi
   click(tab, "Copy a link")
   link = tab.copied() else panic("it was copied")
 
-  friend = open_tab("/#" + (link.cut('#').1 else ""), browser: "friend")
+  friend = open_tab("/?from=circle#" + (link.cut('#').1 else ""), browser: "friend")
   wait(1s)
   expect column(friend, 2)[..7].join(" ") == "1 1 1 2 3 4 6"
   expect friend.value("Guess a formula") == "a(n-1) + a(n-3)"
+
+  // A test can't serve the page from a folder, so the query stands in for the rest of the address.
+  expect friend.address().starts_with("/?from=circle")
   write(friend, "A = a")
   friend.reload()
   wait(1s)
