@@ -12,8 +12,7 @@
 h1 { margin: 0 auto 0 0; font-size: 1.2rem; white-space: nowrap }
 h1 span { font-weight: 400; font-style: italic; color: var(--muted-foreground) }
 
-.logo { flex: none; width: 1.75rem; fill: var(--primary-text) }
-.logo path { fill: none; stroke: var(--primary-text); stroke-width: 1.5 }
+.logo { flex: none; width: 1.75rem; height: 1.75rem }
 
 @media (max-width: 760px) {
   .app { height: auto }

@@ -18,14 +18,7 @@ const layout = [
 view Page() {
   <div class="app" on.keydown.escape={selection.clear()}>
     <header class="top">
-      <svg class="logo" viewBox="0 0 28 28" aria-hidden="true">
-        <path d="M14 5 7 14l-3 9m3-9 5 9M14 5l8 9"/>
-        <circle cx="14" cy="5" r="3.5"/>
-        <circle cx="7" cy="14" r="3.5"/>
-        <circle cx="22" cy="14" r="2"/>
-        <circle cx="4" cy="23" r="2"/>
-        <circle cx="12" cy="23" r="2"/>
-      </svg>
+      <img class="logo" src="icon.svg" alt=""/>
       <h1>"Counting Structures " <span>"Notepad"</span></h1>
       <ShareButton/>
       <NotepadMenu/>

@@ -58,7 +58,14 @@ pub fn add(sheet: Sheet) {
   load(id, sheet)
 }
 
-pub fn start_new() { add(Sheet { text: blank }) }
+pub action start_new() {
+  restart if running
+
+  add(Sheet { text: blank })
+  await next_draw()
+  Window.focus("notepad")
+  Window.place_caret("notepad", blank)
+}
 
 pub action delete_open() {
   overlap if running

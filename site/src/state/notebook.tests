@@ -34,6 +34,7 @@ test "a new notepad is blank, however often it's asked for" {
   tab = open_with("# Mine\nA = a*")
   choose(tab, "My notepads", "New notepad")
   choose(tab, "My notepads", "New notepad")
+  expect tab.is_focused("Definitions")
   expect saved_titles(tab) == ["My notepad", "Mine"] and column(tab, 2) == []
 }
 
