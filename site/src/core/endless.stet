@@ -49,6 +49,7 @@ pub fn Endless.example(self, rounds: Size) -> Construction {
 
   var inner = copy @seed
   for done in 0..rounds {
+    // Each round gives a deeper construction of the same rule and the same size.
     invariant builds(@rules, @start, inner) and size_of(inner) == size_of(@seed)
     invariant depth(inner) >= done
 

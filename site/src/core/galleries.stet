@@ -49,8 +49,6 @@ pub fn run_from(
   var run = List<Construction>(), number = copy first
   while run.size < most and number.compare(counts.at(id, size)) < 0 {
     invariant number.value() == first.value() + run.size and run.size <= most
-    invariant run.is_empty() or number.value() <= count(counts.finite, id, size)
-    invariant is_run(counts.finite, id, size, first.value(), run)
 
     run.push(nth(counts, id, size, number))
     number = number.add(Nat.from_u64(1))

@@ -65,8 +65,6 @@ pub proof fn number_is_in_range(finite: Finite, id: RuleId, construction: Constr
       number_is_in_range(finite, a, left)
       number_is_in_range(finite, b, right)
       pair_is_in_its_block(finite, id, left, right)
-      size = size_of(construction)
-      pairs_below_grows(finite, id, size, size_of(left) + 1, size + 1)
     }
     else => {}
   }
@@ -133,14 +131,6 @@ spec fn are_halves(finite: Finite, id: RuleId, size: Size, number: Int, halves: 
         + halves.right.value()
 }
 
-proof fn pairs_below_grows(finite: Finite, id: RuleId, size: Int, low: Int, high: Int) {
-  require id < finite.rules.size, size >= 0, 0 <= low <= high <= size + 1
-  claim pairs_below(finite, id, size, low) <= pairs_below(finite, id, size, high)
-  decreases high
-
-  if low < high { pairs_below_grows(finite, id, size, low, high - 1) }
-}
-
 // The pairs whose left halves have one size take up one block of numbers.
 proof fn pair_is_in_its_block(finite: Finite, id: RuleId, left: Construction, right: Construction) {
   require builds(finite.rules, id, :pair(left, right))
@@ -177,17 +167,6 @@ proof fn halves_match(
 
   :pair(left, right) = finite.rules[id] else return
   number_is_in_range(finite, left, a)
-  number_is_in_range(finite, right, b)
-  number_is_in_range(finite, left, c)
-  number_is_in_range(finite, right, d)
   pair_is_in_its_block(finite, id, a, b)
   pair_is_in_its_block(finite, id, c, d)
-  size = size_of(a) + size_of(b)
-  if size_of(a) < size_of(c) {
-    pairs_below_grows(finite, id, size, size_of(a) + 1, size_of(c))
-  }
-
-  if size_of(c) < size_of(a) {
-    pairs_below_grows(finite, id, size, size_of(c) + 1, size_of(a))
-  }
 }

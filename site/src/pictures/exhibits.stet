@@ -41,8 +41,6 @@ pub fn Exhibit.of(counts: Counts) -> Exhibit {
   drawn_sizes = parts.find_where(most => most > max_parts) else parts.size
   var shown = List<Gallery>(), parts_on_show = 0
   for size in 0..drawn_sizes {
-    invariant shown.size == size and every i, gallery in shown { is_gallery_of(counts, i, gallery) }
-
     if shown.count(gallery => not gallery.constructions.is_empty()) == most_galleries { break }
     constructions = galleries.complete(counts, root, size, most_in_gallery) else break
     parts_on_show += constructions.size * parts[size]

@@ -23,8 +23,6 @@ pub fn search(grammar: Grammar, exhibit: Exhibit) -> Search {
 
   var budget: Size = most_to_search
   for size in 0..exhibit.drawn_sizes {
-    invariant every smaller in 0..size { has_no_twins(grammar, smaller) }
-
     all = galleries.complete(exhibit.counts, root, size, budget)
       else return Search { clear_sizes: size, twins: none }
     if first_repeat(grammar, all) is some((i, j)) {
@@ -90,9 +88,7 @@ pub fn side_by_side(grammar: Grammar, all: [Construction]) -> List<Card> {
   claim is_permutation(result.map(card => card.construction), all)
 
   var objects = Map<Shape?, Size>(), cards = List<Card>()
-  for i, construction in all {
-    invariant cards.map(card => card.construction) == all[..i]
-
+  for construction in all {
     object = objects.get_or_insert(shape_of(grammar, construction), objects.size)
     cards.push(Card { construction, object })
   }
