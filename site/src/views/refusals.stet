@@ -17,7 +17,7 @@ pub view Infinite(shown: Preview, refusal: Refusal) {
             <Picture grammar={shown.grammar} construction={example} style={:steps}/>
           </li>
         }
-        <li class="and-so-on">"and so on, for ever, all of size {refusal.size}"</li>
+        <li class="and-so-on">"and so on, forever, all of size {refusal.size}"</li>
       </ol>
     }
   </article>

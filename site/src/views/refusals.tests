@@ -9,6 +9,7 @@ test "an infinite definition is refused with its reason and examples, until it's
   expect tab.has_text(css(".refusal"), `("a"?)* repeats something that can have size 0`)
   expect marked(tab) == `("a"?)*`
   expect pictures(tab, ".refusal") == ["x", "x", "x"]
+  expect tab.is_visible("and so on, forever, all of size 1")
   expect tab.count(css(".refusal li:nth-child(3) .is-step")) == 4
   expect column(tab, 2) == [] and tab.count(css(".sequence, .shelf")) == 0
 
