@@ -14,7 +14,7 @@ small { margin-bottom: 0.4rem; color: var(--muted-foreground) }
 
 .cards > .and-so-on {
   align-content: center;
-  width: 8rem;
+  width: 9.5rem;
   border-style: dashed;
   box-shadow: none;
   font: italic 1rem var(--font-heading);
