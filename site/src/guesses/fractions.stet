@@ -1,8 +1,10 @@
 // Exact fractions, so that a guess is never rounded into agreeing.
 import big { Integer, Nat }
+import ./divisors { are_coprime }
 
-// It's always in its lowest terms.
 pub type Fraction { pub readonly top: Integer, pub readonly bottom: Nat }
+  // It's always in its lowest terms.
+  claim @bottom.value() > 0 and are_coprime(@top.value(), @bottom.value())
 
 pub fn Fraction.whole(take number: Integer) -> Fraction {
   Fraction { top: number, bottom: Nat.from_u64(1) }
@@ -10,10 +12,16 @@ pub fn Fraction.whole(take number: Integer) -> Fraction {
 
 pub fn Fraction.of_int(number: Int) -> Fraction { Fraction.whole(Integer.from_int(number)) }
 
-pub fn Fraction.is_whole(self) -> Bool { @bottom.to_u64() == 1 }
+pub fn Fraction.is_whole(self) -> Bool {
+  claim result == (@top.value() % @bottom.value() == 0)
+
+  prove divisors.Factor { value: @bottom.value() }.divides(@bottom.value())
+  @bottom.to_u64() == 1
+}
 
 pub fn Fraction.equals(self, count: Nat) -> Bool {
   claim result == (@bottom.value() == 1 and @top.value() == count.value())
+  claim result == (@top.value() == count.value() * @bottom.value())
 
   @is_whole() and @top.compare(count.to_integer()) == 0
 }
@@ -38,6 +46,7 @@ pub fn Fraction.inverse(self) -> Fraction? {
 }
 
 pub fn Fraction.power(self, exponent: Size) -> Fraction {
+  proof divisors.powers_are_coprime(@top.value(), @bottom.value(), exponent)
   Fraction { top: @top.pow(exponent), bottom: @bottom.pow(exponent) }
 }
 
@@ -51,8 +60,12 @@ fn scaled(number: Integer, factor: Nat) -> Integer {
 }
 
 fn reduced(take top: Integer, take bottom: Nat) -> Fraction {
+  proved require bottom.value() > 0
+  claim result.top.value() * bottom.value() == top.value() * result.bottom.value()
+
   if bottom.to_u64() == 1 { return Fraction { top, bottom } }
-  common = top.magnitude.gcd(bottom)
+  common = divisors.greatest_common(top.magnitude, bottom)
+  proof divisors.quotients_are_coprime(top.magnitude.value(), bottom.value(), common.value())
   Fraction {
     top: Integer.from_sign_and_magnitude(top.negative, quotient(top.magnitude, common)),
     bottom: quotient(bottom, common),
