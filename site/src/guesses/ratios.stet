@@ -75,6 +75,8 @@ pub proof fn equals_have_equal_powers(x: Ratio, like_x: Ratio, exponent: Int) {
 
 pub proof fn equals_is_transitive(x: Ratio, y: Ratio, z: Ratio) {
   require x.equals(y), y.equals(z)
+
+  about x.equals(y), y.equals(z)
   claim x.equals(z)
 }
 
