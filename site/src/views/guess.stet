@@ -1,12 +1,9 @@
 // A guessed formula, and how it compares with the counts.
 import big { Nat }
-import ../guesses/formulas
-import ../guesses/verdicts { Comparison }
+import ../guesses/verdicts { Comparison, try_guess }
 import ../state/notebook
 import ./counts { CountTable }
 import ./numerals { grouped, written }
-
-type Attempt = blank | unreadable(Text) | compared(Comparison)
 
 pub view CountsAndGuess(name: Str, counts: List<Nat>, asked: Size) {
   live typed = notebook.guess_for(name)
@@ -67,10 +64,4 @@ view Verdict(found: Comparison) {
       }
     </p>
   }
-}
-
-fn try_guess(typed: Str, counts: [Nat]) -> Attempt {
-  if typed.is_blank() { return :blank }
-  guess = formulas.parse(typed) catch problem { return :unreadable(problem.message) }
-  :compared(Comparison.of(guess, counts))
 }
