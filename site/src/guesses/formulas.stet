@@ -23,10 +23,10 @@ pub const max_length = 300
 
 const letters = ascii_set_where(c => c is 'a'..='z' | 'A'..='Z')
 const digits = ascii_set("0123456789")
+const raised_digits: [Char; 10] = ['⁰', '¹', '²', '³', '⁴', '⁵', '⁶', '⁷', '⁸', '⁹']
 
 const plain_signs: List<(Text, Text)> = [
-  ("−", "-"), ("×", "*"), ("·", "*"), ("÷", "/"), ("**", "^"), ("²", "^2"), ("³", "^3"),
-  ("≥", ">="),
+  ("−", "-"), ("×", "*"), ("·", "*"), ("÷", "/"), ("**", "^"), ("≥", ">="),
 ]
 
 type Reader { input: scan.Scanner, variables: List<Text> = ["n"] }
@@ -98,7 +98,19 @@ fn Reader.signed(edit self) -> Formula {
   if @input.eat_token("-") { return :apply(:negate, @signed()) }
   var base = @simple()
   if @input.eat_token("!") { base = :apply(:factorial, base) }
+  if @raised_number() is some(exponent) { return :combine(:power, base, :number(exponent)) }
   if @input.eat_token("^") { :combine(:power, base, @signed()) } else { base }
+}
+
+// The whole of an exponent such as the one in 2²³.
+fn Reader.raised_number(edit self) -> Nat? {
+  _ = @input.skip_to_token()
+  var lowered = ""
+  for c in @input.eat_chars_while(it => raised_digits.has(it)).chars {
+    lowered.add("{try raised_digits.find(c)}")
+  }
+
+  Nat.parse_decimal(lowered)
 }
 
 fn Reader.simple(edit self) -> Formula {

@@ -10,6 +10,13 @@ test "a formula can be written as it is on paper" {
   expect parse("n - 1 - 2 / n / 3") == parse("(n - 1) - ((2 / n) / 3)")
 }
 
+test "raised digits are one whole exponent, which nothing after them joins" {
+  expect parse("2²³") == parse("2^23")
+  expect parse("10¹⁰ - 2^n² n") == parse("10^10 - 2^(n^2) * n")
+  expect complaint("n²3") == "There’s a “3” where the end of the guess should be."
+  expect complaint("n²!") == "There’s a “!” where the end of the guess should be."
+}
+
 test "a guess can begin at a later size" {
   expect ["n", "n for n >= 2", "n for n>2", "n for n ≥ 0"].map(it => parse(it).first_size)
     == [0, 2, 3, 0]
