@@ -1,7 +1,8 @@
 // Reads a construction with its rules' labels, to find what it's made of and what built each piece.
 import ../core/grammar { Construction, RuleId }
-import ../notation/compiler { Grammar, root }
+import ../notation/compiler { Grammar, Label, root }
 import ../notation/syntax { Piece }
+import ./objects { Bit }
 
 pub type Kind =
   // These two are the object itself. A gap is a place for a child that has been left empty.
@@ -17,6 +18,8 @@ pub fn Kind.is_in_object(self) -> Bool { self is :piece(_) | :gap }
 pub data Part {
   kind: Kind,
   parent: Size?,
+  // The number of nodes that it's inside.
+  depth: Size,
   // The innermost clause that built this part: which one in the grammar, and which part its use is.
   clause: Size,
   maker: Size,
@@ -27,21 +30,29 @@ pub data Part {
 // The first part is the use of a clause that built all the rest.
 pub data Figure { parts: List<Part> = [] }
 
+pub spec fn Figure.bits(self) -> [Bit] {
+  @parts.map(part => Bit { kind: part.kind, depth: part.depth, clause: part.clause })
+}
+
 // The object alone, as its pieces and their depths. Two figures with one shape are the same object.
 pub type Shape = List<(Kind, Size)>
 
 pub fn Figure.of(grammar: Grammar, construction: Construction) -> Figure {
+  claim result.bits() == objects.bits_of(grammar, construction)
+
   var figure = Figure {}
-  figure.follow(grammar, root, construction, none)
+  figure.follow(grammar, root, construction, Place {})
   figure
 }
 
 pub fn Figure.shape(self) -> Shape {
-  var shape = Shape(), depths = List<Size>()
-  for part in @parts {
-    depth: Size = if part.parent is some(parent) { depths[parent] } else { 0 }
-    if part.kind.is_in_object() { shape.push((part.kind, depth)) }
-    depths.push(if part.kind.is_in_object() { depth + 1 } else { depth })
+  claim result == objects.object_in(@bits())
+
+  var shape = Shape()
+  for i, part in @parts {
+    invariant shape == objects.object_in(@bits()[..i])
+
+    if part.kind.is_in_object() { shape.push((part.kind, part.depth)) }
   }
 
   shape
@@ -55,6 +66,10 @@ pub fn Figure.built_with(self, part: Size) -> Set<Size> {
 
 // The parts that a clause built itself, in any of its uses.
 pub fn Figure.built_by(self, clause: Size) -> Set<Size> {
+  claim every i: Size {
+    result.has(i) == (i < @parts.size and @parts[i].clause == clause)
+  }
+
   Set.of(List<Size>.filled_by(@parts.size, i => i).filter(i => @parts[i].clause == clause))
 }
 
@@ -87,45 +102,62 @@ pub fn spell(piece: Piece) -> Text {
   }
 }
 
-fn Figure.follow(edit self, grammar: Grammar, id: RuleId, built: Construction, parent: Size?) {
+// What a new part gets from those round it.
+data Place { parent: Size? = none, depth: Size = 0, clause: Size = 0, maker: Size = 0 }
+
+fn Figure.follow(edit self, grammar: Grammar, id: RuleId, built: Construction, around: Place) {
+  claim @bits() == old @bits() + objects.bits(grammar, id, built, around.depth, around.clause)
+
   start = @parts.size
-  match grammar.labels[id] {
-    :clause(clause) => @parts.push(Part { kind: :clause, parent, clause, maker: start, end: start })
-    :repeat(text, _) => @add(:repeat(text), parent)
-    :piece(piece) => @add(:piece(piece), parent)
-    :branch(name) => @add(:piece(:node(name)), parent)
-    :empty => @add(:empty, parent)
-    :plain | :definition(_, _) | :slot => {}
+  var place = around
+  if grammar.labels[id] is :clause(clause) { (place.clause, place.maker) = (clause, start) }
+  if kind_of(grammar.labels[id]) is some(kind) {
+    @add(kind, place)
+    place.parent = start
+    if kind.is_in_object() { place.depth += 1 }
   }
 
-  is_opened = @parts.size > start
-  inside = if is_opened { some(start) } else { parent }
   match (grammar.rules[id], built) {
-    (:wrap(next), :wrap(inner)) => @follow(grammar, next, inner, inside)
-    (:either(next, _), :first(inner)) => @follow(grammar, next, inner, inside)
-    (:either(_, next), :second(inner)) => @follow(grammar, next, inner, inside)
+    (:wrap(next), :wrap(inner)) => @follow(grammar, next, inner, place)
+    (:either(next, _), :first(inner)) => @follow(grammar, next, inner, place)
+    (:either(_, next), :second(inner)) => @follow(grammar, next, inner, place)
     (:pair(a, b), :pair(left, right)) => {
-      @follow(grammar, a, left, inside)
-      @follow(grammar, b, right, inside)
+      @follow(grammar, a, left, place)
+      @follow(grammar, b, right, place)
     }
     (:atom(_), :atom(_)) => {}
     else => panic("the construction comes from these rules")
   }
 
-  if is_opened { @parts[start].end = @parts.size }
-  if grammar.labels[id] is :slot and not @parts[start..].any(part => part.kind.is_in_object()) {
-    @add(:gap, parent)
-  }
+  if place.parent == start { @close(start) }
+  if grammar.labels[id] is :slot and not @has_object_from(start) { @add(:gap, around) }
 }
 
-// Adds a part that was built by the same clause as its parent.
-fn Figure.add(edit self, take kind: Kind, parent: Size?) {
-  around = @parts[parent else panic("everything is inside a clause")]
-  @parts.push(Part {
-    kind,
-    parent,
-    clause: around.clause,
-    maker: around.maker,
-    end: @parts.size + 1,
-  })
+table kind_of(label: Label) -> Kind? {
+  :clause(_)                           => :clause
+  :repeat(text, _)                     => :repeat(text)
+  :piece(piece)                        => :piece(piece)
+  :branch(name)                        => :piece(:node(name))
+  :empty                               => :empty
+  :plain or :definition(_, _) or :slot => none
+}
+
+fn Figure.add(edit self, take kind: Kind, place: Place) {
+  claim @bits() == old @bits() + [Bit { kind: old kind, depth: place.depth, clause: place.clause }]
+
+  Place { parent, depth, clause, maker } = place
+  @parts.push(Part { kind, parent, depth, clause, maker, end: @parts.size + 1 })
+}
+
+fn Figure.close(edit self, part: Size) {
+  claim @bits() == old @bits()
+
+  @parts[part].end = @parts.size
+}
+
+fn Figure.has_object_from(self, start: Size) -> Bool {
+  require start <= @parts.size
+  claim result == @bits()[start..].any(bit => bit.kind.is_in_object())
+
+  @parts[start..].any(part => part.kind.is_in_object())
 }

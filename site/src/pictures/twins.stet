@@ -5,6 +5,7 @@ import ../core/grammar { Construction, builds, size_of }
 import ../notation/compiler { Grammar, root }
 import ./exhibits { Exhibit }
 import ./figures { Figure, Shape }
+import ./objects { object_of }
 
 // A size that would take the search past this many constructions isn't searched.
 const most_to_search = 6000
@@ -39,7 +40,7 @@ pub spec fn are_twins(grammar: Grammar, twins: Twins) -> Bool {
   is_of_size(grammar, twins.size, twins.one)
     and is_of_size(grammar, twins.size, twins.other)
     and twins.one != twins.other
-    and shape_of(grammar, twins.one) == shape_of(grammar, twins.other)
+    and object_of(grammar, twins.one) == object_of(grammar, twins.other)
 }
 
 pub spec fn has_no_twins(grammar: Grammar, size: Size) -> Bool {
@@ -52,28 +53,32 @@ spec fn is_of_size(grammar: Grammar, size: Size, one: Construction) -> Bool {
   builds(grammar.rules, root, one) and size_of(one) == size
 }
 
-// The result is optional only so that a proof needn't show that the call returns.
-pub fn shape_of(grammar: Grammar, construction: Construction) -> Shape? {
+fn shape_of(grammar: Grammar, construction: Construction) -> Shape {
+  claim result == object_of(grammar, construction)
+
   Figure.of(grammar, construction).shape()
 }
 
 // The positions of the first two constructions that have the same shape.
 fn first_repeat(grammar: Grammar, all: [Construction]) -> (Size, Size)? {
   claim if result is some((i, j)) {
-    i < j < all.size and shape_of(grammar, all[i]) == shape_of(grammar, all[j])
+    i < j < all.size and object_of(grammar, all[i]) == object_of(grammar, all[j])
   } else {
     every j in 0..all.size {
-      every i in 0..j { shape_of(grammar, all[i]) != shape_of(grammar, all[j]) }
+      every i in 0..j { object_of(grammar, all[i]) != object_of(grammar, all[j]) }
     }
   }
 
-  var seen = Map<Shape?, Size>()
+  var seen = Map<Shape, Size>()
+  spec var shapes: [Shape] = []
   for j, construction in all {
-    invariant every i in 0..j { seen.get(shape_of(grammar, all[i])) == some(i) }
-    invariant every shape, i in seen { i < j and shape_of(grammar, all[i]) == shape }
+    invariant shapes.size == j
+    invariant every i, shape in shapes { shape == object_of(grammar, all[i]) and seen.has(shape) }
+    invariant every shape, i in seen { i < j and object_of(grammar, all[i]) == shape }
 
     shape = shape_of(grammar, construction)
     if seen.get(shape) is some(i) { return (i, j) }
+    spec shapes = shapes + [shape]
     seen[shape] = j
   }
 
@@ -87,7 +92,7 @@ pub data Card { construction: Construction, object: Size }
 pub fn side_by_side(grammar: Grammar, all: [Construction]) -> List<Card> {
   claim is_permutation(result.map(card => card.construction), all)
 
-  var objects = Map<Shape?, Size>(), cards = List<Card>()
+  var objects = Map<Shape, Size>(), cards = List<Card>()
   for construction in all {
     object = objects.get_or_insert(shape_of(grammar, construction), objects.size)
     cards.push(Card { construction, object })
