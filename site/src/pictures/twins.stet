@@ -53,7 +53,7 @@ spec fn is_of_size(grammar: Grammar, size: Size, one: Construction) -> Bool {
   builds(grammar.rules, root, one) and size_of(one) == size
 }
 
-fn shape_of(grammar: Grammar, construction: Construction) -> Shape {
+pub fn shape_of(grammar: Grammar, construction: Construction) -> Shape {
   claim result == object_of(grammar, construction)
 
   Figure.of(grammar, construction).shape()
@@ -83,20 +83,4 @@ fn first_repeat(grammar: Grammar, all: [Construction]) -> (Size, Size)? {
   }
 
   none
-}
-
-// A construction in a gallery, with the number of its object among the different ones there.
-pub data Card { construction: Construction, object: Size }
-
-// Puts the constructions of each object next to each other.
-pub fn side_by_side(grammar: Grammar, all: [Construction]) -> List<Card> {
-  claim is_permutation(result.map(card => card.construction), all)
-
-  var objects = Map<Shape, Size>(), cards = List<Card>()
-  for construction in all {
-    object = objects.get_or_insert(shape_of(grammar, construction), objects.size)
-    cards.push(Card { construction, object })
-  }
-
-  cards.sorted_by(card => card.object)
 }

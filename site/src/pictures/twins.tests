@@ -26,10 +26,3 @@ test "the search stops before a size that it can't finish" {
   // Sizes 0 to 11 have 4095 words in all, and size 12 has 4096 more.
   expect outcome(`W = ("a" | "b")*`) == "none below 12"
 }
-
-test "the constructions of one object are put side by side" {
-  (grammar, exhibit) = exhibit_of(`W = ("a" | "b")* "a"*`)
-  cards = side_by_side(grammar, exhibit.galleries[2].constructions)
-  expect cards.map(card => "{card.object} {Figure.of(grammar, card.construction).spelled()}")
-    == ["0 aa", "0 aa", "0 aa", "1 ba", "1 ba", "2 ab", "3 bb"]
-}

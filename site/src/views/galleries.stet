@@ -1,7 +1,7 @@
 // Every construction of each small size.
 import ../notation/compiler { Grammar }
 import ../pictures/exhibits { Exhibit, Gallery }
-import ../pictures/twins
+import ../pictures/shelves
 import ../state/browsing
 import ./bigger { Bigger }
 import ./picture { Picture }
@@ -33,26 +33,21 @@ pub view Galleries(grammar: Grammar, exhibit: Exhibit) {
 }
 
 view Shelf(grammar: Grammar, gallery: Gallery) {
-  live cards = twins.side_by_side(grammar, gallery.constructions)
-  live objects = Set.of(@cards.map(card => card.object)).size
+  live shelf = shelves.side_by_side(grammar, gallery.constructions)
 
   <section class="shelf" id="size-{gallery.size}">
     <h3>
       "Size {gallery.size} "
       <small>
-        if @cards.size == 1 { "just 1" } else { "all {@cards.size}" }
+        if @shelf.cards.size == 1 { "just 1" } else { "all {@shelf.cards.size}" }
       </small>
-      if @objects < @cards.size {
-        <small class="warning">" of {@objects.with_noun("object", "objects")}"</small>
+      if @shelf.object_count < @shelf.cards.size {
+        <small class="warning">" of {@shelf.object_count.with_noun("object", "objects")}"</small>
       }
     </h3>
     <ol class="cards">
-      for i, card in @cards key i {
-        is_repeat = @cards.get(i - 1)?.object == card.object
-        <li
-          class.twin={is_repeat or @cards.get(i + 1)?.object == card.object}
-          class.repeat={is_repeat}
-        >
+      for i, card in @shelf.cards key i {
+        <li class.twin={@shelf.has_twin(i)} class.repeat={@shelf.is_repeat(i)}>
           <Picture grammar={grammar} construction={card.construction} style={browsing.style}/>
         </li>
       }
