@@ -44,11 +44,16 @@ pub spec fn is_row(finite: Finite, size: Size, row: [Nat]) -> Bool {
 pub fn Counts.new(take finite: Finite) -> Counts { Counts { finite, rows: [] } }
 
 // Counts one more size, unless a count would need more than `max_bits`. Nothing is ever rounded.
-pub fn Counts.grow(edit self, max_bits: Int) -> Bool {
+pub fn Counts.grow(edit self, max_bits: Size) -> Bool {
   claim @finite == old @finite and @rows.size == old @rows.size + if result { 1 } else { 0 }
+  claim if not result { has_count_over(@finite, @rows.size, max_bits) }
 
   @rows.push(next_row(@finite, @rows, max_bits) else return false)
   true
+}
+
+pub spec fn has_count_over(finite: Finite, size: Size, bits: Int) -> Bool {
+  any id in 0..finite.rules.size { count(finite, id, size) >= big.power(2, bits) }
 }
 
 pub fn Counts.has(self, id: RuleId, size: Size) -> Bool {
@@ -67,9 +72,13 @@ pub fn can_share(finite: Finite, left: RuleId, right: RuleId, size: Size, share:
   (share > 0 or finite.may_be_empty[left]) and (share < size or finite.may_be_empty[right])
 }
 
-fn next_row(finite: Finite, rows: [List<Nat>], max_bits: Int) -> List<Nat>? {
+fn next_row(finite: Finite, rows: [List<Nat>], max_bits: Size) -> List<Nat>? {
   proved require every size, row in rows { is_row(finite, size, row) }
-  claim if result is some(row) { is_row(finite, rows.size, row) }
+  claim if result is some(row) {
+    is_row(finite, rows.size, row)
+  } else {
+    has_count_over(finite, rows.size, max_bits)
+  }
 
   var row = List.filled(finite.rules.size, Nat.zero())
   for place, id in finite.order {
@@ -82,7 +91,10 @@ fn next_row(finite: Finite, rows: [List<Nat>], max_bits: Int) -> List<Nat>? {
       :pair(_, _) => count_pairs(finite, id, rows, row)
     }
 
-    if row[id].bit_length() > max_bits { return none }
+    if row[id].bit_length() > max_bits {
+      proof big.power_of_two_is_monotonic(max_bits, row[id].bit_length() - 1)
+      return none
+    }
   }
 
   row

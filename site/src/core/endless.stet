@@ -35,9 +35,32 @@ pub fn Endless.of(
   Endless { rules, root, way_in, start, round, seed }
 }
 
+// Any whole number. A claim's `every n: Int` would stop at 64 bits.
+pub spec data Bound { value: Int }
+
+// Finitely many constructions would have a deepest one.
+pub spec fn has_infinitely_many(rules: [Rule], id: RuleId, size: Int) -> Bool {
+  every bound: Bound {
+    any one: Construction {
+      builds(rules, id, one) and size_of(one) == size and depth(one) >= bound.value
+    }
+  }
+}
+
 // The size that has infinitely many constructions.
 pub fn Endless.size(self) -> Int {
   claim result == added_by(@way_in) + size_of(@seed)
+  claim has_infinitely_many(@rules, @root, result)
+
+  prove every bound: Bound {
+    any one: Construction {
+      builds(@rules, @root, one)
+        and size_of(one) == added_by(@way_in) + size_of(@seed)
+        and depth(one) >= bound.value
+    }
+  } by {
+    prove depth(enclosed(@rules, @root, @way_in, @start, @wound(bound.value))) >= bound.value
+  }
 
   size_added(@way_in) + measure(@seed)
 }
@@ -124,8 +147,35 @@ fn enclose(
   claim depth(result) >= depth(core) + steps.size
 
   step = steps.first() else return core
-  inner = enclose(rules, step.to, steps[1..], to, core)
-  match step.move {
+  step.move.around(enclose(rules, step.to, steps[1..], to, core))
+}
+
+// This is `enclose` and the loop in `example` again, for any number of rounds at all.
+spec fn Endless.wound(self, rounds: Int) -> Construction {
+  decreases rounds
+  claim builds(@rules, @start, result) and size_of(result) == size_of(@seed)
+  claim depth(result) >= rounds
+
+  if rounds <= 0 { @seed } else { enclosed(@rules, @start, @round, @start, @wound(rounds - 1)) }
+}
+
+spec fn enclosed(
+  rules: [Rule],
+  from: RuleId,
+  steps: [Step],
+  to: RuleId,
+  core: Construction,
+) -> Construction {
+  require leads(rules, from, steps, to) and builds(rules, to, core)
+  claim builds(rules, from, result) and size_of(result) == size_of(core) + added_by(steps)
+  claim depth(result) >= depth(core) + steps.size
+
+  step = steps.first() else return core
+  step.move.around(enclosed(rules, step.to, steps[1..], to, core))
+}
+
+fn Move.around(self, take inner: Construction) -> Construction {
+  match self {
     :wrap => :wrap(inner)
     :first => :first(inner)
     :second => :second(inner)

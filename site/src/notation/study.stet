@@ -1,5 +1,5 @@
 // Decides whether a definition can be counted, and either counts it or says why not.
-import ../core/counts { Counts }
+import ../core/counts { Counts, has_count_over }
 import ../core/endless { Endless }
 import ../core/finite { Finite }
 import ../core/grammar { RuleId }
@@ -24,6 +24,12 @@ pub type Study { pub readonly grammar: Grammar, pub readonly outcome: Outcome }
 
 // Counts the sizes from 0 to `largest`, or as far as the numbers stay manageable.
 pub fn Study.of(notes: Notes, definition: Definition, largest: Size) -> Study fails Problem {
+  claim if succeeds {
+    identical(result.grammar, compiler.compile(notes, definition))
+  }
+
+  claim if succeeds and result.outcome is :counted(counts) { reaches(counts, largest) }
+
   grammar = compiler.compile(notes, definition)
   costs = smallest.costs(grammar.rules)
   if costs.has(none) { fail never_finished(grammar, costs) }
@@ -40,10 +46,15 @@ pub fn Study.of(notes: Notes, definition: Definition, largest: Size) -> Study fa
   Study { grammar, outcome: :infinite(evidence, reason, spans) }
 }
 
+// The counts go exactly as far as they were asked to, unless the next size needs too many digits.
+pub spec fn reaches(counts: Counts, largest: Size) -> Bool {
+  counts.rows.size == largest + 1
+    or (0 < counts.rows.size <= largest
+      and has_count_over(counts.finite, counts.rows.size, max_count_bits))
+}
+
 fn count_up_to(finite: Finite, largest: Size) -> Counts? {
-  claim if result is some(counts) {
-    counts.finite == finite and 0 < counts.rows.size <= largest + 1
-  }
+  claim if result is some(counts) { counts.finite == finite and reaches(counts, largest) }
 
   var counts = Counts(finite)
   while counts.rows.size <= largest and counts.grow(max_count_bits) {}

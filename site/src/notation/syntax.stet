@@ -34,6 +34,9 @@ pub data Notes {
 }
 
 pub fn Notes.find(self, name: Str) -> read Definition? {
+  claim (result is none) == every definition in @definitions { definition.name != name }
+  claim if result is some(found) { found.name == name and @definitions.has(found) }
+
   @definitions.first_where(definition => definition.name == name)
 }
 

@@ -1,12 +1,12 @@
 // All that's worked out about one definition before it's shown.
-import ../core/endless { Endless }
-import ../core/grammar { Construction }
-import ../notation/compiler { Grammar }
-import ../notation/study { Study, max_parts }
+import ../core/endless { Endless, has_infinitely_many }
+import ../core/grammar { Construction, builds, size_of }
+import ../notation/compiler { Grammar, root }
+import ../notation/study { Study, max_parts, reaches }
 import ../notation/syntax { Notes, Problem, Span }
 import ./exhibits { Exhibit }
 import ./figures { Figure }
-import ./twins { Search }
+import ./twins { Search, is_search_of }
 
 // `examples` are the first few of the infinitely many constructions of this size.
 pub data Refusal { size: Int, reason: Text, spans: List<Span>, examples: List<Construction> }
@@ -20,10 +20,32 @@ pub type Preview {
   pub readonly grammar: Grammar,
   pub readonly finding: Finding,
 }
-  claim if @finding is :counted(exhibit, _) { exhibit.counts.finite.rules == @grammar.rules }
+  claim if @finding is :counted(exhibit, search) {
+    exhibit.counts.finite.rules == @grammar.rules
+      and reaches(exhibit.counts, @largest_size)
+      and is_search_of(@grammar, exhibit, search)
+  }
+  claim if @finding is :infinite(refusal) {
+    has_infinitely_many(@grammar.rules, root, refusal.size) and every one in refusal.examples {
+      builds(@grammar.rules, root, one) and size_of(one) == refusal.size
+    }
+  }
 
 // Previews the definition that's wanted, or else the first. Returns none if there isn't one.
 pub fn Preview.of(notes: Notes, wanted: Str, largest_size: Size) -> Preview? {
+  claim (result is none) == notes.definitions.is_empty()
+  claim if result is some(preview) {
+    definition = notes.find(wanted) else notes.definitions[0]
+    identical(preview.notes, notes)
+      and preview.name == definition.name
+      and preview.largest_size == largest_size
+      and if preview.finding is :rejected(problem) {
+        Study.of(notes, definition, largest_size) fails reason and reason == problem
+      } else {
+        identical(preview.grammar, compiler.compile(notes, definition))
+      }
+  }
+
   definition = notes.find(wanted) else try notes.definitions.first()
   name = definition.name
   found = Study.of(notes, definition, largest_size) catch problem {
@@ -47,6 +69,10 @@ pub fn Preview.of(notes: Notes, wanted: Str, largest_size: Size) -> Preview? {
 }
 
 fn examples(grammar: Grammar, evidence: Endless) -> List<Construction> {
+  claim every one in result {
+    builds(evidence.rules, evidence.root, one) and size_of(one) == evidence.size()
+  }
+
   var found = List<Construction>()
   for rounds in 0..3 {
     if rounds * evidence.round.size > max_parts { break }

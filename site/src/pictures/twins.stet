@@ -1,5 +1,6 @@
 // Looks for ambiguity: two constructions of the same object. No search can settle that for every
 // size, so the answer says how far this one got.
+import ../core/counts { count }
 import ../core/galleries
 import ../core/grammar { Construction, builds, size_of }
 import ../notation/compiler { Grammar, root }
@@ -17,13 +18,12 @@ pub data Search { clear_sizes: Size, twins: Twins? }
 
 pub fn search(grammar: Grammar, exhibit: Exhibit) -> Search {
   require exhibit.counts.finite.rules == grammar.rules
-  claim every size in 0..result.clear_sizes { has_no_twins(grammar, size) }
-  claim if result.twins is some(twins) {
-    twins.size == result.clear_sizes and are_twins(grammar, twins)
-  }
+  claim is_search_of(grammar, exhibit, result)
 
   var budget: Size = most_to_search
   for size in 0..exhibit.drawn_sizes {
+    invariant budget + count_below(exhibit, size) == most_to_search
+
     all = galleries.complete(exhibit.counts, root, size, budget)
       else return Search { clear_sizes: size, twins: none }
     if first_repeat(grammar, all) is some((i, j)) {
@@ -34,6 +34,25 @@ pub fn search(grammar: Grammar, exhibit: Exhibit) -> Search {
   }
 
   Search { clear_sizes: exhibit.drawn_sizes, twins: none }
+}
+
+// What the search says is true, and it only gives up at one of its two limits.
+pub spec fn is_search_of(grammar: Grammar, exhibit: Exhibit, search: Search) -> Bool {
+  (every size in 0..search.clear_sizes { has_no_twins(grammar, size) })
+    and if search.twins is some(twins) {
+      twins.size == search.clear_sizes and are_twins(grammar, twins)
+    } else {
+      search.clear_sizes == exhibit.drawn_sizes
+        or count_below(exhibit, search.clear_sizes + 1) > most_to_search
+    }
+}
+
+spec fn count_below(exhibit: Exhibit, size: Int) -> Int {
+  if size <= 0 {
+    0
+  } else {
+    count_below(exhibit, size - 1) + count(exhibit.counts.finite, root, size - 1)
+  }
 }
 
 pub spec fn are_twins(grammar: Grammar, twins: Twins) -> Bool {

@@ -26,3 +26,9 @@ test "the search stops before a size that it can't finish" {
   // Sizes 0 to 11 have 4095 words in all, and size 12 has 4096 more.
   expect outcome(`W = ("a" | "b")*`) == "none below 12"
 }
+
+test "the search looks at up to 6,000 constructions, and no more" {
+  definitions = "B = a | b | c | d | e | f\nD = B | g | h | i | j"
+  expect outcome("A = B D D D\n{definitions}") == "none below 31"
+  expect outcome("A = B D D D | x\n{definitions}") == "none below 4"
+}
