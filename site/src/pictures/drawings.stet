@@ -29,6 +29,14 @@ pub fn styles_for(grammar: Grammar) -> List<Style> {
 }
 
 pub fn draw(grammar: Grammar, figure: Figure, style: Style) -> Drawing {
+  // A click goes by a mark's part, and the ink by its clause.
+  claim every mark in result.marks { is_mark_of(figure, mark) }
+  claim every i, part in figure.parts {
+    if part.kind is :piece(_) {
+      any mark in result.marks { mark.part == i }
+    }
+  }
+
   if style == :path and draw_path(figure) is some(drawing) { return drawing }
   shown = choose_parts(grammar, figure, style)
   is_flat = not grammar.pieces.any((piece, _) => piece is :node(_))
@@ -50,6 +58,8 @@ pub fn draw(grammar: Grammar, figure: Figure, style: Style) -> Drawing {
   centers = layout.centers(items, gap)
   var marks = List<Mark>()
   for i, it in shown {
+    invariant marks.size == i and every j in 0..i { marks[j].part == shown[j].part }
+
     above = it.parent.map(parent => (marks[parent].x, marks[parent].y))
     marks.push(Mark {
       part: it.part,
@@ -62,6 +72,10 @@ pub fn draw(grammar: Grammar, figure: Figure, style: Style) -> Drawing {
   }
 
   framed(marks)
+}
+
+pub spec fn is_mark_of(figure: Figure, mark: Mark) -> Bool {
+  mark.part < figure.parts.size and mark.clause == figure.parts[mark.part].clause
 }
 
 // Returns none for the empty word, and for anything that isn't a path.
@@ -82,6 +96,12 @@ fn draw_path(figure: Figure) -> Drawing? {
 }
 
 fn choose_parts(grammar: Grammar, figure: Figure, style: Style) -> List<Shown> {
+  claim every i, part in figure.parts {
+    if part.kind is :piece(_) {
+      any it in result { it.part == i }
+    }
+  }
+
   // For each part, where it's shown, or else where the nearest part round it is.
   var shown = List<Shown>(), hosts = List<Size?>()
   for i, part in figure.parts {
@@ -101,6 +121,11 @@ fn choose_parts(grammar: Grammar, figure: Figure, style: Style) -> List<Shown> {
 
 // Moves the marks into a box that just holds them.
 fn framed(take marks: List<Mark>) -> Drawing {
+  claim result.marks.size == old marks.size
+  claim every i, mark in old marks {
+    result.marks[i].part == mark.part and result.marks[i].clause == mark.clause
+  }
+
   var (top, right, bottom) = (0.0, 0.0, 0.0)
   for mark in marks {
     top = min(top, mark.y - mark.glyph.height / 2.0)

@@ -2,7 +2,8 @@
 import big { Nat }
 import random
 import ../core/galleries
-import ../core/grammar { Construction }
+import ../core/grammar { Construction, builds, size_of }
+import ../core/numbering { number_of }
 import ../notation/compiler { root }
 import ./exhibits { Exhibit }
 
@@ -22,10 +23,23 @@ pub fn sizes(exhibit: Exhibit) -> List<Size> {
 }
 
 pub fn handful(exhibit: Exhibit, size: Size, choice: Choice) -> List<Numbered> {
+  require exhibit.counts.has(root, size)
+  claim every it in result { is_numbered(exhibit, size, it) }
+  claim if choice is :run(first) {
+    result.size == (exhibit.counts.at(root, size).value() - first.value()).clamp(0, handful_size)
+      and every i, it in result { it.number.value() == first.value() + i + 1 }
+  }
+
   total = exhibit.counts.at(root, size)
   var found = List<Numbered>()
-  for number in numbers(total, choice) {
-    for construction in galleries.run_from(exhibit.counts, root, size, number, 1) {
+  for at, number in numbers(total, choice) {
+    invariant every it in found { is_numbered(exhibit, size, it) }
+    invariant if choice is :run(first) {
+      found.size == (total.value() - first.value()).clamp(0, at)
+        and every i, it in found { it.number.value() == first.value() + i + 1 }
+    }
+
+    if galleries.run_from(exhibit.counts, root, size, number, 1) is [construction] {
       found.push(Numbered { number: plus(number, 1), construction })
     }
   }
@@ -33,9 +47,21 @@ pub fn handful(exhibit: Exhibit, size: Size, choice: Choice) -> List<Numbered> {
   found
 }
 
+// It's a construction of this size, and is shown with its own number.
+pub spec fn is_numbered(exhibit: Exhibit, size: Size, it: Numbered) -> Bool {
+  builds(exhibit.counts.finite.rules, root, it.construction)
+    and size_of(it.construction) == size
+    and it.number.value() == number_of(exhibit.counts.finite, root, it.construction) + 1
+}
+
 pub fn is_all(total: Nat) -> Bool { total.compare(Nat.from_u64(handful_size)) <= 0 }
 
 pub fn next_run(first: Nat, total: Nat) -> Choice? {
+  claim (result is none) == (first.value() + handful_size >= total.value())
+  claim if result is some(choice) {
+    choice is :run(next) and next.value() == first.value() + handful_size
+  }
+
   next = plus(first, handful_size)
   if next.compare(total) < 0 { :run(next) } else { none }
 }
@@ -45,6 +71,11 @@ pub fn previous_run(first: Nat) -> Choice? {
 }
 
 fn numbers(total: Nat, choice: Choice) -> List<Nat> {
+  claim if choice is :run(first) {
+    result.size == handful_size
+      and every i, number in result { number.value() == first.value() + i }
+  }
+
   match choice {
     :lucky(seed) if not is_all(total) => lucky_numbers(total, seed)
     :lucky(_) => numbers(total, :run(Nat.zero()))
