@@ -1,4 +1,7 @@
-import test_tabs { css, role }
+import test_tabs { BrowserTab, css, role }
+import ../notation/drafts { Draft }
+import ../notation/outcomes { fate_of }
+import ../pictures/model { Built }
 import ../steps { click, marked, open_page, open_with, write }
 
 with test_tabs
@@ -60,4 +63,65 @@ test "a pick doesn't outlive its text or its definition" {
   click(tab, mark(1, 1, 1))
   write(tab, "B = e")
   expect marked(tab) == "" and tab.texts(css(".picked")) == [hint]
+}
+
+test "a click works in a path, in a bigger one and in a refusal's example" {
+  tab = open_with("P = empty\n  | \"F\" P\n  | \"U\" P \"D\" P")
+  click(tab, css(`.picture[aria-label="UFD"] g:nth-of-type(2)`))
+  expect marked(tab) == `"F"P` and tab.count(css(".lit")) == 1
+  click(tab, css(`.picture[aria-label="UFD"] g:nth-of-type(3)`))
+  expect marked(tab) == `"U"P"D"P` and tab.count(css(".lit")) == 3
+  click(tab, css(`#bigger .picture[aria-label="FFFFFUD"] g:nth-of-type(5)`))
+  expect marked(tab) == `"F"P` and tab.count(css(".lit")) == 3
+
+  write(tab, "A = a | (A, b)\nsize b = 0")
+  click(tab, css(".refusal li:nth-child(2) .is-node"))
+  expect marked(tab) == "a"
+}
+
+// What a click on each mark of a picture highlights: the text, its line, and how many marks light
+// up.
+fn highlights(tab: BrowserTab, size: Int, picture: Int) -> Text {
+  List
+    .filled_by(tab.count(css("#size-{size} li:nth-child({picture}) g")), i => {
+      tab.click(mark(size, picture, i + 1))
+      line = tab.texts(css(".picked p")).join("").cut_last(' ').1 else ""
+      "{marked(tab)} {line} {tab.count(css(".lit"))}"
+    })
+    .join(", ")
+}
+
+fn modeled_highlights(text: Str, built: Built) -> Text {
+  var told = List<Text>()
+  for i, spot in built.spots {
+    if not spot.is_in_object { continue }
+    span = spot.clause else panic("everything is inside a clause")
+    clause = text[span.start..span.end].replace(" ", "").replace("\n", "")
+    lit = built.spots[i - spot.lit.0..=i + spot.lit.1].count(it => it.is_in_object)
+    told.push("{clause} {text[..span.start].split('\n').list().size}. {lit}")
+  }
+
+  told.join(", ")
+}
+
+test "each mark of a generated notepad's gallery highlights the clause that the model names" {
+  set_time_limit(300s)
+  tab = open_page()
+  click(tab, "Count up to size 10")
+  var tried = 0
+  for seed in 0..200 {
+    written = Draft.from_seed(u64(seed)).written()
+    if fate_of(written) != :counted { continue }
+    all = model.constructions(written, 3) catch _ { continue }
+    gallery = all.filter(it => it.size == 3)
+    if all.size > 30 or gallery.size is not 2..=4 { continue }
+
+    write(tab, written.text)
+    found = List.filled_by(tab.count(css("#size-3 li")), i => highlights(tab, 3, i + 1))
+    expect found.sorted() == gallery.map(it => modeled_highlights(written.text, it)).sorted()
+    tried += 1
+    if tried == 8 { break }
+  }
+
+  expect tried == 8
 }
