@@ -21,3 +21,17 @@ expect line_of("é\n\nab", Span { start: 4, end: 5 }) == 3
 
 expect stretches("é\nab\ncd\ne", Span { start: 4, end: 7 })
   == [Stretch { line: 2, start: 1, end: 2 }, Stretch { line: 3, start: 0, end: 1 }]
+
+test "the stretches are all of a span but its line breaks" (is_break: List<Bool>, a: u8, b: u8) {
+  text = is_break.map(it => if it { "\n" } else { "x" }).join("")
+  (from, to) = (Int(a) % (text.size + 1), Int(b) % (text.size + 1))
+  span = Span { start: min(from, to), end: max(from, to) }
+  var covered = List<Int>()
+  for it in stretches(text, span) {
+    offset = text.split('\n').list()[..it.line - 1].sum(line => line.size + 1)
+    for at in it.start..it.end { covered.push(offset + at) }
+  }
+
+  expect covered
+    == List.filled_by(span.end, at => at).filter(at => at >= span.start and not is_break[at])
+}

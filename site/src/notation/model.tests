@@ -113,8 +113,7 @@ fn expanded(notes: Notes, length: Size, rounds: Int) -> List<Int> {
   known.get("A") else []
 }
 
-test "counts match the model, and a refused size never stops growing there" (a: Sketch, b: Sketch) {
-  set_time_limit(120s)
+fn expect_modeled(a: Sketch, b: Sketch) {
   notes = parse(notepad(a, b))
   found = Study.of(notes, notes.definitions[0], 5) catch Problem(problem) {
     expect problem.message is "A is too large to count." | "A is too long to count."
@@ -132,4 +131,15 @@ test "counts match the model, and a refused size never stops growing there" (a: 
       expect later == flood or later > expanded(notes, size + 1, 2 * size + 8)[size]
     }
   }
+}
+
+test "counts match the model, and a refused size never stops growing there" (a: Sketch, b: Sketch) {
+  set_time_limit(120s)
+  expect_modeled(a, b)
+}
+
+test "a sketch that's bigger than those that are generated is turned away" {
+  var huge = Sketch.tile
+  for _ in 0..6 { huge = :thrice(huge) }
+  expect_modeled(huge, :empty)
 }

@@ -68,3 +68,5 @@ const fragments: List<Text> = [
 test "any text is read or gets a problem that points into it" (picks: List<u8>) {
   _ = complaint(picks.map(pick => fragments[Int(pick) % fragments.size]).join(" "))
 }
+
+expect complaint("#".repeat(10_000)) == "no problem"

@@ -54,3 +54,11 @@ test "definitions that explode are turned away, or counted only as far as they'r
   // There are 2^(120 n) of size n.
   expect report("A = (a (B^30)^4)*\nB = empty | empty", largest: 30).words().list().size == 9
 }
+
+test "counting stops at the first count that needs over 1,000 bits" {
+  // These have 2^(37 n) and 2^(40 n) of size n, so the first fits 2^999 and the second stops at
+  // 2^1000.
+  doubling = "B = empty | empty"
+  expect report("A = (a B^30 B^7)*\n{doubling}", largest: 30).words().list().size == 28
+  expect report("A = (a B^30 B^10)*\n{doubling}", largest: 30).words().list().size == 25
+}

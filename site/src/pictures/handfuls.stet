@@ -109,3 +109,16 @@ test "a lucky handful has different numbers, and can have any of them" {
 
   expect seen == Set.of(List.filled_by(20, n => Nat.from_u64(u64(n))))
 }
+
+test "a lucky handful is as likely to have one number as another" {
+  // If a draw that's too large were wrapped round, the first 56 would come up twice as often.
+  var times = List.filled(200, 0)
+  for seed in 0..2000 {
+    for number in lucky_numbers(Nat.from_u64(200), u64(seed)) {
+      times[number.to_integer().to_int() else panic("it's below 200")] += 1
+    }
+  }
+
+  // Each should come up 120 times, give or take 11.
+  expect times.all(count => 75 <= count <= 165)
+}

@@ -22,3 +22,11 @@ pub fn written(x: Fraction) -> Text {
 expect grouped(Nat.from_u64(4862)) == "4862"
 expect grouped(Nat.from_u64(2674440)) == "2\u{2009}674\u{2009}440"
 expect grouped(Nat.from_u64(208012)) == "208\u{2009}012"
+
+test "grouping keeps every digit, in threes from the right" (limbs: List<u64>) {
+  number = Nat.from_limbs(limbs)
+  groups = grouped(number).split_text("\u{2009}").list()
+  expect groups.join("") == number.decimal()
+  expect 1 <= groups[0].size <= (if groups.size == 1 { 4 } else { 3 })
+  expect groups[1..].all(group => group.size == 3)
+}
