@@ -41,7 +41,6 @@ fn step(x: Nat, y: Nat) -> (Nat, Nat) {
   claim share_divisors(result.0.value(), result.1.value(), x.value(), y.value())
 
   division = x.div_rem(y) else panic("the caller checked for zero")
-  proof step_keeps_divisors(x.value(), y.value(), division.quotient.value())
   (copy y, division.remainder)
 }
 
@@ -100,8 +99,9 @@ pub proof fn quotients_are_coprime(a: Int, b: Int, common: Int) {
   prove every factor: Factor {
     if factor.divides(a / common) and factor.divides(b / common) { factor.value == 1 }
   } by {
+    // Their product divides both numbers, and so divides the greatest common divisor.
     prove Factor { value: factor.value * common }.divides(a)
-    prove Factor { value: factor.value * common }.divides(b)
+      and Factor { value: factor.value * common }.divides(b)
   }
 }
 
@@ -109,6 +109,7 @@ pub proof fn powers_are_coprime(a: Int, b: Int, n: Int) {
   require are_coprime(a, b)
   claim are_coprime(big.power(a, n), big.power(b, n))
 
+  // Raise one side, and then the other.
   power_is_coprime(a, b, n)
   power_is_coprime(b, big.power(a, n), n)
 }

@@ -52,6 +52,7 @@ pub proof fn equals_behave_alike(x: Ratio, like_x: Ratio) {
   claim (x.top == 0) == (like_x.top == 0)
   claim if x.top != 0 and like_x.top != 0 { x.inverse().equals(like_x.inverse()) }
 
+  // Neither floor is less than the other.
   floor_is_no_less(x, like_x)
   floor_is_no_less(like_x, x)
 }
@@ -67,10 +68,7 @@ pub proof fn equals_have_equal_powers(x: Ratio, like_x: Ratio, exponent: Int) {
   claim x.power(exponent).equals(like_x.power(exponent))
   decreases exponent
 
-  if exponent > 0 {
-    equals_have_equal_powers(x, like_x, exponent - 1)
-    equals_combine_alike(x, like_x, x.power(exponent - 1), like_x.power(exponent - 1))
-  }
+  if exponent > 0 { equals_have_equal_powers(x, like_x, exponent - 1) }
 }
 
 pub proof fn equals_is_transitive(x: Ratio, y: Ratio, z: Ratio) {
@@ -85,5 +83,4 @@ proof fn floor_is_no_less(x: Ratio, like_x: Ratio) {
   claim x.floor() <= like_x.floor()
 
   prove x.floor() * x.bottom * like_x.bottom <= like_x.top * x.bottom
-  prove x.floor() * like_x.bottom <= like_x.top
 }

@@ -189,8 +189,6 @@ fn Calculator.factorial(edit self, n: Int) -> Fraction {
   if n < 0 { fail Trouble.negative_factorial }
   var product = Fraction.of_int(1)
   for k in 1..n {
-    invariant product.ratio() == Ratio { top: meaning.factorial(k) }
-
     product = @checked(Fraction.whole(product.top.mul_int(k + 1)))
   }
 

@@ -49,9 +49,7 @@ pub fn Figure.shape(self) -> Shape {
   claim result == objects.object_in(@bits())
 
   var shape = Shape()
-  for i, part in @parts {
-    invariant shape == objects.object_in(@bits()[..i])
-
+  for part in @parts {
     if part.kind.is_in_object() { shape.push((part.kind, part.depth)) }
   }
 

@@ -33,7 +33,6 @@ pub fn handful(exhibit: Exhibit, size: Size, choice: Choice) -> List<Numbered> {
   total = exhibit.counts.at(root, size)
   var found = List<Numbered>()
   for at, number in numbers(total, choice) {
-    invariant every it in found { is_numbered(exhibit, size, it) }
     invariant if choice is :run(first) {
       found.size == (total.value() - first.value()).clamp(0, at)
         and every i, it in found { it.number.value() == first.value() + i + 1 }

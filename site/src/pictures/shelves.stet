@@ -33,10 +33,6 @@ pub fn side_by_side(grammar: Grammar, all: [Construction]) -> Shelf {
       card.object < shapes.size and shapes[card.object] == object_of(grammar, card.construction)
     }
 
-    invariant every object in 0..shapes.size {
-      any card in cards { card.object == object }
-    }
-
     shape = shape_of(grammar, construction)
     spec shapes = if numbers.has(shape) { shapes } else { shapes + [shape] }
     object = numbers.get_or_insert(shape, numbers.size)

@@ -91,9 +91,9 @@ fn first_repeat(grammar: Grammar, all: [Construction]) -> (Size, Size)? {
   var seen = Map<Shape, Size>()
   spec var shapes: [Shape] = []
   for j, construction in all {
-    invariant shapes.size == j
-    invariant every i, shape in shapes { shape == object_of(grammar, all[i]) and seen.has(shape) }
+    // Each earlier construction's shape has been seen, and is stored with its position.
     invariant every shape, i in seen { i < j and object_of(grammar, all[i]) == shape }
+    invariant every i, shape in shapes { shape == object_of(grammar, all[i]) and seen.has(shape) }
 
     shape = shape_of(grammar, construction)
     if seen.get(shape) is some(i) { return (i, j) }

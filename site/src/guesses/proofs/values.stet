@@ -44,6 +44,7 @@ proof fn equals_operate_alike(
       )
     }
     :power => {
+      // The exponent may be positive, or negative.
       ratios.equals_have_equal_powers(x, like_x, y.floor())
       if x.top != 0 {
         ratios.equals_have_equal_powers(x.inverse(), like_x.inverse(), -y.floor())
