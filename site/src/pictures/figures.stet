@@ -155,7 +155,7 @@ fn Figure.close(edit self, part: Size) {
 
 fn Figure.has_object_from(self, start: Size) -> Bool {
   require start <= @parts.size
-  claim result == @bits()[start..].any(bit => bit.kind.is_in_object())
+  claim result == @bits()[start..].any(bit => bit.is_of_object())
 
   @parts[start..].any(part => part.kind.is_in_object())
 }

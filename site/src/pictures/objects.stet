@@ -7,6 +7,8 @@ import ./figures { Kind }
 // `depth` is the number of nodes that it's inside, and `clause` is the innermost clause round it.
 pub spec data Bit { kind: Kind, depth: Int, clause: Int }
 
+pub spec fn Bit.is_of_object(self) -> Bool { @kind is :piece(_) | :gap }
+
 // Two constructions build the same object if they have the same pieces and gaps, in the same order
 // and at the same depths. Which clauses built those makes no difference.
 pub spec fn object_of(grammar: Grammar, built: Construction) -> [(Kind, Int)] {
@@ -14,7 +16,7 @@ pub spec fn object_of(grammar: Grammar, built: Construction) -> [(Kind, Int)] {
 }
 
 pub spec fn object_in(all: [Bit]) -> [(Kind, Int)] {
-  all.filter(bit => bit.kind.is_in_object()).map(bit => (bit.kind, bit.depth))
+  all.filter(bit => bit.is_of_object()).map(bit => (bit.kind, bit.depth))
 }
 
 // They're in reading order, with a node or a clause before what's inside it.
@@ -47,7 +49,7 @@ pub spec fn bits(
     :piece(piece) => [Bit { kind: :piece(piece), depth, clause }] + inside
     :branch(name) => [Bit { kind: :piece(:node(name)), depth, clause }] + inside
     :empty => [Bit { kind: :empty, depth, clause }] + inside
-    :slot if not inside.any(bit => bit.kind.is_in_object()) =>
+    :slot if not inside.any(bit => bit.is_of_object()) =>
       inside + [Bit { kind: :gap, depth, clause }]
     :slot | :plain | :definition(_, _) => inside
   }
