@@ -38,26 +38,37 @@ It's written in Stet, whose pages are experimental. It has no server, and has on
 | `size leaf = 0` | Another size for a node or a letter, wherever it's used |
 | `# …` | A comment. The first line is the notepad's title |
 
-A guess can use `n`, `+ - * / ^ !`, `mod`, `C(n, k)`, `F(n)`, `floor`, `ceil`, `sum(k = 0..n, …)` and earlier counts such as `a(n-1)`, and can end with `for n >= 1`. It's worked out in exact fractions, so there are no roots or decimals. `1/2n` is refused, since people read it in two ways.
+A guess can use `n`, `+ - * / ^ !`, raised digits as in `n²`, `mod`, `C(n, k)`, `F(n)`, `floor`, `ceil`, `sum(k = 0..n, …)` and earlier counts such as `a(n-1)`, and can end with `for n >= 1`. It's worked out in exact fractions, so there are no roots or decimals. `1/2n` is refused, since people read it in two ways.
 
 ## The rules that it keeps
 
-A notepad is compiled to four kinds of rule: an atom, a wrapper, a choice and a pair. [core/grammar.stet](site/src/core/grammar.stet) says what it means for those to build a construction, and the proofs are about that. They cover calls that return.
+A notepad is compiled to four kinds of rule: an atom, a wrapper, a choice and a pair. The proofs begin once a notepad is compiled or a formula is read, and end at the values that the views are given. They cover calls that return. They're stated with three short definitions, which a reader has to take on trust:
+
+- [core/grammar.stet](site/src/core/grammar.stet): what it means for the rules to build a construction, and its size.
+- [pictures/objects.stet](site/src/pictures/objects.stet): which object a construction is of, and which clause built each part.
+- [guesses/meaning.stet](site/src/guesses/meaning.stet), with [ratios.stet](site/src/guesses/ratios.stet): what a formula means.
 
 | Rule | Proved | Only tested |
 |-|-|-|
-| Counts are exact whole numbers | Each count is the number of constructions of that size: every construction has a different number below the count, and every such number has a construction | Reading and compiling the notation, against known sequences and a slow model on generated notepads |
-| A complete gallery holds exactly that many constructions | It has every construction of its size, once each, and nothing else. Putting twins side by side only reorders it | Which sizes get a gallery, and turning a construction into a picture |
-| A definition with infinitely many of one size is refused, with the reason | Whatever is counted has finitely many of every size. Whatever is refused as infinite really has infinitely many constructions of the size that's named. Both rest on evidence that's checked on every call | That one kind of evidence or the other is always found, and the words of the reason |
-| A matching guess only agrees up to the size checked | “Agrees” names a range that ends at the last size counted, and the guess's value equals the count throughout it. “Differs” names the first checked size where it doesn't. The only sizes left out are those before `for n >= …`, and a recurrence's starting values | Reading a formula, working out its values, and the words of the verdict |
-| Ambiguity is shown by example | The two constructions are different, have the same size and give the same object, and nothing smaller is built twice. “No object is built twice up to size 8” is true as far as it says | Reading the object off a construction, and how far the search gets |
+| Counts are exact whole numbers | Each count is the number of constructions of that size: every construction has a different number below the count, and every such number has a construction. A preview is of the chosen definition, and counts up to the size asked for, unless some count in the next size needs over 300 digits | Reading and compiling the notation, and writing a count in digits |
+| A complete gallery holds exactly that many constructions | It has every construction of its size, once each, and nothing else. Putting twins side by side only reorders it. Every piece of a construction gets a mark in its picture. A bigger one is a construction of its size, with its own number, and a page of them skips none | Which sizes get a gallery, what each mark looks like and where it goes, the Previous button, and that a random pick is fair |
+| Clicking a part highlights the clause that built it | Each part of a picture, and the mark that's drawn for it, has the innermost clause that its construction went through | That a compiled clause points at the right text, which marks light up with it, and the click and the highlight themselves |
+| A definition with infinitely many of one size is refused, with the reason | Whatever is counted has finitely many of every size. Whatever is refused as infinite really has infinitely many constructions of the size that the preview names, and its examples are among them. Both rest on evidence that's checked on every call | That one kind of evidence or the other is always found, the words of the reason, and that a definition is only turned away as unfinished or too large when it is |
+| A matching guess only agrees up to the size checked | The verdict is about the formula that was read from what was typed. Each value is exactly what that formula means, in its lowest terms. “Agrees” names a range that ends at the last size counted, and the formula equals the count throughout it. “Differs” names the first checked size where it doesn't. A reason such as “divides by zero” is true. Checking begins at the first size that's neither before `for n >= …` nor a recurrence's starting value | Reading a formula, that it's only given up on as too large or too slow when it is, and the words of the verdict |
+| Ambiguity is shown by example | The two constructions are different, have the same size and give the same object, and nothing smaller is built twice. “No object is built twice up to size 8” is true, and the search only stops there if the next size isn't counted, isn't drawn or would take it past 6,000. A gallery's = signs join just the constructions of one object, and “of 31 objects” is the number of different ones | Which sizes are simple enough to draw, and so to search |
 
-Nothing about the views is proved. Page tests read back the counts, galleries, highlights and verdicts, and try saving, sharing, two tabs and a phone's screen.
+Slow models, which share no code with what they check, cover most of the last column on generated input:
+
+- [pictures/model.tests](site/src/pictures/model.tests) lists every small construction of a notepad without the parser or the compiler. It compares the counts, the objects in each gallery as they're drawn, the twins, and what a click on each mark picks.
+- [notation/outcomes.tests](site/src/notation/outcomes.tests) decides whether a notepad should be counted, or refused as infinite or unfinished. [notation/model.tests](site/src/notation/model.tests) checks counts and infinite sizes by another method.
+- [guesses/model.tests](site/src/guesses/model.tests) writes formulas with no brackets to spare, and works them out in small numbers.
+
+Nothing about the views or the page's state is proved. Page tests read back the counts, galleries and verdicts, click every mark in a gallery of each of eight generated notepads, and try saving, sharing, two tabs and a phone's screen.
 
 ## What it decides where the brief is silent
 
 - **It counts constructions.** An ambiguous definition is still counted, with a warning, and one that builds a single object in infinitely many ways is refused.
-- **Two objects are the same** if they have the same pieces in the same arrangement. A tile's own color matters, and the ink of the clause that built a piece doesn't. In `node(T?, T?)`, a left child differs from a right one.
+- **Two objects are the same** if they have the same pieces in the same arrangement. A tile's own color matters, and the ink of the clause that built a piece doesn't. In `node(T?, T?)`, a left child differs from a right one. **An open question:** a picture doesn't show where one place for children ends and the next begins. So a pair of words `(W, W)` is called ambiguous, since (a, aa) and (aa, a) are drawn alike. Giving each word a node, as in `(w(W), w(W))`, keeps them apart.
 - **A definition that can never be finished,** such as `T = node(T, T)`, is refused rather than counted as zeros. A refusal only affects the definitions that use the faulty one, but a line that can't be read stops them all, and dims the last preview.
 - **A recurrence is checked against the true counts,** and can't use `a(n)` itself.
 - **Limits.** Counting goes up to size 100, or until a count has about 300 digits, and drawing up to size 40. Up to nine of the smallest sizes get complete galleries, of at most 100 each. The search for ambiguity stops before the size that would take it past 6,000 constructions. A notepad has at most 10,000 bytes, and a definition that compiles to over 1,000 rules, or whose smallest construction uses over 1,500, is refused as too large.
@@ -68,10 +79,10 @@ It's all in site/src.
 
 | Folder | What's in it |
 |-|-|
-| core | Counting, numbering and the evidence for finite and infinite, with most of the proofs |
+| core | Counting, numbering and the evidence for finite and infinite |
 | notation | Reading a notepad, and compiling it to rules |
-| pictures | Galleries, the search for ambiguity, and layout |
-| guesses | Formulas, their values and the verdict |
+| pictures | Objects, galleries, the search for ambiguity, and layout |
+| guesses | Formulas, what they mean, exact fractions and the verdict |
 | sheets | A saved notepad, and the examples |
 | state, views | The page |
 
