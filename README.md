@@ -60,7 +60,7 @@ A notepad is compiled to four kinds of rule: an atom, a wrapper, a choice and a 
 Slow models, which share no code with what they check, cover most of the last column on generated input:
 
 - [pictures/model.tests](site/src/pictures/model.tests) lists every small construction of a notepad without the parser or the compiler. It compares the counts, the objects in each gallery as they're drawn, the twins, and what a click on each mark picks.
-- [notation/outcomes.tests](site/src/notation/outcomes.tests) decides whether a notepad should be counted, or refused as infinite or unfinished. [notation/model.tests](site/src/notation/model.tests) checks counts and infinite sizes by another method.
+- [notation/outcomes.tests](site/src/notation/outcomes.tests) decides whether a notepad should be counted, or refused as infinite or unfinished. [notation/model.tests](site/src/notation/model.tests) checks counts and infinite sizes by another method, from the parsed notepad.
 - [guesses/model.tests](site/src/guesses/model.tests) writes formulas with no brackets to spare, and works them out in small numbers.
 
 Nothing about the views or the page's state is proved. Page tests read back the counts, galleries and verdicts, click every mark in a gallery of each of eight generated notepads, and try saving, sharing, two tabs and a phone's screen.
