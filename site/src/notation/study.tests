@@ -62,3 +62,7 @@ test "counting stops at the first count that needs over 1,000 bits" {
   expect report("A = (a B^30 B^7)*\n{doubling}", largest: 30).words().list().size == 28
   expect report("A = (a B^30 B^10)*\n{doubling}", largest: 30).words().list().size == 25
 }
+
+test "a heart is one letter, though Unicode writes it as two characters" {
+  expect report("W = (\"\u{2764}\u{fe0f}\" | \"⭐\")*") == "1 2 4 8 16 32 64 128"
+}
