@@ -30,7 +30,7 @@ It's written in Stet, whose pages are experimental. It has no server, and has on
 | `A \| B` | A choice. A line that begins or ends with `\|` carries the definition on |
 | `A B` | A pair |
 | `A*`, `A+`, `A?`, `A^3` | Any number, at least one, at most one, exactly three |
-| `"ab"` | Letters, each of size 1. Words of U, D and F, or of brackets, can be drawn as paths |
+| `"ab"` | Letters, each of size 1. An emoji is one letter. Words of U, D and F, or of brackets, can be drawn as paths |
 | `[2]`, `[2 red]` | A tile, whose size is its length |
 | `leaf`, `node(A, B)` | A node of size 1. Its bracket has to touch its name |
 | `(A, B)` | A pair that's drawn as a tree, with a joint of size 0 |

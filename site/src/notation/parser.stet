@@ -1,4 +1,5 @@
 // Reads a notepad. A definition ends with its line, unless a bracket is open or a | carries it on.
+import unicode
 import ./syntax { Color, Definition, Form, Notes, Pattern, Piece, Problem, Span, Times }
 import ./tokens { Token }
 
@@ -60,7 +61,7 @@ fn Parser.size_line(edit self, edit notes: Notes) {
   span = @next().span
   piece: Piece = match @advance().kind {
     :word(name) => :node(name)
-    :quoted(letter) if letter.char_count() == 1 => :letter(letter)
+    :quoted(letter) if unicode.grapheme_count(letter) == 1 => :letter(letter)
     else => fail Problem { message: usage, span: keyword }
   }
 
@@ -171,11 +172,12 @@ fn Parser.slots(edit self) -> List<Pattern> {
   slots
 }
 
+// A letter is what a reader takes for one, which may be several characters, as a flag is.
 fn Parser.letters(edit self, letters: Str, span: Span) -> Form {
   var row = List<Pattern>()
-  for c in letters.chars {
-    _ = @used_pieces.add(:letter("{c}"))
-    row.push(Pattern { form: :piece(:letter("{c}")), span })
+  for letter in unicode.graphemes(letters) {
+    _ = @used_pieces.add(:letter(letter))
+    row.push(Pattern { form: :piece(:letter(letter)), span })
   }
 
   :row(row)
