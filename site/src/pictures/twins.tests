@@ -33,7 +33,7 @@ test "the search looks at up to 6,000 constructions, and no more" {
   expect outcome("A = B D D D | x\n{definitions}") == "none below 4"
 }
 
-test "a picture doesn't show where one place for children ends, so that doesn't tell objects apart" {
-  expect outcome("P = (W, W)\nW = \"a\"+") == "•(a, a, a) at 3"
+test "(a, aa) and (aa, a) are different pairs" {
+  expect outcome("P = (W, W)\nW = \"a\"+") == "none below 31"
   expect outcome("P = (w(W), w(W))\nW = \"a\"+") == "none below 31"
 }
