@@ -45,7 +45,7 @@ A guess can use `n`, `+ - * / ^ !`, raised digits as in `n²`, `mod`, `C(n, k)`,
 A notepad is compiled to four kinds of rule: an atom, a wrapper, a choice and a pair. The proofs begin once a notepad is compiled or a formula is read, and end at the values that the views are given. They cover calls that return. They're stated with three short definitions, which a reader has to take on trust:
 
 - [core/grammar.stet](site/src/core/grammar.stet): what it means for the rules to build a construction, and its size.
-- [pictures/objects.stet](site/src/pictures/objects.stet): which object a construction is of, and which clause built each part.
+- [pictures/objects.stet](site/src/pictures/objects.stet): which object a construction is of, and which clause built each part. The code calls its rule for when a node gets bars, so only tests would notice a slip in that.
 - [guesses/meaning.stet](site/src/guesses/meaning.stet), with [ratios.stet](site/src/guesses/ratios.stet): what a formula means.
 
 | Rule | Proved | Only tested |
@@ -60,6 +60,7 @@ A notepad is compiled to four kinds of rule: an atom, a wrapper, a choice and a 
 Slow models, which share no code with what they check, cover most of the last column on generated input:
 
 - [pictures/model.tests](site/src/pictures/model.tests) lists every small construction of a notepad without the parser or the compiler. It compares the counts, the objects in each gallery as they're drawn, the twins, and what a click on each mark picks.
+- [pictures/pairs.tests](site/src/pictures/pairs.tests) checks that pairs of different objects are never called the same, or drawn alike.
 - [notation/outcomes.tests](site/src/notation/outcomes.tests) decides whether a notepad should be counted, or refused as infinite or unfinished. [notation/model.tests](site/src/notation/model.tests) checks counts and infinite sizes by another method, from the parsed notepad.
 - [guesses/model.tests](site/src/guesses/model.tests) writes formulas with no brackets to spare, and works them out in small numbers.
 
@@ -68,7 +69,7 @@ Nothing about the views or the page's state is proved. Page tests read back the 
 ## What it decides where the brief is silent
 
 - **It counts constructions.** An ambiguous definition is still counted, with a warning, and one that builds a single object in infinitely many ways is refused.
-- **Two objects are the same** if they have the same pieces in the same arrangement. A tile's own color matters, and the ink of the clause that built a piece doesn't. In `node(T?, T?)`, a left child differs from a right one. **An open question:** a picture doesn't show where one place for children ends and the next begins. So a pair of words `(W, W)` is called ambiguous, since (a, aa) and (aa, a) are drawn alike. Giving each word a node, as in `(w(W), w(W))`, keeps them apart.
+- **Two objects are the same** if they have the same pieces in the same arrangement. A tile's own color matters, and the ink of the clause that built a piece doesn't. In `node(T?, T?)`, a left child differs from a right one. Commas matter too: if one of a node's places has several children, a bar is drawn between its places, so `(W, W)` keeps (a, aa) apart from (aa, a). Children that are just a row are written without commas, as in `node(T T+)`.
 - **A definition that can never be finished,** such as `T = node(T, T)`, is refused rather than counted as zeros. A refusal only affects the definitions that use the faulty one, but a line that can't be read stops them all, and dims the last preview.
 - **A recurrence is checked against the true counts,** and can't use `a(n)` itself.
 - **Limits.** Counting goes up to size 100, or until a count has about 300 digits, and drawing up to size 40. Up to nine of the smallest sizes get complete galleries, of at most 100 each. The search for ambiguity stops before the size that would take it past 6,000 constructions. A notepad has at most 10,000 bytes, and a definition that compiles to over 1,000 rules, or whose smallest construction uses over 1,500, is refused as too large.

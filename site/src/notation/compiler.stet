@@ -28,9 +28,9 @@ pub type Label =
   | repeat(text: Text, span: Span)
   | piece(Piece)
   // A pair of a node's own size and its children.
-  | branch(name: Text)
+  | branch(name: Text, places: Size)
   // One of several places for children, which leaves a gap if it's empty.
-  | slot
+  | slot(is_last: Bool)
   | empty
 
 pub data Grammar {
@@ -115,12 +115,12 @@ fn Compiler.choice(edit self, choices: [Pattern], is_nested: Bool = false) -> Ru
 fn Compiler.branch(edit self, name: Str, slots: [Pattern]) -> RuleId {
   own = @atom(:node(name), :plain)
   var ids = List<RuleId>()
-  for slot in slots {
+  for i, slot in slots {
     id = @pattern(slot)
-    ids.push(if slots.size == 1 { id } else { @add(:wrap(id), :slot) })
+    ids.push(if slots.size == 1 { id } else { @add(:wrap(id), :slot(i + 1 == slots.size)) })
   }
 
-  @add(:pair(own, @row(ids)), :branch(name))
+  @add(:pair(own, @row(ids)), :branch(name, slots.size))
 }
 
 fn Compiler.repeat(edit self, item: RuleId, times: Times) -> RuleId {

@@ -94,6 +94,8 @@ pub type Plan =
   // A piece of the object, with its children inside it.
   | piece(label: Text, size: Int, inside: Plan)
   | slot(Plan)
+  // A node's two slots.
+  | places(Plan, Plan)
   // These two are only drawn to show how an object was built.
   | step(label: Text, inside: Plan)
   | clause(Span, Plan)
@@ -191,7 +193,7 @@ fn Pen.brackets(edit self, first: Term, second: Term?) -> Plan {
   var plan = @enclosed(first)
   if second is some(other) {
     @text.add(if @draft.layout == :bars_first { ",\n" } else { ", " })
-    plan = :both(:slot(plan), :slot(@enclosed(other)))
+    plan = :places(:slot(plan), :slot(@enclosed(other)))
   }
 
   @put(")", plan)

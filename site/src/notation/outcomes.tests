@@ -6,7 +6,7 @@ import ./study { Study }
 fn parts(plan: Plan) -> List<Plan> {
   match plan {
     :nothing | :name(_) => []
-    :either(a, b) | :both(a, b) => [a, b]
+    :either(a, b) | :both(a, b) | :places(a, b) => [a, b]
     :any_number(a) | :piece(_, _, a) | :slot(a) | :step(_, a) | :clause(_, a) => [a]
   }
 }
@@ -37,7 +37,7 @@ fn least(plan: Plan, known: [Int?]) -> Int? {
     :nothing | :any_number(_) => 0
     :name(name) => known[Int(name)]
     :either(a, b) => [a, b].filter_map(it => least(it, known)).min()
-    :both(a, b) => (try least(a, known)) + (try least(b, known))
+    :both(a, b) | :places(a, b) => (try least(a, known)) + (try least(b, known))
     :piece(_, size, inside) => size + (try least(inside, known))
     :slot(a) | :step(_, a) | :clause(_, a) => least(a, known)
   }
@@ -53,7 +53,7 @@ fn least_sizes(written: Written) -> List<Int?> {
 fn held_alone(plan: Plan, known: [Int?]) -> List<Name> {
   match plan {
     :name(name) => [name]
-    :both(a, b) =>
+    :both(a, b) | :places(a, b) =>
       [(a, b), (b, a)].filter(it => least(it.1, known) == 0).flat_map(it => held_alone(it.0, known))
     :piece(_, size, _) if size > 0 => []
     else => parts(plan).flat_map(part => held_alone(part, known))

@@ -5,15 +5,17 @@ import ../notation/syntax { Piece }
 import ./objects { Bit }
 
 pub type Kind =
-  // These two are the object itself. A gap is a place for a child that has been left empty.
+  // These three are the object itself. A gap is a place for a child that has been left empty, and
+  // dividers go between a node's places if one of them has several children.
   | piece(Piece)
   | gap
+  | divider
   // These three only say how it was built.
   | clause
   | repeat(Text)
   | empty
 
-pub fn Kind.is_in_object(self) -> Bool { self is :piece(_) | :gap }
+pub fn Kind.is_in_object(self) -> Bool { self is :piece(_) | :gap | :divider }
 
 pub data Part {
   kind: Kind,
@@ -71,20 +73,29 @@ pub fn Figure.built_by(self, clause: Size) -> Set<Size> {
   Set.of(List<Size>.filled_by(@parts.size, i => i).filter(i => @parts[i].clause == clause))
 }
 
-// The object in writing, such as abba, [1][2] or node(leaf, leaf).
+// The object in writing, such as abba, [1][2], node(leaf, leaf) or •(a; a, a).
 pub fn Figure.spelled(self) -> Text {
-  var text = "", open = 0, is_after_node = false
+  var text = "", open = 0, is_after_node = false, is_after_divider = false
   for (kind, depth) in @shape() {
     is_node = kind is :piece(:node(_))
     if depth > open {
       text.add("(")
     } else if not text.is_empty() {
       text.add(")".repeat(open - depth))
-      if depth > 0 { text.add(", ") } else if is_node or is_after_node or open > 0 { text.add(" ") }
+      if depth > 0 {
+        if kind != :divider and not is_after_divider { text.add(", ") }
+      } else if is_node or is_after_node or open > 0 {
+        text.add(" ")
+      }
     }
 
-    text.add(if kind is :piece(piece) { spell(piece) } else { "_" })
-    (open, is_after_node) = (depth, is_node)
+    text.add(match kind {
+      :piece(piece) => spell(piece)
+      :divider => "; "
+      else => "_"
+    })
+
+    (open, is_after_node, is_after_divider) = (depth, is_node, kind == :divider)
   }
 
   if @parts.any(part => part.kind.is_in_object()) { text + ")".repeat(open) } else { "ε" }
@@ -101,14 +112,26 @@ pub fn spell(piece: Piece) -> Text {
 }
 
 // What a new part gets from those round it.
-data Place { parent: Size? = none, depth: Size = 0, clause: Size = 0, maker: Size = 0 }
+data Place {
+  parent: Size? = none,
+  depth: Size = 0,
+  clause: Size = 0,
+  maker: Size = 0,
+  is_divided: Bool = false,
+}
 
 fn Figure.follow(edit self, grammar: Grammar, id: RuleId, built: Construction, around: Place) {
-  claim @bits() == old @bits() + objects.bits(grammar, id, built, around.depth, around.clause)
+  claim @bits()
+    == old @bits()
+      + objects.bits(grammar, id, built, around.depth, around.clause, around.is_divided)
 
   start = @parts.size
   var place = around
   if grammar.labels[id] is :clause(clause) { (place.clause, place.maker) = (clause, start) }
+  if grammar.labels[id] is :branch(_, _) {
+    place.is_divided = objects.is_crowded(grammar, id, built)
+  }
+
   if kind_of(grammar.labels[id]) is some(kind) {
     @add(kind, place)
     place.parent = start
@@ -128,22 +151,25 @@ fn Figure.follow(edit self, grammar: Grammar, id: RuleId, built: Construction, a
   }
 
   if place.parent == start { @close(start) }
-  if grammar.labels[id] is :slot and not @has_object_from(start) { @add(:gap, around) }
+  if grammar.labels[id] is :slot(is_last) {
+    if not @has_object_from(start) { @add(:gap, around) }
+    if around.is_divided and not is_last { @add(:divider, around) }
+  }
 }
 
 table kind_of(label: Label) -> Kind? {
-  :clause(_)                           => :clause
-  :repeat(text, _)                     => :repeat(text)
-  :piece(piece)                        => :piece(piece)
-  :branch(name)                        => :piece(:node(name))
-  :empty                               => :empty
-  :plain or :definition(_, _) or :slot => none
+  :clause(_)                              => :clause
+  :repeat(text, _)                        => :repeat(text)
+  :piece(piece)                           => :piece(piece)
+  :branch(name, _)                        => :piece(:node(name))
+  :empty                                  => :empty
+  :plain or :definition(_, _) or :slot(_) => none
 }
 
 fn Figure.add(edit self, take kind: Kind, place: Place) {
   claim @bits() == old @bits() + [Bit { kind: old kind, depth: place.depth, clause: place.clause }]
 
-  Place { parent, depth, clause, maker } = place
+  Place { parent, depth, clause, maker, .. } = place
   @parts.push(Part { kind, parent, depth, clause, maker, end: @parts.size + 1 })
 }
 

@@ -12,6 +12,13 @@ test "a child on the left isn't the same tree as a child on the right" {
   expect objects("T = n(T?, T?)", 2) == ["n(_, n(_, _))", "n(n(_, _), _)"]
 }
 
+test "dividers go between all of a node's places, if one of them has several children" {
+  expect objects("P = (W, W)\nW = \"a\"+", 3) == ["•(a; a, a)", "•(a, a; a)"]
+  expect objects("T = n(m(a, b), c?, d e)", 6) == ["n(m(a, b); _; d, e)"]
+  expect objects("T = n(m(a b, c), d e)", 7) == ["n(m(a, b; c); d, e)"]
+  expect objects("T = n(m(a b, c), d)", 6) == ["n(m(a, b; c), d)"]
+}
+
 test "each piece knows the innermost clause that built it" {
   text = "W = \"<\" (\"a\" | B) \">\"\nB = \"bb\""
   (grammar, _) = exhibit_of(text)

@@ -5,7 +5,7 @@ import ../notation/syntax { Color, Piece }
 import ./figures { Part, spell }
 
 // A node of size 0 is a `bud`, and the use of a clause or a repetition is a `step`.
-pub type Form = node | bud | joint | gap | letter | tile | step | slope | empty
+pub type Form = node | bud | joint | gap | divider | letter | tile | step | slope | empty
 
 pub data Glyph {
   form: Form,
@@ -38,6 +38,7 @@ pub fn glyph_for(grammar: Grammar, part: Part) -> Glyph {
     :piece(:node("")) => Glyph { form: :joint, width: 8.0, height: 8.0 }
     :piece(:node(name)) => node_glyph(grammar, name)
     :gap => Glyph { form: :gap, width: 8.0, height: 4.0 }
+    :divider => Glyph { form: :divider, width: 2.0, height: 14.0 }
     :clause => step_glyph(clause_title(grammar.clauses[part.clause]))
     :repeat(text) => step_glyph(text)
     :empty => empty_glyph

@@ -29,17 +29,26 @@ pub data Built { size: Int = 0, spots: List<Spot> = [] }
 const most_listed = 300
 type TooMany {}
 
-fn joined(lefts: [Built], rights: [Built], largest: Int) -> List<Built> {
+fn joined(lefts: [Built], rights: [Built], largest: Int, are_places: Bool = false) -> List<Built> {
   var all = List<Built>()
   for left in lefts {
     for right in rights.filter(it => left.size + it.size <= largest) {
-      all.push(Built { size: left.size + right.size, spots: left.spots + right.spots })
+      var spots = copy left.spots
+      if are_places and (has_several(left) or has_several(right)) {
+        spots.push(Spot { label: "|", is_in_object: true })
+      }
+
+      all.push(Built { size: left.size + right.size, spots: spots + right.spots })
     }
 
     if all.size > most_listed { fail TooMany {} }
   }
 
   all
+}
+
+fn has_several(built: Built) -> Bool {
+  built.spots.count(it => it.is_in_object and it.depth == 0) > 1
 }
 
 fn under(label: Str, is_in_object: Bool, built: Built, size: Int = 0) -> Built {
@@ -64,6 +73,8 @@ fn listed(plan: Plan, known: [List<Built>], largest: Int) -> List<Built> fails T
     :name(name) => known[Int(name)]
     :either(a, b) => listed(a, known, largest) + listed(b, known, largest)
     :both(a, b) => joined(listed(a, known, largest), listed(b, known, largest), largest)
+    :places(a, b) =>
+      joined(listed(a, known, largest), listed(b, known, largest), largest, are_places: true)
     :any_number(item) => {
       items = listed(item, known, largest)
       var all: List<Built> = [Built {}]
@@ -138,6 +149,7 @@ fn label_of(figure: Figure, mark: Mark) -> Text {
     (:node | :bud, :piece(:node(name))) if name.starts_with(mark.glyph.text) => name
     (:joint, _) => "•"
     (:gap, _) => "_"
+    (:divider, _) => "|"
     (:empty, _) => "ε"
     (:step, :clause) => "clause"
     (:step, :repeat(_)) => "repeat"

@@ -7,10 +7,10 @@ import ./figures { Kind }
 // `depth` is the number of nodes that it's inside, and `clause` is the innermost clause round it.
 pub spec data Bit { kind: Kind, depth: Int, clause: Int }
 
-pub spec fn Bit.is_of_object(self) -> Bool { @kind is :piece(_) | :gap }
+pub spec fn Bit.is_of_object(self) -> Bool { @kind is :piece(_) | :gap | :divider }
 
-// Two constructions build the same object if they have the same pieces and gaps, in the same order
-// and at the same depths. Which clauses built those makes no difference.
+// Two constructions build the same object if they have the same pieces, gaps and dividers, in the
+// same order and at the same depths. Which clauses built those makes no difference.
 pub spec fn object_of(grammar: Grammar, built: Construction) -> [(Kind, Int)] {
   object_in(bits_of(grammar, built))
 }
@@ -21,7 +21,7 @@ pub spec fn object_in(all: [Bit]) -> [(Kind, Int)] {
 
 // They're in reading order, with a node or a clause before what's inside it.
 pub spec fn bits_of(grammar: Grammar, built: Construction) -> [Bit] {
-  bits(grammar, root, built, 0, 0)
+  bits(grammar, root, built, 0, 0, false)
 }
 
 pub spec fn bits(
@@ -30,16 +30,19 @@ pub spec fn bits(
   built: Construction,
   depth: Int,
   around: Int,
+  is_divided: Bool,
 ) -> [Bit] {
   label = grammar.labels.get(id) else return []
   clause = if label is :clause(own) { own } else { around }
-  below = if label is :piece(_) | :branch(_) { depth + 1 } else { depth }
+  below = if label is :piece(_) | :branch(_, _) { depth + 1 } else { depth }
+  divides = if label is :branch(_, _) { is_crowded(grammar, id, built) } else { is_divided }
   inside: [Bit] = match (grammar.rules.get(id), built) {
     (some(:wrap(next)), :wrap(inner))
       | (some(:either(next, _)), :first(inner))
-      | (some(:either(_, next)), :second(inner)) => bits(grammar, next, inner, below, clause)
-    (some(:pair(a, b)), :pair(left, right)) =>
-      bits(grammar, a, left, below, clause) + bits(grammar, b, right, below, clause)
+      | (some(:either(_, next)), :second(inner)) =>
+        bits(grammar, next, inner, below, clause, divides)
+    (some(:pair(a, b)), :pair(left, right)) => bits(grammar, a, left, below, clause, divides)
+      + bits(grammar, b, right, below, clause, divides)
     else => []
   }
 
@@ -47,10 +50,45 @@ pub spec fn bits(
     :clause(_) => [Bit { kind: :clause, depth, clause }] + inside
     :repeat(text, _) => [Bit { kind: :repeat(text), depth, clause }] + inside
     :piece(piece) => [Bit { kind: :piece(piece), depth, clause }] + inside
-    :branch(name) => [Bit { kind: :piece(:node(name)), depth, clause }] + inside
+    :branch(name, _) => [Bit { kind: :piece(:node(name)), depth, clause }] + inside
     :empty => [Bit { kind: :empty, depth, clause }] + inside
-    :slot if not inside.any(bit => bit.is_of_object()) =>
-      inside + [Bit { kind: :gap, depth, clause }]
-    :slot | :plain | :definition(_, _) => inside
+    :slot(is_last) => {
+      is_empty = not inside.any(bit => bit.is_of_object())
+      filled = if is_empty { inside + [Bit { kind: :gap, depth, clause }] } else { inside }
+      if is_divided and not is_last {
+        filled + [Bit { kind: :divider, depth, clause }]
+      } else {
+        filled
+      }
+    }
+    :plain | :definition(_, _) => inside
   }
+}
+
+// Whether a node has several places, and more children than places. Only dividers between its
+// places can then tell (a, aa) from (aa, a).
+pub fn is_crowded(grammar: Grammar, id: RuleId, built: Construction) -> Bool {
+  match (grammar.labels.get(id), grammar.rules.get(id), built) {
+    (some(:branch(_, places)), some(:pair(_, next)), :pair(_, inner)) =>
+      1 < places < child_count(grammar, next, inner)
+    else => false
+  }
+}
+
+// The pieces that aren't inside another, counting an empty place as one.
+fn child_count(grammar: Grammar, id: RuleId, built: Construction) -> Int {
+  claim terminates
+
+  label = grammar.labels.get(id) else return 0
+  if label is :piece(_) | :branch(_, _) { return 1 }
+  count = match (grammar.rules.get(id), built) {
+    (some(:wrap(next)), :wrap(inner))
+      | (some(:either(next, _)), :first(inner))
+      | (some(:either(_, next)), :second(inner)) => child_count(grammar, next, inner)
+    (some(:pair(a, b)), :pair(left, right)) =>
+      child_count(grammar, a, left) + child_count(grammar, b, right)
+    else => 0
+  }
+
+  if label is :slot(_) { max(count, 1) } else { count }
 }

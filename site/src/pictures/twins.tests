@@ -37,3 +37,8 @@ test "(a, aa) and (aa, a) are different pairs" {
   expect outcome("P = (W, W)\nW = \"a\"+") == "none below 31"
   expect outcome("P = (w(W), w(W))\nW = \"a\"+") == "none below 31"
 }
+
+test "a pair that's built twice is still found, and so is a node whose commas make no difference" {
+  expect outcome(`P = ("a"+ "a"+, "b")`) == "•(a, a, a; b) at 4"
+  expect outcome("T = n(a, a) | n(a^2)") == "n(a, a) at 3"
+}

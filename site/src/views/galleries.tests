@@ -46,3 +46,9 @@ test "words of U and D are paths, which go back to being words when a letter isn
   write(tab, `P = empty | "U" P "x" P`)
   expect tab.texts(css("#size-2 text")) == ["U", "x"] and not tab.is_visible("Paths")
 }
+
+test "a bar shows where the first word of a pair ends" {
+  tab = open_with("P = (W, W)\nW = \"a\"+")
+  expect pictures(tab, "#size-3") == ["•(a; a, a)", "•(a, a; a)"]
+  expect tab.count(css("#size-3 .is-divider")) == 2 and tab.count(css(".twins, .twin")) == 0
+}

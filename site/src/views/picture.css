@@ -3,6 +3,7 @@
 
 line { stroke: var(--ink); stroke-width: 1.3; stroke-linecap: round }
 line.to-gap { stroke-dasharray: 1 3.5; opacity: 0.4 }
+line.to-divider { display: none }
 line.to-step, line.to-empty { opacity: 0.55 }
 
 .body { fill: var(--clause); stroke-width: 1.3; rx: 9px }
@@ -11,6 +12,7 @@ text { fill: var(--paper); font: 600 11px var(--font-code); text-anchor: middle;
 .is-bud .body { fill: var(--paper); stroke: var(--clause); stroke-width: 1.6; rx: 1.5px }
 .is-bud text { fill: var(--clause) }
 .is-gap .body { fill: transparent }
+.is-divider .body { rx: 1px }
 
 .is-letter .body, .is-empty .body { fill: transparent; rx: 2px }
 .is-letter text { fill: var(--clause); font-size: 16px }
