@@ -26,6 +26,16 @@ test "clicking a node highlights its clause, and the subtree that the clause bui
   expect marked(tab) == "" and tab.texts(css(".picked")) == [hint]
 }
 
+test "clicking an empty subtree highlights the clause that left it empty" {
+  tab = open_with("T = empty | node(T, T)")
+  click(tab, mark(1, 1, 2))
+  expect marked(tab) == "empty" and tab.count(css(".lit")) == 1
+  click(tab, mark(1, 1, 1))
+  expect marked(tab) == "node(T,T)" and tab.count(css(".lit")) == 3
+  click(tab, "choice 1 of T: empty")
+  expect tab.count(css("#size-2 .lit")) == 6
+}
+
 test "a tile leads to a choice inside brackets, and a letter to another definition" {
   tab = open_with("Strip = ([1] | [2] | Név)*\nNév = \"é\" \"ő\" | \"x\"")
   click(tab, css(`.picture[aria-label="[2]"] g`))
