@@ -1,7 +1,9 @@
-// Two pairs are the same only if their first halves are, and their second halves too.
+// Putting an object in a pair changes neither which object it is nor what built it.
+import ../core/grammar { Construction }
 import ../notation/drafts { Draft }
 import ../notation/outcomes { fate_of }
 import ../notation/parser
+import ../notation/syntax { Span }
 import ./drawings
 import ./figures { Figure }
 import ./previews { Preview }
@@ -43,4 +45,37 @@ test "plenty of notepads have such an A" {
   set_time_limit(120s)
   expect List.filled_by(60, seed => expect_told_apart(Draft.from_seed(u64(seed)))).count(it => it)
     >= 10
+}
+
+// For each mark but the dividers, the clause that a click highlights and how many marks light up.
+fn clicks(preview: Preview, construction: Construction) -> List<(Span, Int)> {
+  figure = Figure.of(preview.grammar, construction)
+  marks = drawings.draw(preview.grammar, figure, :object).marks
+  marks.filter(mark => mark.glyph.form != :divider).map(mark => {
+    lit = figure.built_with(mark.part)
+    (preview.grammar.clauses[mark.clause].span, marks.count(other => lit.has(other.part)))
+  })
+}
+
+fn expect_same_clicks(draft: Draft) {
+  written = draft.written()
+  if fate_of(written) != :counted { return }
+  notes = parser.parse("{written.text}\nPair = (A, end)\nsize end = 0")
+  half = Preview.of(notes, "A", 3) else panic("A is defined")
+  whole = Preview.of(notes, "Pair", 3) else panic("so is Pair")
+  (:counted(halves, _), :counted(pairs, _)) =
+    (half.finding, whole.finding) else panic("A is counted")
+  for gallery in pairs.galleries {
+    for i, pair in gallery.constructions {
+      all = clicks(whole, pair)
+
+      // The first mark is the joint, and the last is the end.
+      expect all[1..all.size - 1] == clicks(half, halves.galleries[gallery.size].constructions[i])
+    }
+  }
+}
+
+test "an object answers clicks in a pair just as it does alone, even if it's empty" (seed: u64) {
+  set_time_limit(120s)
+  expect_same_clicks(Draft.from_seed(seed))
 }
