@@ -152,7 +152,7 @@ fn Figure.follow(edit self, grammar: Grammar, id: RuleId, built: Construction, a
 
   if place.parent == start { @close(start) }
   if grammar.labels[id] is :slot(is_last) {
-    if not @has_object_from(start) { @add(:gap, around) }
+    if not @has_object_from(start) { @add_gap(start, around) }
     if around.is_divided and not is_last { @add(:divider, around) }
   }
 }
@@ -171,6 +171,25 @@ fn Figure.add(edit self, take kind: Kind, place: Place) {
 
   Place { parent, depth, clause, maker, .. } = place
   @parts.push(Part { kind, parent, depth, clause, maker, end: @parts.size + 1 })
+}
+
+// A gap stands for the steps from `start` on, which built nothing, so it goes with the last of
+// them.
+fn Figure.add_gap(edit self, start: Size, around: Place) {
+  require start <= @parts.size
+  spec clause = (old @bits())[start..].last()?.clause else around.clause
+  claim @bits() == old @bits() + [Bit { kind: :gap, depth: around.depth, clause }]
+
+  gap = @parts.size
+  var place = around
+  if gap > start {
+    (place.clause, place.maker) = (@parts[gap - 1].clause, @parts[gap - 1].maker)
+  }
+
+  @add(:gap, place)
+  for step in start..gap {
+    if @parts[step].end == gap { @close(step) }
+  }
 }
 
 fn Figure.close(edit self, part: Size) {

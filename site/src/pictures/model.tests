@@ -67,6 +67,19 @@ fn claimed(span: Span, take built: Built) -> Built {
   built
 }
 
+// An empty place gets a gap, which belongs to each clause that was the last to end in it.
+fn filled(take built: Built) -> Built {
+  if built.spots.any(spot => spot.is_in_object) { return built }
+  count = built.spots.size
+  for i, edit spot in built.spots {
+    if spot.clause is not none and i + spot.lit.1 == count - 1 { spot.lit.1 += 1 }
+  }
+
+  var gap = Spot { label: "_", is_in_object: true }
+  if built.spots.last() is some(last) { (gap.clause, gap.lit) = (last.clause, (last.lit.0 + 1, 0)) }
+  Built { spots: built.spots + [gap] }
+}
+
 fn listed(plan: Plan, known: [List<Built>], largest: Int) -> List<Built> fails TooMany {
   match plan {
     :nothing => [Built {}]
@@ -84,10 +97,7 @@ fn listed(plan: Plan, known: [List<Built>], largest: Int) -> List<Built> fails T
     :piece(label, size, inside) => listed(inside, known, largest)
       .map(it => under(label, true, it, size: size))
       .filter(it => it.size <= largest)
-    :slot(inside) => listed(inside, known, largest).map(it => {
-      if it.spots.any(spot => spot.is_in_object) { return copy it }
-      Built { spots: it.spots + [Spot { label: "_", is_in_object: true }] }
-    })
+    :slot(inside) => listed(inside, known, largest).map(it => filled(it))
     :step(label, inside) => listed(inside, known, largest).map(it => under(label, false, it))
     :clause(span, inside) =>
       listed(inside, known, largest).map(it => claimed(span, under("clause", false, it)))

@@ -5,6 +5,7 @@ import ../notation/compiler { Grammar, Label, root }
 import ./figures { Kind }
 
 // `depth` is the number of nodes that it's inside, and `clause` is the innermost clause round it.
+// A gap has the clause of the last step that left its place empty.
 pub spec data Bit { kind: Kind, depth: Int, clause: Int }
 
 pub spec fn Bit.is_of_object(self) -> Bool { @kind is :piece(_) | :gap | :divider }
@@ -54,7 +55,8 @@ pub spec fn bits(
     :empty => [Bit { kind: :empty, depth, clause }] + inside
     :slot(is_last) => {
       is_empty = not inside.any(bit => bit.is_of_object())
-      filled = if is_empty { inside + [Bit { kind: :gap, depth, clause }] } else { inside }
+      gap = Bit { kind: :gap, depth, clause: inside.last()?.clause else clause }
+      filled = if is_empty { inside + [gap] } else { inside }
       if is_divided and not is_last {
         filled + [Bit { kind: :divider, depth, clause }]
       } else {
