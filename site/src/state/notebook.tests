@@ -67,6 +67,16 @@ test "two tabs keep each other's work" {
   expect saved_titles(one) == ["First again", "Second"] and other.value("Definitions") == "# Second"
 }
 
+test "Undo in one tab doesn't spoil what another has written since" {
+  one = open_page()
+  one.type("Definitions", "A = a")
+  other = open_page()
+  write(other, "B = b")
+  for _ in 0..6 { one.press_in("Definitions", "ctrl+z") }
+  wait(1s)
+  expect [one.value("Definitions"), other.value("Definitions")] == ["B = b", "B = b"]
+}
+
 test "the page still works when storage is full, and says that it couldn't save" {
   tab = open_blank_tab()
   tab.store(:local, "notepads", "not JSON")
