@@ -77,6 +77,31 @@ test "Undo in one tab doesn't spoil what another has written since" {
   expect [one.value("Definitions"), other.value("Definitions")] == ["B = b", "B = b"]
 }
 
+// The ways for a field to get a text that wasn't typed into it.
+type Takeover = other_tab | example | deletion
+
+test "Undo and Redo go back over what was typed here, and never past a text from elsewhere" {
+  set_time_limit(120s)
+  (field, takeover) = (each("Definitions", "Guess a formula"), each(Takeover.all))
+  tab = open_page()
+  tab.type(field, "Tree = a")
+  match takeover {
+    :other_tab => open_page().type(field, "Tree = bb")
+    :example => choose(tab, "Examples", "Binary trees")
+    :deletion => choose(tab, "My notepads", "Delete this notepad")
+  }
+
+  wait(1s)
+  given = tab.value(field)
+  tab.press_in(field, "7")
+  typed = tab.value(field)
+  expect typed != given
+  for _ in 0..11 { tab.press("ctrl+z") }
+  expect tab.value(field) == given
+  for _ in 0..11 { tab.press("ctrl+shift+z") }
+  expect tab.value(field) == typed
+}
+
 test "the page still works when storage is full, and says that it couldn't save" {
   tab = open_blank_tab()
   tab.store(:local, "notepads", "not JSON")
