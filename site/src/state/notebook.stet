@@ -33,6 +33,10 @@ var unedited = Sheet { text: "" }
 // How many times a sheet has been opened, so that what's about one sheet can start over.
 pub var openings = 0
 
+// How many times another tab has changed the text. Its field is replaced each time, or Undo would
+// replay old steps on the new text.
+var outside_edits = 0
+
 task reopen_last { show(@library.value.last_open) }
 
 task save_edits {
@@ -87,7 +91,7 @@ pub fn set_guess(name: Str, typed: Str) {
 pub view TextField(marks: [Mark]) {
   <CodeField
     id="notepad"
-    key={@openings}
+    key={(@openings, @outside_edits)}
     aria-label="Definitions"
     language="python"
     value={edit @text}
@@ -120,5 +124,6 @@ fn store(entry: Saved) {
 // Another tab may be editing the same sheet, and the next edit here mustn't undo its work.
 fn take_in_edits() {
   newest = @saved.first_where(it => it.id == @open_id)?.sheet else return
+  if newest.text != @text { @outside_edits += 1 }
   (@text, @guesses, @unedited) = (newest.text, newest.guesses, newest)
 }
