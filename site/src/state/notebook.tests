@@ -110,3 +110,22 @@ test "the page still works when storage is full, and says that it couldn't save"
   write(tab, "A = [2]*")
   expect column(tab, 2)[..3] == ["1", "0", "1"] and tab.is_visible("Couldn’t be saved")
 }
+
+test "the browser asks before a reload loses work that couldn't be saved" {
+  tab = open_page()
+  tab.set_storage_full(true)
+  tab.type("Definitions", "A = a")
+  wait(1s)
+  tab.reload()
+  expect tab.browser_messages() == ["Leave site?"]
+}
+
+test "a notepad that another tab has deleted isn't called saved, until an edit saves it again" {
+  one = open_with("# Mine\nA = a")
+  choose(open_page(), "My notepads", "Delete this notepad")
+  expect saved_titles(one) == []
+    and one.texts(css(".editor header small")) == ["Deleted in another tab"]
+  write(one, "# Mine\nA = b")
+  expect saved_titles(one) == ["Mine"]
+    and one.texts(css(".editor header small")) == ["Saved in this browser"]
+}
