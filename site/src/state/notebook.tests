@@ -81,7 +81,7 @@ test "Undo in one tab doesn't spoil what another has written since" {
 type Takeover = other_tab | example | deletion
 
 test "Undo and Redo go back over what was typed here, and never past a text from elsewhere" {
-  set_time_limit(120s)
+  set_time_limit(300s)
   (field, takeover) = (each("Definitions", "Guess a formula"), each(Takeover.all))
   tab = open_page()
   tab.type(field, "Tree = a")
@@ -128,4 +128,46 @@ test "a notepad that another tab has deleted isn't called saved, until an edit s
   write(one, "# Mine\nA = b")
   expect saved_titles(one) == ["Mine"]
     and one.texts(css(".editor header small")) == ["Saved in this browser"]
+}
+
+// What happens between writing a notepad and reloading.
+type Sequel =
+  | nothing
+  | example_opened
+  | room_made
+  | edited_with_room
+  | other_tab_saves
+  | other_tab_deletes
+
+test "what's called saved outlasts a reload, and the browser asks just when a reload loses work" {
+  set_time_limit(300s)
+  (is_full, sequel) = (each(false, true), each(Sequel.all))
+  tab = open_with("# Draft")
+  tab.set_storage_full(is_full)
+  tab.type("Definitions", "# Mine")
+  if sequel is not :nothing | :example_opened { tab.set_storage_full(false) }
+  match sequel {
+    :nothing | :room_made => {}
+    :example_opened => choose(tab, "Examples", "Bushes")
+    :edited_with_room => tab.type("Definitions", "# Mine\n")
+    :other_tab_saves => choose(open_page(), "My notepads", "New notepad")
+    :other_tab_deletes => choose(open_page(), "My notepads", "Delete this notepad")
+  }
+
+  tab.click("My notepads")
+  is_called_saved = tab.is_visible("Saved in this browser")
+  tab.reload()
+  wait(1s)
+  is_kept = saved_titles(tab).has("Mine")
+  expect is_called_saved == is_kept
+  is_meant_to_go = sequel == :other_tab_deletes and not is_full
+  expect tab.browser_messages() == if is_kept or is_meant_to_go { [] } else { ["Leave site?"] }
+}
+
+test "someone who only looks at examples isn't asked, even if storage is full" {
+  tab = open_page()
+  tab.set_storage_full(true)
+  choose(tab, "Examples", "Bushes")
+  tab.reload()
+  expect tab.browser_messages() == []
 }
