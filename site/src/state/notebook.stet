@@ -2,6 +2,7 @@
 // of it, so opening something else never loses anyone's work.
 import json { Json }
 import page
+import router
 import storage
 import extra/code_view { CodeField, Mark }
 import widgets/toasts
@@ -27,6 +28,13 @@ var guesses = Map<Text, Text>()
 pub live sheet = Sheet { text: @text, guesses: @guesses }
 pub live is_example = examples.find(@open_id) is not none
 
+// Another tab may have deleted the sheet that's open here.
+pub live is_deleted = @openings > 0 and not @is_example and not @saved.any(it => it.id == @open_id)
+
+// Whether the latest sheet to be stored didn't fit. The library keeps it for its next save.
+var was_turned_away = false
+pub live has_unsaved_work = @was_turned_away and @has_failed
+
 // The open sheet as it was when it was last opened or saved.
 var unedited = Sheet { text: "" }
 
@@ -46,6 +54,12 @@ task save_edits {
   if @is_example { @open_id = page.uuid() }
   @unedited = @sheet
   store(Saved { id: @open_id, sheet: @sheet })
+}
+
+task guard_unsaved_work {
+  run while @has_unsaved_work
+
+  await router.ask_before_leaving("Your work couldn’t be saved. Leave anyway?")
 }
 
 pub fn open(id: Str) {
@@ -119,6 +133,8 @@ fn store(entry: Saved) {
     it.sheets.insert(0, entry)
     it.last_open = entry.id
   })
+
+  @was_turned_away = @library.has_failed
 }
 
 // Another tab may be editing the same sheet, and the next edit here mustn't undo its work.

@@ -39,6 +39,8 @@ pub view Editor() {
           "Couldn’t be saved"
         } else if notebook.is_example {
           "An example. Try changing it!"
+        } else if notebook.is_deleted {
+          "Deleted in another tab"
         } else {
           "Saved in this browser"
         }

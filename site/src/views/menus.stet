@@ -33,6 +33,8 @@ pub view NotepadMenu() {
     <p class="heading" aria-hidden="true">
       if notebook.saved.is_empty() {
         "Whatever you edit is saved here"
+      } else if notebook.has_unsaved_work {
+        "Not all of these could be saved"
       } else {
         "Saved in this browser"
       }
