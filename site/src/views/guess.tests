@@ -49,6 +49,12 @@ test "a guess that's unfinished, undefined or about no size never agrees" {
   expect guess(tab, " ").starts_with("Try")
 }
 
+test "a recurrence that always reaches before size 0 is told so" {
+  tab = open_page()
+  expect guess(tab, "sum(k = 0..n, a(k-1) a(n-k))")
+    == "Nothing was checked, since the guess needs a count from before size 0 at every size from 0 to 30."
+}
+
 test "each definition keeps its own guess, which is checked again after an edit" {
   tab = open_with("S = T*\nT = [1] | [2]")
   expect guess(tab, "a(n-1) + a(n-2)") == "Agrees up to size 30, starting from size 2. {caveat}"
