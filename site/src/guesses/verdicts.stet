@@ -23,7 +23,8 @@ pub type Comparison {
   claim @values.size == @counts.size
   claim every size, value in @values { is_value_at(@guess.formula, @counts, size, value) }
   claim match @verdict {
-    :nothing_to_check => true
+    // The page gives this as the reason.
+    :nothing_to_check => @guess.first_size >= @counts.size
     :agrees(first, last) => first <= last
       and last + 1 == @counts.size
       and every size in first..=last { is_match(@values[size], @counts[size]) }
