@@ -54,7 +54,7 @@ A notepad is compiled to four kinds of rule: an atom, a wrapper, a choice and a 
 | A complete gallery holds exactly that many constructions | It has every construction of its size, once each, and nothing else. Putting twins side by side only reorders it. Every piece of a construction gets a mark in its picture. A bigger one is a construction of its size, with its own number, and a page of them skips none | Which sizes get a gallery, what each mark looks like and where it goes, the Previous button, and that a random pick is fair |
 | Clicking a part highlights the clause that built it | Each part of a picture, and the mark that's drawn for it, has the innermost clause that its construction went through. An empty subtree has the last clause that left it empty | That a compiled clause points at the right text, which marks light up with it, and the click and the highlight themselves |
 | A definition with infinitely many of one size is refused, with the reason | Whatever is counted has finitely many of every size. Whatever is refused as infinite really has infinitely many constructions of the size that the preview names, and its examples are among them. Both rest on evidence that's checked on every call | That one kind of evidence or the other is always found, the words of the reason, and that a definition is only turned away as unfinished or too large when it is |
-| A matching guess only agrees up to the size checked | The verdict is about the formula that was read from what was typed. Each value is exactly what that formula means, in its lowest terms. “Agrees” names a range that ends at the last size counted, and the formula equals the count throughout it. “Differs” names the first checked size where it doesn't. A reason such as “divides by zero” is true. Checking begins at the first size that's neither before `for n >= …` nor a recurrence's starting value | Reading a formula, that it's only given up on as too large or too slow when it is, and the words of the verdict |
+| A matching guess only agrees up to the size checked | The verdict is about the formula that was read from what was typed. Each value is exactly what that formula means, in its lowest terms. “Agrees” names a range that ends at the last size counted, and the formula equals the count throughout it. “Differs” names the first checked size where it doesn't. A reason such as “divides by zero” is true, and so is the reason when nothing was checked. Checking begins at the first size that's neither before `for n >= …` nor a recurrence's starting value | Reading a formula, that it's only given up on as too large or too slow when it is, and the words of the verdict |
 | Ambiguity is shown by example | The two constructions are different, have the same size and give the same object, and nothing smaller is built twice. “No object is built twice up to size 8” is true, and the search only stops there if the next size isn't counted, isn't drawn or would take it past 6,000. A gallery's = signs join just the constructions of one object, and “of 31 objects” is the number of different ones | Which sizes are simple enough to draw, and so to search |
 
 Slow models, which share no code with what they check, cover most of the last column on generated input:

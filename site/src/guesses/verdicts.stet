@@ -7,7 +7,9 @@ import ./ratios { Ratio }
 import ./values { Value, is_value_at }
 
 pub type Verdict =
-  | nothing_to_check
+  // These two had no size to check.
+  | begins_too_late
+  | always_looks_too_far_back
   | agrees(first: Size, last: Size)
   // It agrees from `first` until just before `size`, and not there.
   | breaks(first: Size, size: Size)
@@ -23,8 +25,8 @@ pub type Comparison {
   claim @values.size == @counts.size
   claim every size, value in @values { is_value_at(@guess.formula, @counts, size, value) }
   claim match @verdict {
-    // The page gives this as the reason.
-    :nothing_to_check => @guess.first_size >= @counts.size
+    :begins_too_late => @guess.first_size >= @counts.size
+    :always_looks_too_far_back => @guess.first_size < @counts.size
     :agrees(first, last) => first <= last
       and last + 1 == @counts.size
       and every size in first..=last { is_match(@values[size], @counts[size]) }
@@ -34,7 +36,9 @@ pub type Comparison {
   }
   // Checking begins at the first size that the guess is about and that isn't a starting value.
   claim match @verdict {
-    :nothing_to_check => every size in 0..@values.size { is_left_out(@guess, size, @values[size]) }
+    :begins_too_late | :always_looks_too_far_back => every size in 0..@values.size {
+      is_left_out(@guess, size, @values[size])
+    }
     :agrees(first, _) | :breaks(first, _) => first < @values.size
       and not is_left_out(@guess, first, @values[first])
       and every size in 0..first { is_left_out(@guess, size, @values[size]) }
@@ -85,7 +89,13 @@ pub fn Comparison.of(guess: Guess, counts: [Nat]) -> Comparison {
   var first = guess.first_size
   while found.get(first) is some(:missing(:looks_too_far_back)) { first += 1 }
   if first >= counts.size {
-    return Comparison { guess, counts, values: found, verdict: :nothing_to_check }
+    verdict: Verdict = if guess.first_size >= counts.size {
+      :begins_too_late
+    } else {
+      :always_looks_too_far_back
+    }
+
+    return Comparison { guess, counts, values: found, verdict }
   }
 
   for size in first..counts.size {

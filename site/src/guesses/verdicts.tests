@@ -11,8 +11,8 @@ expect compared("2^n", regions[..5]).verdict == :agrees(0, 4)
 expect compared("2^n", regions).verdict == :breaks(0, 5)
 expect compared("a(n-1) + a(n-2)", fibonacci).verdict == :agrees(2, 5)
 expect compared("n for n >= 1", fibonacci).verdict == :breaks(1, 4)
-expect compared("n for n >= 6", fibonacci).verdict == :nothing_to_check
-expect compared("a(n - 6)", fibonacci).verdict == :nothing_to_check
+expect compared("n for n >= 6", fibonacci).verdict == :begins_too_late
+expect compared("a(n - 6)", fibonacci).verdict == :always_looks_too_far_back
 
 test "a near miss, a wrong sign or a missing value never agrees" {
   for typed in ["1 + 1/10^40", "-1", "1/2", "0/0", "a(n)"] {

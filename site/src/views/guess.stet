@@ -39,8 +39,12 @@ pub view CountsAndGuess(name: Str, counts: List<Nat>, asked: Size) {
 
 view Verdict(found: Comparison) {
   match found.verdict {
-    :nothing_to_check => <p class="verdict">
+    :begins_too_late => <p class="verdict">
       "Nothing was checked, since the guess only begins after size {found.counts.size - 1}."
+    </p>
+    :always_looks_too_far_back => <p class="verdict">
+      "Nothing was checked, since the guess needs a count from before size 0 at every size from "
+      "{found.guess.first_size} to {found.counts.size - 1}."
     </p>
     :agrees(first, last) => <p class="verdict agrees">
       <b>"Agrees up to size {last}"</b>
