@@ -17,6 +17,10 @@ test "raised digits are one whole exponent, which nothing after them joins" {
   expect complaint("n²!") == "There’s a “!” where the end of the guess should be."
 }
 
+test "a doubled times sign isn't a power" {
+  expect complaint("2××n") == "There’s a “*” where a number, n or a bracket should be."
+}
+
 test "a guess can begin at a later size" {
   expect ["n", "n for n >= 2", "n for n>2", "n for n ≥ 0"].map(it => parse(it).first_size)
     == [0, 2, 3, 0]
