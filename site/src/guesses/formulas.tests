@@ -21,6 +21,15 @@ test "a doubled times sign isn't a power" {
   expect complaint("2××n") == "There’s a “*” where a number, n or a bracket should be."
 }
 
+test "two signs mean the same whether they touch or not, apart from ** and raised digits" {
+  signs = ["+", "-", "−", "*", "×", "·", "/", "÷", "^", "!", "²"]
+  (first, second) = (each(signs), each(signs))
+  if first == second and first is "*" | "²" { return }
+  (touching, apart) = ("2{first}{second}n", "2{first} {second}n")
+  expect complaint(touching) == complaint(apart)
+  if complaint(apart) == "no problem" { expect parse(touching) == parse(apart) }
+}
+
 test "a guess can begin at a later size" {
   expect ["n", "n for n >= 2", "n for n>2", "n for n ≥ 0"].map(it => parse(it).first_size)
     == [0, 2, 3, 0]
