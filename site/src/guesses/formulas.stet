@@ -25,8 +25,9 @@ const letters = ascii_set_where(c => c is 'a'..='z' | 'A'..='Z')
 const digits = ascii_set("0123456789")
 const raised_digits: [Char; 10] = ['⁰', '¹', '²', '³', '⁴', '⁵', '⁶', '⁷', '⁸', '⁹']
 
+// These are replaced in order, so ** comes before anything that makes a *.
 const plain_signs: List<(Text, Text)> = [
-  ("−", "-"), ("×", "*"), ("·", "*"), ("÷", "/"), ("**", "^"), ("≥", ">="),
+  ("**", "^"), ("−", "-"), ("×", "*"), ("·", "*"), ("÷", "/"), ("≥", ">="),
 ]
 
 type Reader { input: scan.Scanner, variables: List<Text> = ["n"] }
