@@ -50,7 +50,7 @@ A notepad is compiled to four kinds of rule: an atom, a wrapper, a choice and a 
 
 | Rule | Proved | Only tested |
 |-|-|-|
-| Counts are exact whole numbers | Each count is the number of constructions of that size: every construction has a different number below the count, and every such number has a construction. A preview is of the chosen definition, and counts up to the size asked for, unless some count in the next size needs over 300 digits | Reading and compiling the notation, and writing a count in digits |
+| Counts are exact whole numbers | Each count is the number of constructions of that size: every construction has a different number below the count, and every such number has a construction. A preview is of the chosen definition, and counts up to the size asked for, unless some part's count in the next size needs over 300 digits | Reading and compiling the notation, and writing a count in digits |
 | A complete gallery holds exactly that many constructions | It has every construction of its size, once each, and nothing else. Putting twins side by side only reorders it. Every piece of a construction gets a mark in its picture. A bigger one is a construction of its size, with its own number, and a page of them skips none | Which sizes get a gallery, what each mark looks like and where it goes, the Previous button, and that a random pick is fair |
 | Clicking a part highlights the clause that built it | Each part of a picture, and the mark that's drawn for it, has the innermost clause that its construction went through. An empty subtree has the last clause that left it empty | That a compiled clause points at the right text, which marks light up with it, and the click and the highlight themselves |
 | A definition with infinitely many of one size is refused, with the reason | Whatever is counted has finitely many of every size. Whatever is refused as infinite really has infinitely many constructions of the size that the preview names, and its examples are among them. Both rest on evidence that's checked on every call | That one kind of evidence or the other is always found, the words of the reason, and that a definition is only turned away as unfinished or too large when it is |
@@ -72,7 +72,7 @@ Nothing about the views or the page's state is proved. Page tests read back the 
 - **Two objects are the same** if they have the same pieces in the same arrangement. A tile's own color matters, and the ink of the clause that built a piece doesn't. In `node(T?, T?)`, a left child differs from a right one. Commas matter too: if one of a node's places has several children, a bar is drawn between its places, so `(W, W)` keeps (a, aa) apart from (aa, a). Children that are just a row are written without commas, as in `node(T T+)`.
 - **A definition that can never be finished,** such as `T = node(T, T)`, is refused rather than counted as zeros. A refusal only affects the definitions that use the faulty one, but a line that can't be read stops them all, and dims the last preview.
 - **A recurrence is checked against the true counts,** and can't use `a(n)` itself.
-- **Limits.** Counting goes up to size 100, or until a count has about 300 digits, and drawing up to size 40. Up to nine of the smallest sizes get complete galleries, of at most 100 each. The search for ambiguity stops before the size that would take it past 6,000 constructions. A notepad has at most 10,000 bytes, and a definition that compiles to over 1,000 rules, or whose smallest construction uses over 1,500, is refused as too large.
+- **Limits.** Counting goes up to size 100, or until the count of some part of the definition has about 300 digits, and drawing up to size 40. Up to nine of the smallest sizes get complete galleries, of at most 100 each. The search for ambiguity stops before the size that would take it past 6,000 constructions. A notepad has at most 10,000 bytes, and a definition that compiles to over 1,000 rules, or has a part whose smallest construction uses over 1,500, is refused as too large.
 
 ## The code
 

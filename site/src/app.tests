@@ -43,8 +43,14 @@ test "a definition with no base case gets no counts" {
 
 test "the table says so when it stops early" {
   tab = open_with("A = (a (B^30)^4)*\nB = empty | empty")
-  expect tab.is_visible("Counting stops at size 8, since the next size needs over 300 digits.")
+  notice = "Counting stops at size 8, since a part of this definition has a count of over 300 "
+    + "digits at the next size."
+  expect tab.is_visible(notice)
   expect column(tab, 2)[1] == "1329227995784915872903807060280344576"
+
+  // A's own count at size 9 is 0, so the notice mustn't say that it's huge.
+  write(tab, "A = [30] (a (B^30)^4)*\nB = empty | empty")
+  expect tab.is_visible(notice) and column(tab, 2).all(count => count == "0")
 }
 
 test "on a phone, the pictures and the counts take turns, and nothing is too wide" {

@@ -33,7 +33,8 @@ pub view CountTable(name: Str, counts: [Nat], asked: Size, comparison: Compariso
   </div>
   if counts.size <= asked {
     <p class="alert warning">
-      "Counting stops at size {counts.size - 1}, since the next size needs over 300 digits."
+      "Counting stops at size {counts.size - 1}, since a part of this definition has a count of "
+      "over 300 digits at the next size."
     </p>
   }
   <data_table.Table table={@table} label="Counts of {name}" cards={false} class="count-table">

@@ -64,7 +64,7 @@ view Verdict(found: Comparison) {
       }
       if size > first + 1 { " It agrees from size {first} to size {size - 1}." }
       if found.settles_at() is some(start) {
-        " To check only the later sizes, add " <code>"for n >= {start}"</code> "."
+        " To check only the later sizes, make it end with " <code>"for n >= {start}"</code> "."
       }
     </p>
   }

@@ -33,7 +33,7 @@ test "a guess that's only wrong at the start can be told to skip it" {
   tab = open_with("Sum = Part*\nPart = x+")
   expect guess(tab, "2^(n-1)")
     == "Differs at size 0, where it gives 1/2 and the count is 1. "
-      + "To check only the later sizes, add for n >= 1."
+      + "To check only the later sizes, make it end with for n >= 1."
   expect guess(tab, "2^(n-1) for n >= 1") == "Agrees up to size 30, starting from size 1. {caveat}"
   expect column(tab, 3)[..2] == ["skipped", "✓"]
 }
