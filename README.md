@@ -22,6 +22,13 @@ It's written in Stet, whose pages are experimental. It has no server, and has on
     stet prove          # proves the claims
     stet release        # writes the site to site/dist
 
+## Open questions for the owner
+
+- **Do commas between rows of trees matter?** `node(T+, T+)` is a pair of rows, drawn with a bar between them, and isn't ambiguous. Someone who meant “two or more children” sees the bars but gets no warning. The alternative is to keep only words and tiles apart, which would call a pair of forests ambiguous.
+- **Should `2^2n` be refused, as `1/2n` is?** It's read as a calculator reads it, (2^2)·n, so someone who means 4^n is told that it differs.
+- **Should `aSb` get a warning?** It's one node with that name, so `S = empty | aSb` counts 1, 1, 0, 0. The word is written `"a" S "b"`.
+- **Should a guess follow a definition that's renamed?** It stays with the old name, and comes back with it.
+
 ## The notation
 
 | Write | For |
@@ -51,20 +58,21 @@ A notepad is compiled to four kinds of rule: an atom, a wrapper, a choice and a 
 | Rule | Proved | Only tested |
 |-|-|-|
 | Counts are exact whole numbers | Each count is the number of constructions of that size: every construction has a different number below the count, and every such number has a construction. A preview is of the chosen definition, and counts up to the size asked for, unless some part's count in the next size needs over 300 digits | Reading and compiling the notation, and writing a count in digits |
-| A complete gallery holds exactly that many constructions | It has every construction of its size, once each, and nothing else. Putting twins side by side only reorders it. Every piece of a construction gets a mark in its picture. A bigger one is a construction of its size, with its own number, and a page of them skips none | Which sizes get a gallery, what each mark looks like and where it goes, the Previous button, and that a random pick is fair |
+| A complete gallery holds exactly that many constructions | It has every construction of its size, once each, and nothing else. Putting twins side by side only reorders it. Every piece of a construction gets a mark in its picture. A bigger one is a construction of its size, with its own number, and a page of them skips none | Which sizes get a gallery, that gaps and bars get marks too, what each mark looks like and where it goes, the Previous button, and that a random pick is fair |
 | Clicking a part highlights the clause that built it | Each part of a picture, and the mark that's drawn for it, has the innermost clause that its construction went through. An empty subtree has the last clause that left it empty | That a compiled clause points at the right text, which marks light up with it, and the click and the highlight themselves |
 | A definition with infinitely many of one size is refused, with the reason | Whatever is counted has finitely many of every size. Whatever is refused as infinite really has infinitely many constructions of the size that the preview names, and its examples are among them. Both rest on evidence that's checked on every call | That one kind of evidence or the other is always found, the words of the reason, and that a definition is only turned away as unfinished or too large when it is |
 | A matching guess only agrees up to the size checked | The verdict is about the formula that was read from what was typed. Each value is exactly what that formula means, in its lowest terms. “Agrees” names a range that ends at the last size counted, and the formula equals the count throughout it. “Differs” names the first checked size where it doesn't. A reason such as “divides by zero” is true, and so is the reason when nothing was checked. Checking begins at the first size that's neither before `for n >= …` nor a recurrence's starting value | Reading a formula, that it's only given up on as too large or too slow when it is, and the words of the verdict |
-| Ambiguity is shown by example | The two constructions are different, have the same size and give the same object, and nothing smaller is built twice. “No object is built twice up to size 8” is true, and the search only stops there if the next size isn't counted, isn't drawn or would take it past 6,000. A gallery's = signs join just the constructions of one object, and “of 31 objects” is the number of different ones | Which sizes are simple enough to draw, and so to search |
+| Ambiguity is shown by example | The two constructions are different, have the same size and give the same object, and nothing smaller is built twice. “No object is built twice up to size 8” is true, and the search only stops there if the next size isn't counted, isn't drawn or would take it past 6,000. A gallery's = signs join just the constructions of one object, and “of 31 objects” is the number of different ones | Which sizes are simple enough to draw, and so to search, and when a node gets bars between its places |
 
 Slow models, which share no code with what they check, cover most of the last column on generated input:
 
 - [pictures/model.tests](site/src/pictures/model.tests) lists every small construction of a notepad without the parser or the compiler. It compares the counts, the objects in each gallery as they're drawn, the twins, and what a click on each mark picks.
-- [pictures/pairs.tests](site/src/pictures/pairs.tests) checks that pairs of different objects are never called the same or drawn alike, and that an object answers clicks in a pair as it does alone.
 - [notation/outcomes.tests](site/src/notation/outcomes.tests) decides whether a notepad should be counted, or refused as infinite or unfinished. [notation/model.tests](site/src/notation/model.tests) checks counts and infinite sizes by another method, from the parsed notepad.
 - [guesses/model.tests](site/src/guesses/model.tests) writes formulas with no brackets to spare, and works them out in small numbers.
 
-Nothing about the views or the page's state is proved. Page tests read back the counts, galleries and verdicts, click every mark in a gallery of each of eight generated notepads, and try saving, sharing, two tabs and a phone's screen.
+[pictures/pairs.tests](site/src/pictures/pairs.tests) checks that pairs of different objects are never called the same or drawn alike, and that an object answers clicks in a pair as it does alone.
+
+Nothing about the views or the page's state is proved. Page tests read back the counts, galleries and verdicts, click every mark in a gallery of each of eight generated notepads, and try saving, a full storage, sharing, two tabs, Undo and a phone's screen.
 
 ## What it decides where the brief is silent
 
@@ -72,6 +80,7 @@ Nothing about the views or the page's state is proved. Page tests read back the 
 - **Two objects are the same** if they have the same pieces in the same arrangement. A tile's own color matters, and the ink of the clause that built a piece doesn't. In `node(T?, T?)`, a left child differs from a right one. Commas matter too: if one of a node's places has several children, a bar is drawn between its places, so `(W, W)` keeps (a, aa) apart from (aa, a). Children that are just a row are written without commas, as in `node(T T+)`.
 - **A definition that can never be finished,** such as `T = node(T, T)`, is refused rather than counted as zeros. A refusal only affects the definitions that use the faulty one, but a line that can't be read stops them all, and dims the last preview.
 - **A recurrence is checked against the true counts,** and can't use `a(n)` itself.
+- **Work that couldn't be saved** stays in its tab, and the browser asks before that's closed or reloaded. If another tab has saved meanwhile, this one can't save again, so use **Copy a link**. A notepad that another tab deletes stays open and says so, and an edit saves it again. Undo doesn't reach back past another tab's edit, or a change between the wide and narrow layouts.
 - **Limits.** Counting goes up to size 100, or until the count of some part of the definition has about 300 digits, and drawing up to size 40. Up to nine of the smallest sizes get complete galleries, of at most 100 each. The search for ambiguity stops before the size that would take it past 6,000 constructions. A notepad has at most 10,000 bytes, and a definition that compiles to over 1,000 rules, or has a part whose smallest construction uses over 1,500, is refused as too large.
 
 ## The code
