@@ -22,13 +22,6 @@ It's written in Stet, whose pages are experimental. It has no server, and has on
     stet prove          # proves the claims
     stet release        # writes the site to site/dist
 
-## Open questions for the owner
-
-- **Do commas between rows of trees matter?** `node(T+, T+)` is a pair of rows, drawn with a bar between them, and isn't ambiguous. Someone who meant “two or more children” sees the bars but gets no warning. The alternative is to keep only words and tiles apart, which would call a pair of forests ambiguous.
-- **Should `2^2n` be refused, as `1/2n` is?** It's read as a calculator reads it, (2^2)·n, so someone who means 4^n is told that it differs.
-- **Should `aSb` get a warning?** It's one node with that name, so `S = empty | aSb` counts 1, 1, 0, 0. The word is written `"a" S "b"`.
-- **Should a guess follow a definition that's renamed?** It stays with the old name, and comes back with it.
-
 ## The notation
 
 | Write | For |
@@ -45,7 +38,7 @@ It's written in Stet, whose pages are experimental. It has no server, and has on
 | `size leaf = 0` | Another size for a node or a letter, wherever it's used |
 | `# …` | A comment. The first line is the notepad's title |
 
-A guess can use `n`, `+ - * / ^ !`, raised digits as in `n²`, `mod`, `C(n, k)`, `F(n)`, `floor`, `ceil`, `sum(k = 0..n, …)` and earlier counts such as `a(n-1)`, and can end with `for n >= 1`. It's worked out in exact fractions, so there are no roots or decimals. `1/2n` is refused, since people read it in two ways.
+A guess can use `n`, `+ - * / ^ !`, raised digits as in `n²`, `mod`, `C(n, k)`, `F(n)`, `floor`, `ceil`, `sum(k = 0..n, …)` and earlier counts such as `a(n-1)`, and can end with `for n >= 1`. It's worked out in exact fractions, so there are no roots or decimals. `1/2n` and `2^2n` are refused, since people read each in two ways.
 
 ## The rules that it keeps
 
@@ -77,9 +70,13 @@ Nothing about the views or the page's state is proved. Page tests read back the 
 ## What it decides where the brief is silent
 
 - **It counts constructions.** An ambiguous definition is still counted, with a warning, and one that builds a single object in infinitely many ways is refused.
-- **Two objects are the same** if they have the same pieces in the same arrangement. A tile's own color matters, and the ink of the clause that built a piece doesn't. In `node(T?, T?)`, a left child differs from a right one. Commas matter too: if one of a node's places has several children, a bar is drawn between its places, so `(W, W)` keeps (a, aa) apart from (aa, a). Children that are just a row are written without commas, as in `node(T T+)`.
+- **Two objects are the same** if they have the same pieces in the same arrangement. A tile's own color matters, and the ink of the clause that built a piece doesn't. In `node(T?, T?)`, a left child differs from a right one.
+- **Commas matter.** Bars are drawn between a node's places just when one of them has several children, however many places it has, so `(W, W)` keeps (a, aa) apart from (aa, a). `node(T+, T+)` is a pair of rows and isn't ambiguous. A row of children is written without commas, and `node(T+ T+)` is ambiguous.
+- **`aSb` is one node, and gets a note.** A counted definition has the note if it uses, directly or through others, a node without brackets whose name contains that of any definition in the notepad, with the same capitals. Of several, it names the one that's written first in the definitions that it uses. The note changes no count or gallery, nor what's said about ambiguity, and letters in quotes never get it.
 - **A definition that can never be finished,** such as `T = node(T, T)`, is refused rather than counted as zeros. A refusal only affects the definitions that use the faulty one, but a line that can't be read stops them all, and dims the last preview.
 - **A recurrence is checked against the true counts,** and can't use `a(n)` itself.
+- **`2^2n` gets no verdict.** That goes for any exponent in ordinary digits after `^` or `**`, with or without minus signs, that's touched by `n` or a sum's letter. In `2^2 n`, `2²n`, `n^2(n+1)` and `2^n(n+1)`, the power is multiplied by what follows it.
+- **A guess stays with its definition's name.** It doesn't follow a renaming, and comes back with the old name.
 - **Work that couldn't be saved** stays in its tab, and the browser asks before that's closed or reloaded. If another tab has saved meanwhile, this one can't save again, so use **Copy a link**. A notepad that another tab deletes stays open and says so, and an edit saves it again. Undo doesn't reach back past another tab's edit, or a change between the wide and narrow layouts.
 - **Limits.** Counting goes up to size 100, or until the count of some part of the definition has about 300 digits, and drawing up to size 40. Up to nine of the smallest sizes get complete galleries, of at most 100 each. The search for ambiguity stops before the size that would take it past 6,000 constructions. A notepad has at most 10,000 bytes, and a definition that compiles to over 1,000 rules, or has a part whose smallest construction uses over 1,500, is refused as too large.
 
