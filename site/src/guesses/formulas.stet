@@ -100,7 +100,18 @@ fn Reader.signed(edit self) -> Formula {
   var base = @simple()
   if @input.eat_token("!") { base = :apply(:factorial, base) }
   if @raised_number() is some(exponent) { return :combine(:power, base, :number(exponent)) }
-  if @input.eat_token("^") { :combine(:power, base, @signed()) } else { base }
+  if @input.eat_token("^") { :combine(:power, base, @exponent()) } else { base }
+}
+
+// People mean different things by 2^2n too, where a variable touches the exponent's digits.
+fn Reader.exponent(edit self) -> Formula {
+  var ahead = copy @input
+  while ahead.eat_token("-") {}
+  if not ahead.eat_word(digits).is_empty() and @variables.has(ahead.eat_while(letters)) {
+    fail Unreadable { message: "That could be read in two ways. Write 2^(2n) or 2^2 * n." }
+  }
+
+  @signed()
 }
 
 // The whole of an exponent such as the one in 2²³.

@@ -30,6 +30,43 @@ test "two signs mean the same whether they touch or not, apart from ** and raise
   if complaint(apart) == "no problem" { expect parse(touching) == parse(apart) }
 }
 
+const two_readings = "That could be read in two ways. Write 2^(2n) or 2^2 * n."
+
+test "an exponent's digits can't be touched by a variable, wherever the power is" {
+  around = each("_", "1 - 3_ + 1", "2^_", "C(_, 2)", "_!", "sum(j = 0.._, j)")
+  power = each("2^", "n**", "(n + 1) ^ ") + each("", "-", "− ", "--") + each("2", "10")
+  for (outer, variable) in [
+    ("_ for n >= 1", "n"), ("sum(k = 0..n, _)", "n"), ("sum(k = 0..n, _)", "k"),
+    ("sum(up = 0..n, _)", "up"),
+  ] {
+    typed = outer.replace("_", around)
+    expect complaint(typed.replace("_", "{power}{variable}")) == two_readings
+    expect parse(typed.replace("_", "{power} {variable}"))
+      == parse(typed.replace("_", "{power} * {variable}"))
+  }
+}
+
+test "whatever else touches an exponent is read as coming after the power" {
+  for (touching, plain) in [
+    ("2²n", "(2^2) * n"),
+    ("n^2(n+1)", "(n^2) * (n+1)"),
+    ("2^n(n+1)", "(2^n) * (n+1)"),
+    ("2^(2)n", "(2^2) * n"),
+    ("2^2!n", "(2^(2!)) * n"),
+    ("2^2²n", "(2^(2^2)) * n"),
+    ("2^2F(n)", "(2^2) * F(n)"),
+    ("2^2a(n-1)", "(2^2) * a(n-1)"),
+    ("n^2mod 3", "(n^2) mod 3"),
+    ("n^2for n >= 1", "(n^2) for n >= 1"),
+    ("n^2-2n", "(n^2) - 2 * n"),
+    ("sum(f = 0..n, 2^2floor(f))", "sum(f = 0..n, (2^2) * floor(f))"),
+  ] {
+    expect parse(touching) == parse(plain)
+  }
+
+  expect complaint("sum(k = 0..n, k) + 2^2k").starts_with("“k” isn’t known.")
+}
+
 test "a guess can begin at a later size" {
   expect ["n", "n for n >= 2", "n for n>2", "n for n ≥ 0"].map(it => parse(it).first_size)
     == [0, 2, 3, 0]

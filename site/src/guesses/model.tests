@@ -1,7 +1,7 @@
 // Writes generated formulas as people do, with no brackets to spare, and compares what they come to
 // with a slow model in machine integers. It shares none of the reader's or the calculator's code.
 import big { Nat }
-import ./formulas { Function, Operator }
+import ./formulas { Function, Operator, Unreadable }
 import ./meaning { Trouble }
 import ./values
 
@@ -179,6 +179,42 @@ test "any two operators bind as they do on paper" {
         expect_modeled(:apply(function, :combine(inner, y, z, is_on_paper)))
         expect_modeled(:combine(inner, :apply(function, y), z, is_on_paper))
         expect_modeled(:combine(inner, z, :apply(function, y), is_on_paper))
+      }
+    }
+  }
+}
+
+// Whether the text has a ^ or **, then perhaps minus signs, and then digits that n or k touches.
+fn has_two_readings(typed: Str) -> Bool {
+  typed.replace("**", "^").split('^').list()[1..].any(rest => {
+    start = rest.bytes.skip(0, ascii_set("-"))
+    end = rest.bytes.skip(start, ascii_set("0123456789"))
+    end > start and rest.bytes.get(end) is some('n' | 'k')
+  })
+}
+
+// Closes up the spaces after digits, which only matter in an exponent.
+fn expect_read_when_closed_up(doodle: Doodle) {
+  spaced = written(doodle)
+  if spaced.char_count() > 300 { return }
+  var typed = copy spaced
+  for digit in 0..=9 { typed = typed.replace("{digit} ", "{digit}") }
+  if has_two_readings(typed) {
+    expect formulas.parse(typed) fails Unreadable { .. }
+  } else {
+    expect formulas.parse(typed) == formulas.parse(spaced)
+  }
+}
+
+test "closing up a power and a factor is refused or changes nothing" (base: Doodle, x: Doodle) {
+  simple: List<Doodle> = [:digit(2), :apply(:negate, :digit(2)), :n, :letter, x]
+  for exponent in simple {
+    for factor in simple {
+      for is_on_paper in [false, true] {
+        term: Doodle =
+          :combine(:multiply, :combine(:power, base, exponent, is_on_paper), factor, true)
+        expect_read_when_closed_up(term)
+        expect_read_when_closed_up(:sum(:digit(0), :n, term))
       }
     }
   }

@@ -49,6 +49,26 @@ test "a guess that's unfinished, undefined or about no size never agrees" {
   expect guess(tab, " ").starts_with("Try")
 }
 
+test "an exponent that could be read in two ways gets no verdict, until it's written in one" {
+  tab = open_with(`W = ("a" | "b" | "c" | "d")*`)
+  for formula in ["2^(2n)", "2^n(2^n)"] {
+    expect guess(tab, formula) == "Agrees up to size 30. {caveat}"
+    expect column(tab, 3) == List.filled(31, "✓")
+  }
+
+  for formula in ["2^2n", "2**2n", "2^-2n", "sum(k = 0..n, 2^2k)"] {
+    expect guess(tab, formula) == "That could be read in two ways. Write 2^(2n) or 2^2 * n."
+    expect column(tab, 3) == [] and tab.count(css(".count-table :is(.success, .danger)")) == 0
+  }
+}
+
+test "any other exponent ends with its digits" {
+  tab = open_with(`W = "a"* "b" "a"*`)
+  for formula in ["2^2 * n / 4", "2^2 n / 4", "2²n / 4", "2^2(n + 1)/4 - 1", "2^2F(1) n / 4"] {
+    expect guess(tab, formula) == "Agrees up to size 30. {caveat}"
+  }
+}
+
 test "a recurrence that always reaches before size 0 is told so" {
   tab = open_page()
   expect guess(tab, "sum(k = 0..n, a(k-1) a(n-k))")
