@@ -21,6 +21,8 @@ pub data Clause {
   is_nested: Bool,
 }
 
+pub data BareNode { name: Text, span: Span }
+
 pub type Label =
   | plain
   | definition(name: Text, span: Span)
@@ -39,6 +41,8 @@ pub data Grammar {
   clauses: List<Clause> = [],
   // Each piece that the rules use, with its size.
   pieces: Map<Piece, Size> = Map(),
+  // Each use of a node that has no brackets.
+  bare_nodes: List<BareNode> = [],
 }
 
 type Compiler {
@@ -82,7 +86,10 @@ fn Compiler.pattern(edit self, pattern: Pattern) -> RuleId {
   match pattern.form {
     :empty => @add(:atom(0), :empty)
     :name(name) => @rule_for(name)
-    :piece(piece) => @atom(piece, :piece(piece))
+    :piece(piece) => {
+      if piece is :node(name) { @grammar.bare_nodes.push(BareNode { name, span: pattern.span }) }
+      @atom(piece, :piece(piece))
+    }
     :branch(name, slots) => @branch(name, slots)
     :row(items) => @row(items.map(item => @pattern(item)))
     :choice(choices) => @choice(choices, is_nested: true)

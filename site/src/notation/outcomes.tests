@@ -12,7 +12,7 @@ fn parts(plan: Plan) -> List<Plan> {
 }
 
 // The plan and everything that's written inside it.
-fn within(plan: Plan) -> List<Plan> { [plan] + parts(plan).flat_map(part => within(part)) }
+pub fn within(plan: Plan) -> List<Plan> { [plan] + parts(plan).flat_map(part => within(part)) }
 
 // The definitions that some steps lead to from this one.
 fn reached(written: Written, from: Name, step: fn(Plan) -> List<Name>) -> List<Name> {

@@ -1,3 +1,5 @@
+import ../notation/drafts { Draft }
+import ../notation/lookalikes { disguised }
 import ../notation/model { Sketch, notepad }
 import ../notation/parser
 import ./drawings
@@ -28,4 +30,13 @@ test "each picture has the size that it's shown under, and its own steps" (a: Sk
     drawn = constructions.map(one => steps(preview, one))
     for j, drawing in drawn { expect not drawn[..j].has(drawing) }
   }
+}
+
+test "names that get a note change no count, gallery or twins" (seed: u64) {
+  set_time_limit(120s)
+  text = Draft.from_seed(seed).written().text
+  [plain, noted] = [text, disguised(text)].map(it => Preview.of(parser.parse(it), "A", 4)?.finding)
+    else panic("there are two")
+  expect (plain is some(:counted(_, _))) == (noted is some(:counted(_, _)))
+  if plain is some(:counted(_, _)) { expect noted == plain }
 }

@@ -11,6 +11,7 @@ import ./clauses { PickedClause }
 import ./galleries { Galleries }
 import ./guess { CountsAndGuess }
 import ./refusals { Infinite, Rejected }
+import ./word_note { WordNote }
 
 pub view Results() {
   <section class="results" aria-label="Preview">
@@ -66,6 +67,7 @@ view Counted(shown: Preview, exhibit: Exhibit, search: Search) {
     <CountsAndGuess name={shown.name} counts={exhibit.sequence()} asked={shown.largest_size}/>
   </aside>
   <div class="paper" key={shown.name}>
+    <WordNote notes={shown.notes} grammar={shown.grammar}/>
     <Ambiguity name={shown.name} grammar={shown.grammar} search={search}/>
     <Galleries grammar={shown.grammar} exhibit={exhibit}/>
   </div>
