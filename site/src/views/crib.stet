@@ -35,6 +35,11 @@ pub view Crib() {
     <summary>"Writing a definition"</summary>
     <p>"Give each kind of object a capitalized name. It may use its own name, or another’s."</p>
     <Entries entries={notation}/>
+    <p>
+      "Commas keep a node’s places apart, so " <code>"node(A+, A+)"</code>
+      " is a pair of rows. A row of children is written without them, as in "
+      <code>"node(A A+)"</code> "."
+    </p>
   </details>
   <details>
     <summary>"Writing a guess"</summary>

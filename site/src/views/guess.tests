@@ -85,6 +85,15 @@ test "each definition keeps its own guess, which is checked again after an edit"
   expect verdict(tab).starts_with("Differs at size 3, where it gives 3 and the count is 4.")
 }
 
+test "a guess stays with its definition's name, and doesn't follow a renaming" {
+  tab = open_with("A = a*")
+  expect guess(tab, "1") == "Agrees up to size 30. {caveat}"
+  write(tab, "B = a*")
+  expect tab.value("Guess a formula") == "" and verdict(tab).starts_with("Try")
+  write(tab, "A = a*")
+  expect tab.value("Guess a formula") == "1" and verdict(tab) == "Agrees up to size 30. {caveat}"
+}
+
 test "no digit of a wrong guess is cut off" {
   tab = open_page()
   tab.resize(1200, 700)
