@@ -24,9 +24,11 @@ pub type Term =
   | choice(Term, Term)
   | row(Term, Term)
   | repeat(Term, Repeat)
-  | branch(Node, Term, Term?)
-  | pair(Term, Term)
+  | branch(Node, Term, MorePlaces)
+  | pair(Term, Term, MorePlaces)
   | bracketed(Term)
+
+pub type MorePlaces = List<Term> where it.size <= 4
 
 pub type Layout = spaced | tight | bars_first | bars_last
 pub type Weight = Int where 0 <= it <= 2
@@ -71,16 +73,21 @@ fn any_term(edit rng: random.Rng, depth: Int) -> Term {
     4 => :node(one_of(edit rng, Node.all))
     // A name that comes with something of some size is less likely to make a free loop.
     5 => :row(:letters(:x), :name(one_of(edit rng, Name.all)))
-    6 => :branch(:node, :name(one_of(edit rng, Name.all)), none)
+    6 => :branch(:node, :name(one_of(edit rng, Name.all)), [])
     7 => :row(:name(one_of(edit rng, Name.all)), :letters(:x))
     8..=11 => :choice(any_term(edit rng, depth - 1), any_term(edit rng, depth - 1))
     12 | 13 => :row(any_term(edit rng, depth - 1), any_term(edit rng, depth - 1))
     14 | 15 => :repeat(any_term(edit rng, depth - 1), one_of(edit rng, Repeat.all))
-    16 => :branch(one_of(edit rng, Node.all), any_term(edit rng, depth - 1), none)
-    17 => :branch(:node, any_term(edit rng, depth - 1), any_term(edit rng, depth - 1))
-    18 => :pair(any_term(edit rng, depth - 1), any_term(edit rng, depth - 1))
+    16 => :branch(one_of(edit rng, Node.all), any_term(edit rng, depth - 1), [])
+    17 => :branch(:node, any_term(edit rng, depth - 1), [any_term(edit rng, depth - 1)] + more_places(edit rng))
+    18 => :pair(any_term(edit rng, depth - 1), any_term(edit rng, depth - 1), more_places(edit rng))
     else => :bracketed(any_term(edit rng, depth - 1))
   }
+}
+
+// These can be empty, or a node with many places would be too big for a model to list.
+fn more_places(edit rng: random.Rng) -> List<Term> {
+  List.filled_by(one_of(edit rng, [0, 0, 0, 1, 1, 2, 3]), _ => :repeat(any_term(edit rng, 0), :maybe))
 }
 
 fn one_of<T: Copy>(edit rng: random.Rng, all: [T]) -> T { all[rng.below(all.size)] }
@@ -94,8 +101,8 @@ pub type Plan =
   // A piece of the object, with its children inside it.
   | piece(label: Text, size: Int, inside: Plan)
   | slot(Plan)
-  // A node's two slots.
-  | places(Plan, Plan)
+  // A node's slots, if it has several.
+  | places(List<Plan>)
   // These two are only drawn to show how an object was built.
   | step(label: Text, inside: Plan)
   | clause(Span, Plan)
@@ -157,7 +164,7 @@ fn Pen.term(edit self, term: Term) -> Plan {
     :tile(:domino) => @put("[2]", :piece("[2]", 2, :nothing))
     :tile(:red_domino) => @put("[2 red]", :piece("[2 red]", 2, :nothing))
     :empty => @put("empty", :step("ε", :nothing))
-    :choice(_, _) => @brackets(term, none)
+    :choice(_, _) => @brackets([term])
     :row(left, right) => {
       before = @term(left)
       if @draft.layout != :tight or @text[@text.size - 1] is not '"' | ']' | ')' | '*' {
@@ -167,17 +174,17 @@ fn Pen.term(edit self, term: Term) -> Plan {
       :both(before, @term(right))
     }
     :repeat(item, repeat) => @repeated(item, repeat)
-    :branch(own, first, second) => {
+    :branch(own, first, more) => {
       @text.add(own.name)
-      @node(own, @brackets(first, second))
+      @node(own, @brackets([first] + more))
     }
-    :pair(first, second) => :piece("•", 0, @brackets(first, second))
-    :bracketed(inner) => @brackets(inner, none)
+    :pair(first, second, more) => :piece("•", 0, @brackets([first, second] + more))
+    :bracketed(inner) => @brackets([inner])
   }
 }
 
 fn Pen.repeated(edit self, item: Term, repeat: Repeat) -> Plan {
-  one = if item is :row(_, _) | :repeat(_, _) { @brackets(item, none) } else { @term(item) }
+  one = if item is :row(_, _) | :repeat(_, _) { @brackets([item]) } else { @term(item) }
   :step("repeat", match repeat {
     :star => @put("*", :any_number(one))
     :plus => @put("+", :both(one, :any_number(one)))
@@ -188,15 +195,15 @@ fn Pen.repeated(edit self, item: Term, repeat: Repeat) -> Plan {
   })
 }
 
-fn Pen.brackets(edit self, first: Term, second: Term?) -> Plan {
+fn Pen.brackets(edit self, terms: [Term]) -> Plan {
   @text.add("(")
-  var plan = @enclosed(first)
-  if second is some(other) {
-    @text.add(if @draft.layout == :bars_first { ",\n" } else { ", " })
-    plan = :places(:slot(plan), :slot(@enclosed(other)))
+  var plans = List<Plan>()
+  for i, term in terms {
+    if i > 0 { @text.add(if @draft.layout == :bars_first { ",\n" } else { ", " }) }
+    plans.push(@enclosed(term))
   }
 
-  @put(")", plan)
+  @put(")", if plans is [only] { only } else { :places(plans.map(plan => :slot(plan))) })
 }
 
 fn Pen.put(edit self, text: Str, take plan: Plan) -> Plan {

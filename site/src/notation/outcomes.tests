@@ -6,7 +6,8 @@ import ./study { Study }
 fn parts(plan: Plan) -> List<Plan> {
   match plan {
     :nothing | :name(_) => []
-    :either(a, b) | :both(a, b) | :places(a, b) => [a, b]
+    :either(a, b) | :both(a, b) => [a, b]
+    :places(slots) => slots
     :any_number(a) | :piece(_, _, a) | :slot(a) | :step(_, a) | :clause(_, a) => [a]
   }
 }
@@ -37,7 +38,11 @@ fn least(plan: Plan, known: [Int?]) -> Int? {
     :nothing | :any_number(_) => 0
     :name(name) => known[Int(name)]
     :either(a, b) => [a, b].filter_map(it => least(it, known)).min()
-    :both(a, b) | :places(a, b) => (try least(a, known)) + (try least(b, known))
+    :both(_, _) | :places(_) => {
+      var total = 0
+      for part in parts(plan) { total += try least(part, known) }
+      total
+    }
     :piece(_, size, inside) => size + (try least(inside, known))
     :slot(a) | :step(_, a) | :clause(_, a) => least(a, known)
   }
@@ -53,8 +58,13 @@ fn least_sizes(written: Written) -> List<Int?> {
 fn held_alone(plan: Plan, known: [Int?]) -> List<Name> {
   match plan {
     :name(name) => [name]
-    :both(a, b) | :places(a, b) =>
-      [(a, b), (b, a)].filter(it => least(it.1, known) == 0).flat_map(it => held_alone(it.0, known))
+    :both(_, _) | :places(_) => {
+      needed = parts(plan).filter(part => least(part, known) != 0)
+      if needed.size > 1 { return [] }
+      (if needed.is_empty() { parts(plan) } else { needed }).flat_map(
+        part => held_alone(part, known)
+      )
+    }
     :piece(_, size, _) if size > 0 => []
     else => parts(plan).flat_map(part => held_alone(part, known))
   }

@@ -19,6 +19,22 @@ test "dividers go between all of a node's places, if one of them has several chi
   expect objects("T = n(m(a b, c), d)", 6) == ["n(m(a, b; c), d)"]
 }
 
+test "a node with many places gets dividers just when one is crowded, whichever that is" {
+  places = each(1, 2, 3, 4, 5, 6, 7, 8, 9, 16, 33, 100)
+  for other in ["a", "empty", "m(a a)"] {
+    // The last round leaves every place uncrowded.
+    for crowded in 0..=places {
+      slots = List.filled_by(places, i => if i == crowded { "b c" } else { copy other })
+      [figure] = figures_of(
+        "T = n({slots.join(", ")})\nZ = a m\nsize a = 0\nsize m = 0",
+        if crowded < places { 3 } else { 1 },
+      ) else panic("there is just one")
+      expect figure.parts.count(part => part.kind == :divider)
+        == if crowded < places { places - 1 } else { 0 }
+    }
+  }
+}
+
 test "each piece knows the innermost clause that built it" {
   text = "W = \"<\" (\"a\" | B) \">\"\nB = \"bb\""
   (grammar, _) = exhibit_of(text)

@@ -2,7 +2,7 @@
 // are in each gallery, which two are the same, and what a click on each mark picks. It shares none
 // of the parser's, the compiler's or the counter's code.
 import ../core/grammar { Construction }
-import ../notation/drafts { Draft, Name, Plan, Written }
+import ../notation/drafts { Draft, Name, Plan, Term, Written }
 import ../notation/outcomes { fate_of, used_by_a }
 import ../notation/parser
 import ../notation/syntax { Span }
@@ -29,22 +29,40 @@ pub data Built { size: Int = 0, spots: List<Spot> = [] }
 const most_listed = 300
 type TooMany {}
 
-fn joined(lefts: [Built], rights: [Built], largest: Int, are_places: Bool = false) -> List<Built> {
+fn joined(lefts: [Built], rights: [Built], largest: Int) -> List<Built> {
   var all = List<Built>()
   for left in lefts {
     for right in rights.filter(it => left.size + it.size <= largest) {
-      var spots = copy left.spots
-      if are_places and (has_several(left) or has_several(right)) {
-        spots.push(Spot { label: "|", is_in_object: true })
-      }
-
-      all.push(Built { size: left.size + right.size, spots: spots + right.spots })
+      all.push(Built { size: left.size + right.size, spots: left.spots + right.spots })
     }
 
     if all.size > most_listed { fail TooMany {} }
   }
 
   all
+}
+
+// Each way to fill a node's places, with bars between them if one has several children.
+fn placed(choices: [List<Built>], largest: Int) -> List<Built> {
+  var ways: List<List<Built>> = [[]]
+  for options in choices {
+    ways = ways.flat_map(way => {
+      room = largest - way.sum(it => it.size)
+      options.filter(it => it.size <= room).map(it => way + [it])
+    })
+
+    if ways.size > most_listed { fail TooMany {} }
+  }
+
+  ways.map(way => {
+    var spots = List<Spot>()
+    for i, place in way {
+      if i > 0 and way.any(has_several) { spots.push(Spot { label: "|", is_in_object: true }) }
+      spots += place.spots
+    }
+
+    Built { size: way.sum(it => it.size), spots }
+  })
 }
 
 fn has_several(built: Built) -> Bool {
@@ -86,8 +104,7 @@ fn listed(plan: Plan, known: [List<Built>], largest: Int) -> List<Built> fails T
     :name(name) => known[Int(name)]
     :either(a, b) => listed(a, known, largest) + listed(b, known, largest)
     :both(a, b) => joined(listed(a, known, largest), listed(b, known, largest), largest)
-    :places(a, b) =>
-      joined(listed(a, known, largest), listed(b, known, largest), largest, are_places: true)
+    :places(slots) => placed(slots.map(slot => listed(slot, known, largest)), largest)
     :any_number(item) => {
       items = listed(item, known, largest)
       var all: List<Built> = [Built {}]
@@ -229,4 +246,27 @@ test "the model gets to compare plenty of rich notepads, both ambiguous and not"
     .filter(all => all.size >= 10)
   plain = rich.count(all => Set.of(all.map(it => object_in(it.spots))).size == all.size)
   expect plain >= 20 and rich.size - plain >= 20
+}
+
+test "a node with any mix of empty, single and crowded places is drawn as the model lists it" {
+  set_time_limit(120s)
+  place: Term = :choice(:empty, :choice(:letters(:x), :row(:tile(:square), :node(:leaf))))
+  more = List.filled(each(0..=3), place)
+  node: Term = if each(false, true) {
+    :pair(place, place, more)
+  } else {
+    :branch(:node, place, [place] + more)
+  }
+
+  rest: (Term, Term?) = (:empty, none)
+  all = expect_modeled(Draft { a: (node, none), b: rest, c: rest, leaf_size: 0 }, 6)
+  expect all.size == 3.pow(more.size + 2)
+}
+
+test "the model gets to compare nodes with three, four and five places" {
+  set_time_limit(120s)
+  bars = List
+    .filled_by(200, seed => expect_modeled(Draft.from_seed(u64(seed)), 6))
+    .flat_map(all => all.map(it => it.spots.count(spot => spot.label == "|" and spot.depth == 1)))
+  expect [2, 3, 4].all(count => bars.has(count))
 }

@@ -27,3 +27,10 @@ test "a gallery keeps every construction, and joins those of one object" {
     and tab.texts(css("#size-2 h3 small")) == ["all 7", "of 4 objects"]
   expect tab.count(css("#size-2 .twin")) == 5 and tab.count(css("#size-2 .repeat")) == 3
 }
+
+test "three children are the same with commas as without" {
+  tab = open_with("T = leaf | node(T, T, T) | node(T^3)")
+  expect [1, 4, 7].map(size => column(tab, 2)[size]) == ["1", "2", "12"]
+  expect pictures(tab, ".twins .cards") == List.filled(2, "node(leaf, leaf, leaf)")
+  expect tab.has_text(css(".twins"), "It has size 4,")
+}

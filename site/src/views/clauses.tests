@@ -90,13 +90,13 @@ test "a click works in a path, in a bigger one and in a refusal's example" {
 }
 
 // What a click on each mark of a picture highlights: the text, its line, and how many marks light
-// up.
+// up. That leaves out the twins above the galleries, which can show the same construction again.
 fn highlights(tab: BrowserTab, size: Int, picture: Int) -> Text {
   List
     .filled_by(tab.count(css("#size-{size} li:nth-child({picture}) g")), i => {
       tab.click(mark(size, picture, i + 1))
       line = tab.texts(css(".picked p")).join("").cut_last(' ').1 else ""
-      "{marked(tab)} {line} {tab.count(css(".lit"))}"
+      "{marked(tab)} {line} {tab.count(css(".lit")) - tab.count(css(".twins .lit"))}"
     })
     .join(", ")
 }
