@@ -128,9 +128,7 @@ fn Figure.follow(edit self, grammar: Grammar, id: RuleId, built: Construction, a
   start = @parts.size
   var place = around
   if grammar.labels[id] is :clause(clause) { (place.clause, place.maker) = (clause, start) }
-  if grammar.labels[id] is :branch(_, _) {
-    place.is_divided = objects.is_crowded(grammar, id, built)
-  }
+  if grammar.labels[id] is :branch(_, _) { place.is_divided = needs_dividers(grammar, id, built) }
 
   if kind_of(grammar.labels[id]) is some(kind) {
     @add(kind, place)
@@ -154,6 +152,38 @@ fn Figure.follow(edit self, grammar: Grammar, id: RuleId, built: Construction, a
   if grammar.labels[id] is :slot(is_last) {
     if not @has_object_from(start) { @add_gap(start, around) }
     if around.is_divided and not is_last { @add(:divider, around) }
+  }
+}
+
+fn needs_dividers(grammar: Grammar, id: RuleId, built: Construction) -> Bool {
+  claim result == objects.is_crowded(grammar, id, built)
+
+  (:branch(_, places), :pair(_, row), :pair(_, inner)) =
+    (grammar.labels[id], grammar.rules[id], built) else return false
+  places > 1 and has_crowded_place(grammar, row, inner)
+}
+
+fn has_crowded_place(grammar: Grammar, id: RuleId, built: Construction) -> Bool {
+  claim result == objects.children_by_place(grammar, id, built).any(count => count > 1)
+
+  match (grammar.labels[id], grammar.rules[id], built) {
+    (:plain, :pair(a, b), :pair(left, right)) =>
+      has_crowded_place(grammar, a, left) or has_crowded_place(grammar, b, right)
+    else => child_count(grammar, id, built) > 1
+  }
+}
+
+fn child_count(grammar: Grammar, id: RuleId, built: Construction) -> Int {
+  claim result == objects.children(grammar, id, built)
+
+  if grammar.labels[id] is :piece(_) | :branch(_, _) { return 1 }
+  match (grammar.rules[id], built) {
+    (:wrap(next), :wrap(inner))
+      | (:either(next, _), :first(inner))
+      | (:either(_, next), :second(inner)) => child_count(grammar, next, inner)
+    (:pair(a, b), :pair(left, right)) =>
+      child_count(grammar, a, left) + child_count(grammar, b, right)
+    else => 0
   }
 }
 

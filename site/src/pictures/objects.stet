@@ -67,30 +67,34 @@ pub spec fn bits(
   }
 }
 
-// Whether a node has several places, and more children than places. Only dividers between its
-// places can then tell (a, aa) from (aa, a).
-pub fn is_crowded(grammar: Grammar, id: RuleId, built: Construction) -> Bool {
+// Whether a node has several places, and one of them has several children. Only dividers between
+// its places can then tell (a, aa) from (aa, a).
+pub spec fn is_crowded(grammar: Grammar, id: RuleId, built: Construction) -> Bool {
   match (grammar.labels.get(id), grammar.rules.get(id), built) {
     (some(:branch(_, places)), some(:pair(_, next)), :pair(_, inner)) =>
-      1 < places < child_count(grammar, next, inner)
+      places > 1 and children_by_place(grammar, next, inner).any(count => count > 1)
     else => false
   }
 }
 
-// The pieces that aren't inside another, counting an empty place as one.
-fn child_count(grammar: Grammar, id: RuleId, built: Construction) -> Int {
-  claim terminates
+// How many children each place in a row of places has.
+pub spec fn children_by_place(grammar: Grammar, id: RuleId, built: Construction) -> [Int] {
+  match (grammar.labels.get(id), grammar.rules.get(id), built) {
+    (some(:plain), some(:pair(a, b)), :pair(left, right)) =>
+      children_by_place(grammar, a, left) + children_by_place(grammar, b, right)
+    else => [children(grammar, id, built)]
+  }
+}
 
-  label = grammar.labels.get(id) else return 0
-  if label is :piece(_) | :branch(_, _) { return 1 }
-  count = match (grammar.rules.get(id), built) {
-    (some(:wrap(next)), :wrap(inner))
-      | (some(:either(next, _)), :first(inner))
-      | (some(:either(_, next)), :second(inner)) => child_count(grammar, next, inner)
-    (some(:pair(a, b)), :pair(left, right)) =>
-      child_count(grammar, a, left) + child_count(grammar, b, right)
+// The number of pieces that aren't inside another.
+pub spec fn children(grammar: Grammar, id: RuleId, built: Construction) -> Int {
+  match (grammar.labels.get(id), grammar.rules.get(id), built) {
+    (some(:piece(_) | :branch(_, _)), _, _) => 1
+    (_, some(:wrap(next)), :wrap(inner))
+      | (_, some(:either(next, _)), :first(inner))
+      | (_, some(:either(_, next)), :second(inner)) => children(grammar, next, inner)
+    (_, some(:pair(a, b)), :pair(left, right)) =>
+      children(grammar, a, left) + children(grammar, b, right)
     else => 0
   }
-
-  if label is :slot(_) { max(count, 1) } else { count }
 }
