@@ -1,0 +1,128 @@
+#!/usr/bin/env node
+// Checks that what tells one object from another can be seen. A page test can't read an SVG's
+// pixels, so this takes screenshots of the built page. Something is seen if hiding it changes
+// enough pixels by enough, whichever style paints it.
+import assert from "node:assert/strict"
+import { setTimeout as sleep } from "node:timers/promises"
+import { withTab } from "./support/chromium.mjs"
+
+// Contrast is WCAG's ratio, which should be 3 for a graphic that carries meaning.
+const strong = { contrast: 3, pixels: 10 }
+const thin = { contrast: 2, pixels: 5 }
+
+const bar = ".is-divider .body", letter = ".is-letter text"
+const words = '\nW = "a"+'
+const inEachInk = [..."bcdefghi"].map(name => `${name}(W, W)`).join(" | ")
+
+// A notepad, a size, and the letters and bars that each of its pictures shows from left to right.
+const readings = [
+  [`P = (W, W)${words}`, 2, ["aa"]],
+  [`P = (W, W)${words}`, 3, ["a|aa", "aa|a"]],
+  [`P = (W, W, W)${words}`, 3, ["aaa"]],
+  [`P = (W, W, W)${words}`, 4, ["a|a|aa", "a|aa|a", "aa|a|a"]],
+  [`P = (W?, W?)${words}`, 2, ["|aa", "aa", "aa|"]],
+  [`P = ${inEachInk}${words}`, 4, Array(8).fill(["a|aa", "aa|a"]).flat()],
+]
+
+async function open(tab, text) {
+  await tab.run(text => { location.hash = text }, Buffer.from(JSON.stringify({ text })).toString("base64url"))
+  await until(tab, text => {
+    return document.querySelector("textarea").value == text && !!document.querySelector(".sheet:not(.stale) .shelf")
+  }, text)
+}
+
+// Waits for something to be true of the page, and for it to stop moving.
+async function until(tab, isReady, ...values) {
+  while (!await tab.run(isReady, ...values)) await sleep(20)
+  await tab.run(() => Promise.allSettled(document.getAnimations().map(it => it.finished)))
+}
+
+async function drawAs(tab, style) {
+  await until(tab, style => {
+    const button = [...document.querySelectorAll("button")].find(it => it.textContent == style)
+    if (button.ariaPressed == "true") return true
+    button.click()
+  }, style)
+}
+
+// Keeps a gallery's pixels in the page, as a function of that name from a point to its color.
+async function photograph(tab, size, name) {
+  const { clip, left, top } = await tab.run(size => {
+    const gallery = document.getElementById(`size-${size}`)
+    gallery.scrollIntoView({ behavior: "instant" })
+    const box = gallery.getBoundingClientRect()
+    if (box.bottom > innerHeight) throw new Error("The gallery doesn't fit in the window.")
+    const [left, top, width, height] = [box.left, box.top, box.width, box.height].map(Math.round)
+    return { clip: { x: left + scrollX, y: top + scrollY, width, height, scale: 1 }, left, top }
+  }, size)
+
+  const { data } = await tab.send("Page.captureScreenshot", { clip, optimizeForSpeed: true })
+  await tab.run(async (name, data, left, top) => {
+    const image = await createImageBitmap(new Blob([Uint8Array.from(atob(data), it => it.charCodeAt(0))]))
+    const canvas = new OffscreenCanvas(image.width, image.height).getContext("2d")
+    canvas.drawImage(image, 0, 0)
+    const { data: bytes, width } = canvas.getImageData(0, 0, image.width, image.height)
+    window[name] = (x, y) => [0, 1, 2].map(channel => bytes[4 * ((y - top) * width + x - left) + channel])
+  }, name, data, left, top)
+}
+
+// For each picture of a size, where each element of some kinds is, and whether it's seen. `kinds`
+// has the least that must be seen for each selector.
+async function look(tab, size, kinds) {
+  const selector = Object.keys(kinds).join(", ")
+  const setVisibility = value => tab.run((all, value) => {
+    for (const it of document.querySelectorAll(all)) it.style.visibility = value
+  }, `#size-${size} :is(${selector})`, value)
+
+  await photograph(tab, size, "shown")
+  await setVisibility("hidden")
+  await photograph(tab, size, "hidden")
+  await setVisibility("")
+
+  return tab.run((size, selector, kinds) => {
+    const linear = byte => byte <= 10 ? byte / 3295 : ((byte / 255 + 0.055) / 1.055) ** 2.4
+    const light = ([r, g, b]) => 0.2126 * linear(r) + 0.7152 * linear(g) + 0.0722 * linear(b) + 0.05
+    const measure = element => {
+      const [kind, least] = Object.entries(kinds).find(([it]) => element.matches(it))
+      const box = element.getBoundingClientRect()
+      let pixels = 0
+      for (let y = Math.floor(box.top) - 1; y <= box.bottom; y++) {
+        for (let x = Math.floor(box.left) - 1; x <= box.right; x++) {
+          const ratio = light(shown(x, y)) / light(hidden(x, y))
+          if (Math.max(ratio, 1 / ratio) >= least.contrast) pixels++
+        }
+      }
+
+      return { kind, x: box.left + box.width / 2, text: element.textContent, isSeen: pixels >= least.pixels }
+    }
+
+    return [...document.querySelectorAll(`#size-${size} .picture`)]
+      .map(picture => [...picture.querySelectorAll(selector)].map(measure))
+  }, size, selector, kinds)
+}
+
+async function checkBars(tab, where) {
+  for (const [text, size, expected] of readings) {
+    await open(tab, text)
+    for (const style of ["Objects", "How they’re built"]) {
+      await drawAs(tab, style)
+      const pictures = await look(tab, size, { [bar]: strong, [letter]: thin })
+      const read = pictures.map(marks => {
+        const seen = marks.filter(it => it.isSeen).sort((a, b) => a.x - b.x)
+        return seen.map(it => it.kind == bar ? "|" : it.text).join("")
+      })
+
+      assert.deepEqual(read.sort(), expected.toSorted(), `${where}, ${style}: size ${size} of\n${text}\nreads as ${read}`)
+    }
+  }
+}
+
+await withTab(async tab => {
+  await tab.send("Page.navigate", { url: tab.origin })
+  await until(tab, () => !!document.querySelector(".shelf"))
+  for (const [scheme, width] of [["light", 1280], ["dark", 1280], ["light", 390]]) {
+    await tab.send("Emulation.setEmulatedMedia", { features: [{ name: "prefers-color-scheme", value: scheme }] })
+    await tab.send("Emulation.setDeviceMetricsOverride", { width, height: 1200, deviceScaleFactor: 1, mobile: false })
+    await checkBars(tab, `${scheme}, ${width} wide`)
+  }
+})
