@@ -9,6 +9,7 @@ import { withTab } from "./support/chromium.mjs"
 // Contrast is WCAG's ratio, which should be 3 for a graphic that carries meaning.
 const strong = { contrast: 3, pixels: 10 }
 const thin = { contrast: 2, pixels: 5 }
+const faint = { contrast: 1.3, pixels: 3 }
 
 const bar = ".is-divider .body", letter = ".is-letter text"
 const words = '\nW = "a"+'
@@ -23,6 +24,23 @@ const readings = [
   [`P = (W?, W?)${words}`, 2, ["|aa", "aa", "aa|"]],
   [`P = ${inEachInk}${words}`, 4, Array(8).fill(["a|aa", "aa|a"]).flat()],
 ]
+
+const everyPiece = 'T = top(leaf, bud, tip, (x?, "a"), [1])\nsize bud = 0\nsize tip = 0'
+
+// A notepad, a size, a style, and the other things that have to be seen. A label is looked at apart
+// from what it's written on.
+const others = [
+  [everyPiece, 4, "Objects", {
+    ".is-node .body": strong, ".is-bud .body": strong, ".is-joint .body": strong, ".is-tile .body": strong,
+  }],
+  [everyPiece, 4, "Objects", {
+    ".is-node text": thin, ".is-bud text": thin, ".is-tile circle": faint, "line.to-gap": faint,
+    "line.to-node": thin, "line.to-bud": thin, "line.to-joint": thin, "line.to-letter": thin, "line.to-tile": thin,
+  }],
+  ['P = "UFD"', 3, "Paths", { ".is-slope path": strong }],
+]
+
+const colors = ["", "red", "orange", "yellow", "green", "blue", "purple", "white", "black"]
 
 async function open(tab, text) {
   await tab.run(text => { location.hash = text }, Buffer.from(JSON.stringify({ text })).toString("base64url"))
@@ -93,7 +111,8 @@ async function look(tab, size, kinds) {
         }
       }
 
-      return { kind, x: box.left + box.width / 2, text: element.textContent, isSeen: pixels >= least.pixels }
+      const color = shown(Math.round(box.left + box.width / 4), Math.round(box.top + box.height / 4))
+      return { kind, x: box.left + box.width / 2, text: element.textContent, color, isSeen: pixels >= least.pixels }
     }
 
     return [...document.querySelectorAll(`#size-${size} .picture`)]
@@ -117,12 +136,35 @@ async function checkBars(tab, where) {
   }
 }
 
+async function checkOthers(tab, where) {
+  for (const [text, size, style, kinds] of others) {
+    await open(tab, text)
+    await drawAs(tab, style)
+    const marks = (await look(tab, size, kinds)).flat()
+    for (const kind of Object.keys(kinds)) {
+      const own = marks.filter(it => it.kind == kind)
+      assert(own.length > 0 && own.every(it => it.isSeen), `${where}: ${kind} can't be seen in\n${text}`)
+    }
+  }
+}
+
+async function checkColors(tab, where) {
+  await open(tab, `S = ${colors.map(it => `[1 ${it}]`).join(" ")}`)
+  const [tiles] = await look(tab, colors.length, { ".is-tile .body": strong })
+  for (let i = 0; i < colors.length; i++) {
+    for (let j = 0; j < i; j++) {
+      const distance = Math.hypot(...tiles[i].color.map((byte, channel) => byte - tiles[j].color[channel]))
+      assert(distance >= 40, `${where}: [1 ${colors[i]}] looks like [1 ${colors[j]}]`)
+    }
+  }
+}
+
 await withTab(async tab => {
   await tab.send("Page.navigate", { url: tab.origin })
   await until(tab, () => !!document.querySelector(".shelf"))
   for (const [scheme, width] of [["light", 1280], ["dark", 1280], ["light", 390]]) {
     await tab.send("Emulation.setEmulatedMedia", { features: [{ name: "prefers-color-scheme", value: scheme }] })
     await tab.send("Emulation.setDeviceMetricsOverride", { width, height: 1200, deviceScaleFactor: 1, mobile: false })
-    await checkBars(tab, `${scheme}, ${width} wide`)
+    for (const check of [checkBars, checkOthers, checkColors]) await check(tab, `${scheme}, ${width} wide`)
   }
 })
