@@ -87,7 +87,10 @@ fn Compiler.pattern(edit self, pattern: Pattern) -> RuleId {
     :empty => @add(:atom(0), :empty)
     :name(name) => @rule_for(name)
     :piece(piece) => {
-      if piece is :node(name) { @grammar.bare_nodes.push(BareNode { name, span: pattern.span }) }
+      if piece is :node(name) {
+        @grammar.bare_nodes.push(BareNode { name, span: pattern.span })
+      }
+
       @atom(piece, :piece(piece))
     }
     :branch(name, slots) => @branch(name, slots)

@@ -79,7 +79,11 @@ fn any_term(edit rng: random.Rng, depth: Int) -> Term {
     12 | 13 => :row(any_term(edit rng, depth - 1), any_term(edit rng, depth - 1))
     14 | 15 => :repeat(any_term(edit rng, depth - 1), one_of(edit rng, Repeat.all))
     16 => :branch(one_of(edit rng, Node.all), any_term(edit rng, depth - 1), [])
-    17 => :branch(:node, any_term(edit rng, depth - 1), [any_term(edit rng, depth - 1)] + more_places(edit rng))
+    17 => :branch(
+      :node,
+      any_term(edit rng, depth - 1),
+      [any_term(edit rng, depth - 1)] + more_places(edit rng),
+    )
     18 => :pair(any_term(edit rng, depth - 1), any_term(edit rng, depth - 1), more_places(edit rng))
     else => :bracketed(any_term(edit rng, depth - 1))
   }
@@ -87,7 +91,10 @@ fn any_term(edit rng: random.Rng, depth: Int) -> Term {
 
 // These can be empty, or a node with many places would be too big for a model to list.
 fn more_places(edit rng: random.Rng) -> List<Term> {
-  List.filled_by(one_of(edit rng, [0, 0, 0, 1, 1, 2, 3]), _ => :repeat(any_term(edit rng, 0), :maybe))
+  List.filled_by(
+    one_of(edit rng, [0, 0, 0, 1, 1, 2, 3]),
+    _ => :repeat(any_term(edit rng, 0), :maybe),
+  )
 }
 
 fn one_of<T: Copy>(edit rng: random.Rng, all: [T]) -> T { all[rng.below(all.size)] }
@@ -199,7 +206,10 @@ fn Pen.brackets(edit self, terms: [Term]) -> Plan {
   @text.add("(")
   var plans = List<Plan>()
   for i, term in terms {
-    if i > 0 { @text.add(if @draft.layout == :bars_first { ",\n" } else { ", " }) }
+    if i > 0 {
+      @text.add(if @draft.layout == :bars_first { ",\n" } else { ", " })
+    }
+
     plans.push(@enclosed(term))
   }
 
