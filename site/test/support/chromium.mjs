@@ -31,6 +31,9 @@ function launch(profile) {
 function connect(browser) {
   const waiting = new Map()
   let unread = "", lastId = 0
+
+  // A pipe breaks when Chromium stops, which withTab reports.
+  for (const pipe of browser.stdio.slice(3)) pipe.on("error", () => {})
   browser.stdio[4].setEncoding("utf8").on("data", text => {
     const messages = (unread + text).split("\0")
     unread = messages.pop()
