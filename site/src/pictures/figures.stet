@@ -175,6 +175,7 @@ fn has_crowded_place(grammar: Grammar, id: RuleId, built: Construction) -> Bool 
 
 fn child_count(grammar: Grammar, id: RuleId, built: Construction) -> Int {
   claim result == objects.children(grammar, id, built)
+  claim terminates
 
   if grammar.labels[id] is :piece(_) | :branch(_, _) { return 1 }
   match (grammar.rules[id], built) {
