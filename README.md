@@ -17,10 +17,10 @@ That gives 1, 1, 2, 5, 14, 42, … beside the trees themselves.
 
 It's written in Stet, whose pages are experimental. It has no server, and has only been tried in Chromium.
 
-    stet run --watch    # serves it at http://127.0.0.1:8080
-    stet test           # runs the tests, which need Node 22.15 or later and Chromium
-    stet prove          # proves the claims
-    stet release        # writes the site to site/dist
+    stet run --watch       # serves it at http://127.0.0.1:8080
+    stet test --scripts    # runs the tests, which need Node 22.15 or later and Chromium
+    stet prove             # proves the claims
+    stet release           # writes the site to site/dist
 
 ## The notation
 
@@ -45,7 +45,7 @@ A guess can use `n`, `+ - * / ^ !`, raised digits as in `n²`, `mod`, `C(n, k)`,
 A notepad is compiled to four kinds of rule: an atom, a wrapper, a choice and a pair. The proofs begin once a notepad is compiled or a formula is read, and end at the values that the views are given. They cover calls that return. They're stated with three short definitions, which a reader has to take on trust:
 
 - [core/grammar.stet](site/src/core/grammar.stet): what it means for the rules to build a construction, and its size.
-- [pictures/objects.stet](site/src/pictures/objects.stet): which object a construction is of, and which clause built each part. The code calls its rule for when a node gets bars, so only tests would notice a slip in that.
+- [pictures/objects.stet](site/src/pictures/objects.stet): which object a construction is of, when a node gets bars, and which clause built each part.
 - [guesses/meaning.stet](site/src/guesses/meaning.stet), with [ratios.stet](site/src/guesses/ratios.stet): what a formula means.
 
 | Rule | Proved | Only tested |
@@ -54,18 +54,22 @@ A notepad is compiled to four kinds of rule: an atom, a wrapper, a choice and a 
 | A complete gallery holds exactly that many constructions | It has every construction of its size, once each, and nothing else. Putting twins side by side only reorders it. Every piece of a construction gets a mark in its picture. A bigger one is a construction of its size, with its own number, and a page of them skips none | Which sizes get a gallery, that gaps and bars get marks too, what each mark looks like and where it goes, the Previous button, and that a random pick is fair |
 | Clicking a part highlights the clause that built it | Each part of a picture, and the mark that's drawn for it, has the innermost clause that its construction went through. An empty subtree has the last clause that left it empty | That a compiled clause points at the right text, which marks light up with it, and the click and the highlight themselves |
 | A definition with infinitely many of one size is refused, with the reason | Whatever is counted has finitely many of every size. Whatever is refused as infinite really has infinitely many constructions of the size that the preview names, and its examples are among them. Both rest on evidence that's checked on every call | That one kind of evidence or the other is always found, the words of the reason, and that a definition is only turned away as unfinished or too large when it is |
-| A matching guess only agrees up to the size checked | The verdict is about the formula that was read from what was typed. Each value is exactly what that formula means, in its lowest terms. “Agrees” names a range that ends at the last size counted, and the formula equals the count throughout it. “Differs” names the first checked size where it doesn't. A reason such as “divides by zero” is true, and so is the reason when nothing was checked. Checking begins at the first size that's neither before `for n >= …` nor a recurrence's starting value | Reading a formula, that it's only given up on as too large or too slow when it is, and the words of the verdict |
-| Ambiguity is shown by example | The two constructions are different, have the same size and give the same object, and nothing smaller is built twice. “No object is built twice up to size 8” is true, and the search only stops there if the next size isn't counted, isn't drawn or would take it past 6,000. A gallery's = signs join just the constructions of one object, and “of 31 objects” is the number of different ones | Which sizes are simple enough to draw, and so to search, and when a node gets bars between its places |
+| A matching guess only agrees up to the size checked | The verdict is about the formula that was read from what was typed. Each value is exactly what that formula means, in its lowest terms. “Agrees” names a range that ends at the last size counted, and the formula equals the count throughout it. “Differs” names the first checked size where it doesn't. A reason such as “divides by zero” is true, and so is the reason when nothing was checked. Checking begins at the first size that's neither before `for n >= …` nor a recurrence's starting value | Reading a formula and refusing one with two readings, that it's only given up on as too large or too slow when it is, and the words of the verdict |
+| Ambiguity is shown by example | The two constructions are different, have the same size and give the same object, and nothing smaller is built twice. “No object is built twice up to size 8” is true, and the search only stops there if the next size isn't counted, isn't drawn or would take it past 6,000. A gallery's = signs join just the constructions of one object, and “of 31 objects” is the number of different ones | Which sizes are simple enough to draw, and so to search |
+| A bar can be seen between a node's places just when one of them has several children | The object that's drawn and searched has bars between a compiled node's places just then, however many places it has | That the compiled places are those between the commas, that each bar gets a mark, and that the mark can be seen |
+| A node such as `aSb` gets a note | Of the nodes without brackets that the compiler lists for a definition, one is chosen just when some have a definition's name in theirs, and it's the first of those in the text | The compiler's list, that the note is shown, and that it changes no count, gallery or twins |
 
 Slow models, which share no code with what they check, cover most of the last column on generated input:
 
-- [pictures/model.tests](site/src/pictures/model.tests) lists every small construction of a notepad without the parser or the compiler. It compares the counts, the objects in each gallery as they're drawn, the twins, and what a click on each mark picks.
+- [pictures/model.tests](site/src/pictures/model.tests) lists every small construction of a notepad without the parser or the compiler. It compares the counts, the objects in each gallery as they're drawn, the twins, and what a click on each mark picks. Its nodes have up to six places.
 - [notation/outcomes.tests](site/src/notation/outcomes.tests) decides whether a notepad should be counted, or refused as infinite or unfinished. [notation/model.tests](site/src/notation/model.tests) checks counts and infinite sizes by another method, from the parsed notepad.
 - [guesses/model.tests](site/src/guesses/model.tests) writes formulas with no brackets to spare, and works them out in small numbers.
 
 [pictures/pairs.tests](site/src/pictures/pairs.tests) checks that pairs of different objects are never called the same or drawn alike, and that an object answers clicks in a pair as it does alone.
 
-Nothing about the views or the page's state is proved. Page tests read back the counts, galleries and verdicts, click every mark in a gallery of each of eight generated notepads, and try saving, a full storage, sharing, two tabs, Undo and a phone's screen.
+[test/pixels.mjs](site/test/pixels.mjs) takes screenshots of a few notepads in the built page: light, dark and at a phone's width. It reads each picture's letters and bars by their contrast with what's behind them, and checks that nodes, labels, edges, tiles and slopes can be seen and that no two tile colors look alike. It doesn't try a picture that has a highlight, or one so wide that it's shrunk to fit its card.
+
+Nothing about the views or the page's state is proved. Page tests read back the counts, galleries, notes and verdicts, click every mark in a gallery of each of eight generated notepads, and try saving, a full storage, sharing, two tabs, Undo and a phone's screen.
 
 ## What it decides where the brief is silent
 
@@ -82,12 +86,12 @@ Nothing about the views or the page's state is proved. Page tests read back the 
 
 ## The code
 
-It's all in site/src.
+It's all in site/src, apart from the script in site/test.
 
 | Folder | What's in it |
 |-|-|
 | core | Counting, numbering and the evidence for finite and infinite |
-| notation | Reading a notepad, and compiling it to rules |
+| notation | Reading a notepad, compiling it to rules, and finding nodes such as `aSb` |
 | pictures | Objects, galleries, the search for ambiguity, and layout |
 | guesses | Formulas, what they mean, exact fractions and the verdict |
 | sheets | A saved notepad, and the examples |
