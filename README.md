@@ -12,6 +12,8 @@ That gives 1, 1, 2, 5, 14, 42, … beside the trees themselves.
 - **Click any part of a picture** to highlight the clause that built it, or go through a picture with the left and right arrows.
 - **Guess a formula,** such as `C(2n, n) / (n + 1)` or `a(n-1) + a(n-2)`, and see where it agrees.
 - **If a definition builds one object twice,** both constructions are shown side by side.
+- **Look up an object,** such as `abab` or `node(leaf, leaf)`, to see how many constructions build it, and how.
+- **Compare with another definition** to find the first size where they build different objects.
 - **Bigger sizes** can be paged through, or sampled with every construction equally likely.
 - **Examples** has twelve notepads, four of them traps. Whatever you edit is saved in the browser, and **Copy a link** puts a notepad in a link.
 
@@ -39,6 +41,14 @@ It's written in Stet, whose pages are experimental. It has no server, and has on
 | `# …` | A comment. The first line is the notepad's title |
 
 A guess can use `n`, `+ - * / ^ !`, raised digits as in `n²`, `mod`, `C(n, k)`, `F(n)`, `floor`, `ceil`, `sum(k = 0..n, …)` and earlier counts such as `a(n-1)`, and can end with `for n >= 1`. It's worked out in exact fractions, so there are no roots or decimals. `1/2n` and `2^2n` are refused, since people read each in two ways.
+
+## The two checks
+
+**A lookup** is typed with quoted letters, tiles, nodes, brackets, commas and `empty`. Names, choices and repeats are refused. If all of the definition's pieces are letters, text with no quotes, other than `empty`, is read as letters, without the spaces at its ends. The page gives the object's size and exactly how many constructions build it, and draws up to twelve. That works up to size 40 and 100 pieces, whatever “Count up to size” says, though a lookup that would take seconds gives up and says so.
+
+**A comparison** treats two definitions as sets of objects, and goes size by size from 0. At the first size where they differ, it says how many objects only each one builds, and draws up to twelve a side. Otherwise it says that they're the same up to the last size compared. It stops before the first size that isn't counted or drawn for either one, or that would take either past 6,000 constructions in all.
+
+An answer is only shown while it's about the text, the object and the choice that are on the page now. What was typed and chosen is saved, and put in links.
 
 ## The rules that it keeps
 
@@ -80,7 +90,10 @@ Nothing about the views or the page's state is proved. Page tests read back the 
 - **A definition that can never be finished,** such as `T = node(T, T)`, is refused rather than counted as zeros. A refusal only affects the definitions that use the faulty one, but a line that can't be read stops them all, and dims the last preview.
 - **A recurrence is checked against the true counts,** and can't use `a(n)` itself.
 - **`2^2n` gets no verdict.** That goes for any exponent in ordinary digits after `^` or `**`, with or without minus signs, that's touched by `n` or a sum's letter. In `2^2 n`, `2²n`, `n^2(n+1)` and `2^n(n+1)`, the power is multiplied by what follows it.
-- **A guess stays with its definition's name.** It doesn't follow a renaming, and comes back with the old name.
+- **A guess stays with its definition's name,** and so do a lookup and a comparison. They don't follow a renaming, and come back with the old name.
+- **In a lookup,** the joint of `(A, B)` is one of the 100 pieces, and an empty place isn't. A piece that the notepad doesn't have has its usual size. Nothing but spaces gets no answer, and among plain letters `ε`, `*` and `#` are letters too. Brackets can go 200 deep, where a notepad's go 30.
+- **A construction that uses over 1,500 rules is too intricate to draw.** If only some of an object's are, the others are drawn.
+- **A comparison draws objects, never paths,** and labels nodes enough to tell apart those of both definitions.
 - **Work that couldn't be saved** stays in its tab, and the browser asks before that's closed or reloaded. If another tab has saved meanwhile, this one can't save again, so use **Copy a link**. A notepad that another tab deletes stays open and says so, and an edit saves it again. Undo doesn't reach back past another tab's edit, or a change between the wide and narrow layouts.
 - **Limits.** Counting goes up to size 100, or until the count of some part of the definition has about 300 digits, and drawing up to size 40. Up to nine of the smallest sizes get complete galleries, of at most 100 each. The search for ambiguity stops before the size that would take it past 6,000 constructions. A notepad has at most 10,000 bytes, and a definition that compiles to over 1,000 rules, or has a part whose smallest construction uses over 1,500, is refused as too large.
 
