@@ -1,7 +1,10 @@
 import test_tabs { BrowserTab, css, role }
 import ../notation/drafts { Draft }
 import ../notation/outcomes { fate_of }
+import ../notation/parser
 import ../pictures/model { Built }
+import ../pictures/previews { Preview }
+import ../pictures/shelves
 import ../steps { click, marked, open_page, open_with, write }
 
 with test_tabs
@@ -89,26 +92,57 @@ test "a click works in a path, in a bigger one and in a refusal's example" {
   expect marked(tab) == "a"
 }
 
+// Which of the two constructions above the galleries a card shows again.
+type Twin = one | other | neither
+
+fn twins_on_shelf(text: Str, size: Size) -> List<Twin> {
+  preview = Preview.of(parser.parse(text), "A", size) else panic("A is defined")
+  :counted(exhibit, search) = preview.finding else panic("A is counted")
+  shelf = shelves.side_by_side(preview.grammar, exhibit.galleries[size].constructions)
+  shelf.cards.map(card => match search.twins {
+    some(twins) if twins.one == card.construction => Twin.one
+    some(twins) if twins.other == card.construction => Twin.other
+    else => Twin.neither
+  })
+}
+
+// The twins are drawn three times: as an object, and as the steps of each.
+const twin_pictures: List<Text> = [
+  ".twins .object",
+  ".twins li:first-child",
+  ".twins li:last-child",
+]
+
 // What a click on each mark of a picture highlights: the text, its line, and how many marks light
-// up. That leaves out the twins above the galleries, which can show the same construction again.
+// up in that picture, in each of the twins' and on the whole page.
 fn highlights(tab: BrowserTab, size: Int, picture: Int) -> Text {
+  card = "#size-{size} li:nth-child({picture})"
   List
-    .filled_by(tab.count(css("#size-{size} li:nth-child({picture}) g")), i => {
+    .filled_by(tab.count(css("{card} g")), i => {
       tab.click(mark(size, picture, i + 1))
       line = tab.texts(css(".picked p")).join("").cut_last(' ').1 else ""
-      "{marked(tab)} {line} {tab.count(css(".lit")) - tab.count(css(".twins .lit"))}"
+      lit = ([card] + twin_pictures + ["body"]).map(it => "{tab.count(css("{it} .lit"))}")
+      "{marked(tab)} {line} {lit.join(" ")}"
     })
     .join(", ")
 }
 
-fn modeled_highlights(text: Str, built: Built) -> Text {
+fn modeled_highlights(text: Str, built: Built, twin: Twin) -> Text {
   var told = List<Text>()
   for i, spot in built.spots {
     if not spot.is_in_object { continue }
     span = spot.clause else panic("everything is inside a clause")
     clause = text[span.start..span.end].replace(" ", "").replace("\n", "")
-    lit = built.spots[i - spot.lit.0..=i + spot.lit.1].count(it => it.is_in_object)
-    told.push("{clause} {text[..span.start].split('\n').list().size}. {lit}")
+    steps = built.spots[i - spot.lit.0..=i + spot.lit.1]
+    pieces = steps.count(it => it.is_in_object)
+    lit = match twin {
+      :one => [pieces, pieces, steps.size, 0]
+      :other => [pieces, 0, 0, steps.size]
+      :neither => [pieces, 0, 0, 0]
+    }
+
+    line = text[..span.start].split('\n').list().size
+    told.push("{clause} {line}. {lit.map(it => "{it}").join(" ")} {lit.sum()}")
   }
 
   told.join(", ")
@@ -118,20 +152,29 @@ test "each mark of a generated notepad's gallery highlights the clause that the 
   set_time_limit(300s)
   tab = open_page()
   click(tab, "Count up to size 10")
-  var tried = 0
+  var tried = 0, met = Set<Twin>()
   for seed in 0..200 {
     written = Draft.from_seed(u64(seed)).written()
     if fate_of(written) != :counted { continue }
     all = model.constructions(written, 3) catch _ { continue }
-    gallery = all.filter(it => it.size == 3)
+    var gallery = all.filter(it => it.size == 3)
     if all.size > 30 or gallery.size is not 2..=4 { continue }
 
+    // Each card has to answer as one of the model's constructions does, and uses that one up.
     write(tab, written.text)
-    found = List.filled_by(tab.count(css("#size-3 li")), i => highlights(tab, 3, i + 1))
-    expect found.sorted() == gallery.map(it => modeled_highlights(written.text, it)).sorted()
+    twins = twins_on_shelf(written.text, 3)
+    expect tab.count(css("#size-3 li")) == gallery.size and twins.size == gallery.size
+    for i, twin in twins {
+      found = highlights(tab, 3, i + 1)
+      modeled = gallery.map(it => modeled_highlights(written.text, it, twin))
+      expect modeled.has(found)
+      _ = gallery.remove(modeled.find(found) else panic("it's there"))
+      _ = met.add(twin)
+    }
+
     tried += 1
     if tried == 8 { break }
   }
 
-  expect tried == 8
+  expect tried == 8 and met.size == Twin.all.size
 }
