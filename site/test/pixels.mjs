@@ -40,6 +40,14 @@ const others = [
   ['P = "UFD"', 3, "Paths", { ".is-slope path": strong }],
 ]
 
+// A notepad, a size and a style whose edges fan out over a row of letters or tiles.
+const fans = [
+  [`P = (W, W, W)${words}`, 7, "Objects"],
+  ['P = node(leaf "aaaaaaa" leaf)', 10, "Objects"],
+  ["P = node([1]^6)", 7, "Objects"],
+  ['P = "a"^7', 7, "How they’re built"],
+]
+
 const colors = ["", "red", "orange", "yellow", "green", "blue", "purple", "white", "black"]
 
 async function open(tab, text) {
@@ -84,10 +92,7 @@ async function photograph(tab, size, name) {
   }, name, data, left, top)
 }
 
-// For each picture of a size, where each element of some kinds is, and whether it's seen. `kinds`
-// has the least that must be seen for each selector.
-async function look(tab, size, kinds) {
-  const selector = Object.keys(kinds).join(", ")
+async function photographWithAndWithout(tab, size, selector) {
   const setVisibility = value => tab.run((all, value) => {
     for (const it of document.querySelectorAll(all)) it.style.visibility = value
   }, `#size-${size} :is(${selector})`, value)
@@ -96,7 +101,13 @@ async function look(tab, size, kinds) {
   await setVisibility("hidden")
   await photograph(tab, size, "hidden")
   await setVisibility("")
+}
 
+// For each picture of a size, where each element of some kinds is, and whether it's seen. `kinds`
+// has the least that must be seen for each selector.
+async function look(tab, size, kinds) {
+  const selector = Object.keys(kinds).join(", ")
+  await photographWithAndWithout(tab, size, selector)
   return tab.run((size, selector, kinds) => {
     const linear = byte => byte <= 10 ? byte / 3295 : ((byte / 255 + 0.055) / 1.055) ** 2.4
     const light = ([r, g, b]) => 0.2126 * linear(r) + 0.7152 * linear(g) + 0.0722 * linear(b) + 0.05
@@ -148,6 +159,39 @@ async function checkOthers(tab, where) {
   }
 }
 
+// Walks along each edge, from its parent's rim to its child's, and counts the points where hiding the
+// edges changes nothing.
+async function checkEdges(tab, where) {
+  for (const [text, size, style] of fans) {
+    await open(tab, text)
+    await drawAs(tab, style)
+    await photographWithAndWithout(tab, size, "line")
+    const { points, breaks } = await tab.run(size => {
+      let points = 0, breaks = 0
+      for (const picture of document.querySelectorAll(`#size-${size} .picture`)) {
+        const boxes = [...picture.querySelectorAll(".body")].map(it => it.getBoundingClientRect())
+        const isIn = (box, { x, y }) => x > box.left - 4 && x < box.right + 4 && y > box.top - 4 && y < box.bottom + 4
+        const distance = (box, { x, y }) => Math.hypot(box.x + box.width / 2 - x, box.y + box.height / 2 - y)
+        for (const line of picture.querySelectorAll("line:not(.to-divider)")) {
+          const length = line.getTotalLength()
+          const at = along => line.getPointAtLength(along).matrixTransform(line.getScreenCTM())
+          const ends = [at(0), at(length)].map(end => boxes.toSorted((a, b) => distance(a, end) - distance(b, end))[0])
+          for (let along = 0; along < length; along++) {
+            const point = at(along), x = Math.floor(point.x), y = Math.floor(point.y)
+            if (ends.some(box => isIn(box, point))) continue
+            points++
+            if ([-1, 0, 1].every(dy => `${shown(x, y + dy)}` == `${hidden(x, y + dy)}`)) breaks++
+          }
+        }
+      }
+
+      return { points, breaks }
+    }, size)
+
+    assert(points > 50 && breaks == 0, `${where}, ${style}: edges are broken at ${breaks} of ${points} points in\n${text}`)
+  }
+}
+
 async function checkColors(tab, where) {
   await open(tab, `S = ${colors.map(it => `[1 ${it}]`).join(" ")}`)
   const [tiles] = await look(tab, colors.length, { ".is-tile .body": strong })
@@ -165,6 +209,6 @@ await withTab(async tab => {
   for (const [scheme, width] of [["light", 1280], ["dark", 1280], ["light", 390]]) {
     await tab.send("Emulation.setEmulatedMedia", { features: [{ name: "prefers-color-scheme", value: scheme }] })
     await tab.send("Emulation.setDeviceMetricsOverride", { width, height: 1200, deviceScaleFactor: 1, mobile: false })
-    for (const check of [checkBars, checkOthers, checkColors]) await check(tab, `${scheme}, ${width} wide`)
+    for (const check of [checkBars, checkOthers, checkEdges, checkColors]) await check(tab, `${scheme}, ${width} wide`)
   }
 })

@@ -13,6 +13,12 @@ pub table Style | title: Str {
 // `x` and `y` are the glyph's middle, and `above` is where its parent is.
 pub data Mark { key part: Size, clause: Size, glyph: Glyph, x: F64, y: F64, above: (F64, F64)? }
 
+// An edge stops at the top of a letter or a tile. One that went on to the middle would pass behind
+// the others in the row.
+pub fn Mark.edge_y(self) -> F64 {
+  if @glyph.form is :letter | :empty | :tile { @y - @glyph.height / 2.0 } else { @y }
+}
+
 // A path has a `ground`, which is the level that it starts from.
 pub data Drawing { width: F64, height: F64, marks: List<Mark>, ground: F64? = none }
 

@@ -31,7 +31,7 @@ line.ground { stroke-dasharray: 2 3; stroke-width: 1; opacity: 0.4 }
 
 .mark { cursor: pointer }
 .halo { fill: var(--card); stroke: transparent; stroke-width: 7; rx: 9px }
-.is-letter .halo, .is-empty .halo { stroke-width: 0; rx: 0 }
+.is-letter .halo, .is-empty .halo { fill: transparent; stroke-width: 0; rx: 0 }
 .is-gap .halo { fill: transparent }
 .is-tile .halo { stroke-width: 0; rx: 3px }
 .picture .mark:hover .halo, .picture .mark.lit .halo { fill: var(--highlighter); stroke: var(--highlighter) }

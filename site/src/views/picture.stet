@@ -50,7 +50,7 @@ pub view Picture(grammar: Grammar, construction: Construction, style: Style) {
     }
     for mark in @drawing.marks {
       if mark.above is some((x, y)) {
-        <line class="to-{mark.glyph.form.name}" x1={x} y1={y} x2={mark.x} y2={mark.y}/>
+        <line class="to-{mark.glyph.form.name}" x1={x} y1={y} x2={mark.x} y2={mark.edge_y()}/>
       }
     }
     for mark in @drawing.marks {
