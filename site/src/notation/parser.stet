@@ -7,8 +7,12 @@ pub const max_text_size = 10_000
 const max_nesting = 30
 const max_number = 30
 
+// An object has no names to stand for its parts, so each of its pieces may be inside the last.
+const max_object_nesting = 200
+
 type Parser {
   tokens: List<Token>,
+  is_object: Bool = false,
   at: Size = 0,
   open_brackets: Size = 0,
   // These are checked at the end, since a name may be used before it's defined.
@@ -34,6 +38,27 @@ pub fn parse(text: Str) -> Notes fails Problem {
 
   parser.check_uses(notes)
   notes
+}
+
+// Reads one object that's written out in full, so the pattern has no names, choices or repeats.
+pub fn parse_object(text: Str) -> Pattern fails Problem {
+  var parser = Parser { tokens: tokens.split(text), is_object: true }
+  for token in parser.tokens {
+    if why_not_in_object(token.kind) is some(message) { fail Problem { message, span: token.span } }
+  }
+
+  if not parser.has_term() { fail parser.stray_token() }
+  pattern = parser.row()
+  if parser.next().kind is not :end { fail parser.stray_token() }
+  pattern
+}
+
+table why_not_in_object(kind: tokens.Kind) -> Str? {
+  :name(_) => "A name stands for many objects. Write one out in full, with its letters in quotes."
+  :sign('|') => "A choice gives several objects. Write just one of them."
+  :sign('*' | '+' | '?' | '^') => "An object can't have a repeat. Write out each copy."
+  :sign('=') => "Write just an object, and not a definition or a size."
+  else => none
 }
 
 fn Parser.definition(edit self, edit notes: Notes) {
@@ -85,7 +110,8 @@ fn Parser.choice(edit self) -> Pattern {
 
 fn Parser.row(edit self) -> Pattern {
   if not @has_term() {
-    message = `Something has to follow this, such as a name, "letters", a tile like [2], or empty.`
+    first = if @is_object { "a node" } else { "a name" }
+    message = "Something has to follow this, such as {first}, \"letters\", a tile like [2], or empty."
     fail if @next().kind is :sign(')' | '|' | ',') or @next().starts_line {
       Problem { message, span: @tokens[@at - 1].span }
     } else {
@@ -156,7 +182,11 @@ fn Parser.node(edit self, name: Str, span: Span) -> Form {
 
 fn Parser.slots(edit self) -> List<Pattern> {
   span = @advance().span
-  if @open_brackets == max_nesting {
+  if @is_object and @open_brackets == max_object_nesting {
+    fail Problem { message: "These brackets are too deep, so this is too large to look up.", span }
+  }
+
+  if not @is_object and @open_brackets == max_nesting {
     fail Problem { message: "These brackets are too deep.", span }
   }
 
@@ -229,6 +259,7 @@ fn Parser.stray_token(self) -> Problem {
     :sign(',') => "A pair needs brackets, as in (A, B) or node(A, B)."
     :sign(')') => "This bracket was never opened."
     :sign('=') => "Put each definition on a line of its own."
+    :end => "There's nothing here but a comment."
     :number(digits) => "Write \"{digits}\" for a string of digits, or [{digits}] for a tile."
     else => "This doesn't belong here. To use it as a letter, put it in double quotes."
   }

@@ -1,0 +1,83 @@
+import ../notation/drafts { Draft, Term }
+import ../pictures/samples { exhibit_of }
+import ../pictures/twins { shape_of }
+
+fn as_word(typed: Str) -> Shape { read_object(exhibit_of(`W = "a"*`, largest: 0).0, typed) }
+
+fn as_tree(typed: Str) -> Shape { read_object(exhibit_of(`T = "a" leaf`, largest: 0).0, typed) }
+
+// The text that a problem points at, and then its message.
+fn complaint(typed: Str) -> Text {
+  _ = as_tree(typed) catch Problem(problem) {
+    return "{typed[problem.span.start..problem.span.end]}: {problem.message}"
+  }
+
+  "no problem"
+}
+
+test "letters can go without quotes, if the definition has nothing else" {
+  for typed in ["abab", "\u{a0} abab\t", `"abab"`, `"ab" "a" "b"`, `(„ab” empty) ("a" "") "b"`] {
+    expect as_word(typed) == as_tree(`"abab"`)
+  }
+
+  expect as_tree("abab") == [(:piece(:node("abab")), 0)]
+}
+
+test "anything but a quote or the word empty is then a letter" {
+  for typed in ["a b", "(()", "A|b*", "# ε", "[2]", "empty empty", "e\u{301}🇭🇺"] {
+    expect as_word(typed) == as_tree("\"{typed}\"")
+  }
+
+  expect as_word("e\u{301}🇭🇺") == [(:piece(:letter("é")), 0), (:piece(:letter("🇭🇺")), 0)]
+  expect as_word(" empty ") == [] and as_word(`"empty"`).size == 5
+}
+
+test "names, choices, repeats and unreadable text are refused with the reason" {
+  expect complaint(`"a" Any`).starts_with("Any: A name stands for many objects.")
+  expect complaint(`"a" | "b"`).starts_with("|: A choice gives several objects.")
+  for sign in ["*", "+", "?", "^"] {
+    expect complaint("node(a{sign}2)").starts_with("{sign}: An object can't have a repeat.")
+  }
+
+  expect complaint(`"ab`) == `"ab: This quote is never closed.`
+  expect complaint("node(a") == "(: This bracket is never closed."
+  expect complaint(")") == "): This bracket was never opened."
+  expect complaint("a, b").starts_with(",: A pair needs brackets")
+  expect complaint("node(a,)").starts_with(",: Something has to follow this, such as a node,")
+  expect complaint("size a = 1").starts_with("=: Write just an object")
+  expect complaint("[2 pink]").starts_with("pink: A tile's color is one of these")
+  expect complaint("# a") == ": There's nothing here but a comment."
+}
+
+test "an object can be deeper than a notepad's brackets go" {
+  expect as_tree("n(".repeat(99) + "n" + ")".repeat(99)).last() == (:piece(:node("n")), 99)
+  expect complaint("n(".repeat(5000)).contains("too large to look up")
+}
+
+test "any text is read or refused" (signs: List<u8>) {
+  alphabet = ["(", ")", ",", "[", "]", "2", "red", " ", "\n", "\"", "a", "empty", "size", "#", "é"]
+  _ = complaint(signs.map(it => alphabet[it % alphabet.size]).join(""))
+}
+
+// A term with its names, choices and repeats taken out.
+fn in_full(term: Term) -> Term {
+  match term {
+    :name(_) => :empty
+    :choice(a, b) | :row(a, b) => :row(in_full(a), in_full(b))
+    :repeat(item, _) | :bracketed(item) => :bracketed(in_full(item))
+    :branch(own, first, more) => :branch(own, in_full(first), more.map(it => in_full(it)))
+    :pair(a, b, more) => :pair(in_full(a), in_full(b), more.map(it => in_full(it)))
+    else => term
+  }
+}
+
+test "a typed object is the one that a definition with the same text builds" (seed: u64) {
+  drawn = Draft.from_seed(seed)
+  draft = Draft { ..drawn, a: (in_full(drawn.a.0), none), layout: :spaced }
+  text = draft.written().text
+  typed = text.lines()[1].strip_prefix("A = ") else panic("A comes first")
+  (grammar, exhibit) = exhibit_of(text, largest: 40)
+  for built in exhibit.galleries.flat_map(gallery => gallery.constructions) {
+    expect as_tree(typed) == shape_of(grammar, built)
+  }
+}
