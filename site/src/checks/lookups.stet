@@ -1,0 +1,44 @@
+// Answers a lookup: an object's size, and how many constructions build it.
+import big { Nat }
+import ../core/finite { Finite }
+import ../notation/compiler { Grammar }
+import ../notation/syntax { Notes, Problem }
+import ../pictures/figures { Shape }
+import ./charts { Chart }
+import ./goals { Target }
+import ./reading { read_object }
+import ./wellformed { WellFormed }
+
+pub const largest_size = 40
+pub const most_pieces = 100
+
+// This many take a browser a few seconds.
+const most_steps = 12_000_000
+
+pub type Answer =
+  | refused(Problem)
+  | too_large(size: Int, pieces: Int)
+  | given_up(size: Int)
+  | counted(size: Int, count: Nat)
+
+pub fn look_up(
+  notes: Notes,
+  grammar: Grammar,
+  finite: Finite,
+  typed: Str,
+  steps: Int = most_steps,
+) -> Answer {
+  require finite.rules == grammar.rules
+
+  object = read_object(grammar, typed) catch problem { return :refused(problem) }
+  (size, pieces) = (measure(notes, object), object.count(it => it.0 is :piece(_)))
+  if size > largest_size or pieces > most_pieces { return :too_large(size, pieces) }
+
+  target = Target(WellFormed.of(notes, grammar), finite, object)
+  chart = Chart.of(target, steps) else return :given_up(size)
+  :counted(size, chart.count())
+}
+
+fn measure(notes: Notes, object: Shape) -> Int {
+  object.sum(it => if it.0 is :piece(piece) { notes.size_of(piece) } else { 0 })
+}

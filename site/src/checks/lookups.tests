@@ -1,0 +1,78 @@
+import ../notation/parser
+import ../notation/study { Study }
+import ./samples { brackets, sums, words }
+
+// Looks in the notepad's first definition, unless another is named.
+pub fn answer_in(text: Str, typed: Str, name: Str = "", steps: Int = most_steps) -> Answer {
+  notes = parser.parse(text)
+  found = Study.of(notes, notes.find(name) else notes.definitions[0], 0)
+  :counted(counts) = found.outcome else panic("the sample is finite")
+  look_up(notes, found.grammar, counts.finite, typed, steps: steps)
+}
+
+fn said(text: Str, typed: Str, name: Str = "") -> Text {
+  match answer_in(text, typed, name: name) {
+    :refused(_) => "refused"
+    :too_large(size, pieces) => "too large: size {size}, {pieces} pieces"
+    :given_up(_) => "given up"
+    :counted(size, count) => "size {size}: {count}"
+  }
+}
+
+test "a word has one construction for each ab in it" {
+  for typed in ["abab", `"abab"`, `"ab" "a" "b"`] { expect said(words, typed) == "size 4: 2" }
+  expect ["bbaa", "abc", "empty"].map(typed => said(words, typed))
+    == ["size 4: 0", "size 3: 0", "size 0: 0"]
+  expect said(words, "empty", name: "Any") == "size 0: 1"
+  expect said(words, "ab".repeat(20)) == "size 40: 20"
+  expect said(words, "ab".repeat(20) + "a") == "too large: size 41, 41 pieces"
+  for typed in [`"a"*`, `"a" | "b"`, `"a" Any`, `"ab`] { expect said(words, typed) == "refused" }
+}
+
+test "the number is exact, however many constructions there are" {
+  expect said(sums, "1+1+1+1") == "size 7: 5"
+  expect said(sums, "1+".repeat(19) + "1") == "size 39: 1767263190"
+  expect said(`W = ("a" | "a" | "a")*`, "a".repeat(40)) == "size 40: 12157665459056928801"
+  expect said("W = (\"a\" (B^30)^4)*\nB = empty | empty", "a".repeat(40))
+    == "size 40: {Nat.from_u64(2).pow(4800)}"
+}
+
+test "the size goes by the notepad's size lines" {
+  expect said(brackets, "(()())") == "size 3: 1" and said(brackets, "())(") == "size 2: 0"
+  expect said(brackets, "(".repeat(40) + ")".repeat(40)) == "size 40: 1"
+  expect said("A = a\nB = b\nsize b = 7", "a b c") == "size 9: 0"
+}
+
+test "an object can have 100 pieces, and its gaps aren't among them" {
+  text = "T = empty | node(empty, bud(bud(T, empty), empty), empty) | tip(leaf)\nsize bud = 0"
+  nested = "node(empty, bud(bud(".repeat(33) + "CORE" + ", empty), empty), empty)".repeat(33)
+  expect said(text, nested.replace("CORE", "empty")) == "size 33: 1"
+  expect said(text, nested.replace("CORE", "tip")) == "size 34: 0"
+  expect said(text, nested.replace("CORE", "tip(leaf)")) == "too large: size 35, 101 pieces"
+  expect said(brackets, ")".repeat(100)) == "size 0: 0"
+  expect said(brackets, ")".repeat(101)) == "too large: size 0, 101 pieces"
+}
+
+test "two objects are the same just as they are for ambiguity" {
+  trees = "T = node(T?, T?)\nL = node(L?, empty)"
+  expect said(trees, "node(empty, node(empty, empty))") == "size 2: 1"
+  expect said(trees, "node(empty, node(empty, empty))", name: "L") == "size 2: 0"
+  expect said(trees, "node") == "size 1: 0" and said("T = node(T*)", "node") == "size 1: 1"
+
+  threes = "T = leaf | node(T, T, T) | node(T^3)"
+  expect ["node(leaf, leaf, leaf)", "node(leaf leaf leaf)", "node(leaf, leaf leaf)"].map(
+    typed => said(threes, typed)
+  ) == ["size 4: 2", "size 4: 2", "size 4: 0"]
+
+  strips = "S = ([1] | [2 red])*"
+  expect said(strips, "[1] [2 red]") == "size 3: 1" and said(strips, "[1] [2]") == "size 3: 0"
+}
+
+test "a long chain of definitions is no obstacle" {
+  chain = List.filled_by(400, i => "A{i} = A{i + 1}").join("\n")
+  expect said("{chain}\nA400 = empty | \"a\" A0", "a".repeat(40)) == "size 40: 1"
+}
+
+test "a lookup that runs out of steps gives no number" {
+  expect answer_in(sums, "1+1+1+1", steps: 100) == :given_up(7)
+}
