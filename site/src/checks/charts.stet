@@ -1,12 +1,16 @@
 // Counts the constructions of one object, by counting those of each goal on the way just once.
 import big { Nat }
+import ../core/grammar { Construction }
 import ../notation/compiler { root }
+import ../notation/study { max_parts }
 import ./goals { Goal, Target, Way }
 
 // Trying one way takes one step. Starting a goal takes about as long as this many.
 const steps_per_goal = 4
 
-type Tally { count: Nat }
+// `fewest_parts` is the number of rules in the simplest construction. It stops just past the most
+// that can be drawn, and is that too if there's no construction.
+type Tally { count: Nat = Nat.zero(), fewest_parts: Int = max_parts + 1 }
 
 pub type Chart { pub readonly target: Target, tallies: Map<Goal, Tally> }
 
@@ -39,22 +43,22 @@ fn whole(target: Target) -> Goal {
 }
 
 fn Job.start(target: Target, goal: Goal) -> Job {
-  Job { goal, ways: target.ways(goal), done: 0, tally: Tally { count: Nat.zero() } }
+  Job { goal, ways: target.ways(goal), done: 0, tally: Tally {} }
 }
 
 // Counts the next way, or else returns a goal that has to be counted first.
 fn Job.advance(edit self, tallies: Map<Goal, Tally>, edit steps: Int) -> Goal? {
   match @ways[@done] {
-    :atom(_) => @tally.add(Nat.from_u64(1))
+    :atom(_) => @tally.add(Nat.from_u64(1), 1)
     :wrap(inner) | :first(inner) | :second(inner) => {
       found = tallies.get(inner) else return inner
-      @tally.add(found.count)
+      @tally.add(found.count, found.fewest_parts + 1)
     }
     :pair(left, right) => {
       lefts = tallies.get(left) else return left
       if not lefts.count.is_zero() {
         rights = tallies.get(right) else return right
-        @tally.add(lefts.count.mul(rights.count))
+        @tally.add(lefts.count.mul(rights.count), lefts.fewest_parts + rights.fewest_parts + 1)
         steps += lefts.count.limbs.size * rights.count.limbs.size / 8
       }
     }
@@ -65,6 +69,50 @@ fn Job.advance(edit self, tallies: Map<Goal, Tally>, edit steps: Int) -> Goal? {
   none
 }
 
-fn Tally.add(edit self, count: Nat) {
+fn Tally.add(edit self, count: Nat, parts: Int) {
   if not count.is_zero() { @count = @count.add(count) }
+  @fewest_parts = min(@fewest_parts, parts)
+}
+
+// Up to `most` constructions that are simple enough to draw. There are only fewer if that's all.
+pub fn Chart.drawable(self, most: Size) -> List<Construction> {
+  @within(whole(@target), most, max_parts).map(it => it.0)
+}
+
+// Up to `most` constructions that use at most `room` rules, each with the number that it uses.
+fn Chart.within(self, goal: Goal, most: Size, room: Int) -> List<(Construction, Int)> {
+  var found = List<(Construction, Int)>()
+  if @tallies[goal].fewest_parts > room { return found }
+  for way in @target.ways(goal) {
+    wanted = most - found.size
+    if wanted == 0 { break }
+    match way {
+      :atom(size) => found.push((:atom(size), 1))
+      :wrap(inner) => for (one, parts) in @within(inner, wanted, room - 1) {
+        found.push((:wrap(one), parts + 1))
+      }
+      :first(inner) => for (one, parts) in @within(inner, wanted, room - 1) {
+        found.push((:first(one), parts + 1))
+      }
+      :second(inner) => for (one, parts) in @within(inner, wanted, room - 1) {
+        found.push((:second(one), parts + 1))
+      }
+      :pair(left, right) => found += @pairs_within(left, right, wanted, room - 1)
+    }
+  }
+
+  found
+}
+
+// The left half leaves room for the simplest right half, so no work leads to a dead end.
+fn Chart.pairs_within(self, a: Goal, b: Goal, most: Size, room: Int) -> List<(Construction, Int)> {
+  var found = List<(Construction, Int)>()
+  if @tallies[a].count.is_zero() { return found }
+  for (left, used) in @within(a, most, room - @tallies[b].fewest_parts) {
+    for (right, parts) in @within(b, most - found.size, room - used) {
+      found.push((:pair(left, right), used + parts + 1))
+    }
+  }
+
+  found
 }

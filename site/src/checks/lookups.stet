@@ -1,9 +1,11 @@
-// Answers a lookup: an object's size, and how many constructions build it.
+// Answers a lookup: an object's size, how many constructions build it, and some of those to draw.
 import big { Nat }
 import ../core/finite { Finite }
-import ../notation/compiler { Grammar }
+import ../core/grammar { Construction, builds }
+import ../notation/compiler { Grammar, root }
 import ../notation/syntax { Notes, Problem }
 import ../pictures/figures { Shape }
+import ../pictures/twins { shape_of }
 import ./charts { Chart }
 import ./goals { Target }
 import ./reading { read_object }
@@ -11,6 +13,7 @@ import ./wellformed { WellFormed }
 
 pub const largest_size = 40
 pub const most_pieces = 100
+pub const most_drawn = 12
 
 // This many take a browser a few seconds.
 const most_steps = 12_000_000
@@ -19,7 +22,7 @@ pub type Answer =
   | refused(Problem)
   | too_large(size: Int, pieces: Int)
   | given_up(size: Int)
-  | counted(size: Int, count: Nat)
+  | counted(size: Int, count: Nat, drawn: List<Construction>)
 
 pub fn look_up(
   notes: Notes,
@@ -36,7 +39,13 @@ pub fn look_up(
 
   target = Target(WellFormed.of(notes, grammar), finite, object)
   chart = Chart.of(target, steps) else return :given_up(size)
-  :counted(size, chart.count())
+  drawn = chart.drawable(most_drawn)
+  for i, one in drawn {
+    is_right = builds(grammar.rules, root, one) and shape_of(grammar, one) == object
+    if not is_right or drawn[..i].has(one) { panic("a chart gives the object's own, once each") }
+  }
+
+  :counted(size, chart.count(), drawn)
 }
 
 fn measure(notes: Notes, object: Shape) -> Int {

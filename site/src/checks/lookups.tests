@@ -15,7 +15,7 @@ fn said(text: Str, typed: Str, name: Str = "") -> Text {
     :refused(_) => "refused"
     :too_large(size, pieces) => "too large: size {size}, {pieces} pieces"
     :given_up(_) => "given up"
-    :counted(size, count) => "size {size}: {count}"
+    :counted(size, count, _) => "size {size}: {count}"
   }
 }
 
@@ -75,4 +75,25 @@ test "a long chain of definitions is no obstacle" {
 
 test "a lookup that runs out of steps gives no number" {
   expect answer_in(sums, "1+1+1+1", steps: 100) == :given_up(7)
+}
+
+fn number_drawn(text: Str, typed: Str) -> Int {
+  :counted(_, _, drawn) = answer_in(text, typed) else panic("it's counted")
+  drawn.size
+}
+
+test "every construction is drawn, up to twelve" {
+  expect [0, 1, 2, 11, 12, 13].map(times => number_drawn(words, "b" + "ab".repeat(times)))
+    == [0, 1, 2, 11, 12, 12]
+  expect number_drawn(words, "ab".repeat(20)) == 12
+  expect number_drawn(sums, "1+".repeat(19) + "1") == 12
+  expect number_drawn(brackets, "(".repeat(40) + ")".repeat(40)) == 1
+}
+
+test "only the constructions that are too intricate go undrawn" {
+  expect number_drawn("W = (\"a\" (B^30)^4)*\nB = empty | empty", "a".repeat(40)) == 0
+
+  // The first choice takes about 900 rules, so there's only room for it once.
+  text = `W = ("a" (empty^30)^15 | "a")*`
+  expect said(text, "aaaa") == "size 4: 16" and number_drawn(text, "aaaa") == 5
 }

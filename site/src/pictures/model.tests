@@ -134,12 +134,12 @@ pub fn constructions(written: Written, largest: Int) -> List<Built> {
   }
 }
 
-fn object_in(spots: [Spot]) -> Text {
+pub fn object_in(spots: [Spot]) -> Text {
   spots.filter(it => it.is_in_object).map(it => "{it.depth}:{it.label}").join(" ")
 }
 
 // The object, and then each step that built it, with what a click there picks.
-fn story(object: Str, steps: [Spot]) -> Text {
+pub fn story(object: Str, steps: [Spot]) -> Text {
   told = steps.map(it => {
     span = it.clause else panic("everything is inside a clause")
     "{it.level}:{it.label}@{span.start}-{span.end}~{it.lit.0},{it.lit.1}"
@@ -185,7 +185,7 @@ fn label_of(figure: Figure, mark: Mark) -> Text {
 }
 
 // The object that's drawn for a construction, and the story that its two pictures tell.
-fn pictured(preview: Preview, construction: Construction) -> (Text, Text) {
+pub fn pictured(preview: Preview, construction: Construction) -> (Text, Text) {
   figure = Figure.of(preview.grammar, construction)
   object = object_in(spots_in(preview, figure, drawings.draw(preview.grammar, figure, :object)))
   (object, story(object, spots_in(preview, figure, drawings.draw(preview.grammar, figure, :steps))))
