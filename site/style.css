@@ -44,3 +44,10 @@ code { font-family: var(--font-code); font-variant-ligatures: none }
 
 /* Trees hang from the top of their cards, and paths stand on the bottom. */
 .cards > li:has(.ground) { align-content: end }
+
+/* A check is one line until it has an answer. */
+.check label { display: flex; align-items: center; gap: 0.5rem; margin: 0 }
+.check label span { flex: none; width: 9rem; font: 700 0.95rem var(--font-heading) }
+.check :is(input, select) { flex: 1; width: 0; min-width: 0; font-family: var(--font-code); font-variant-ligatures: none }
+.check p { margin: 0.4rem 0; overflow-wrap: anywhere }
+.check .cards { margin-bottom: 0.5rem }

@@ -24,6 +24,15 @@ pub fn click(tab: BrowserTab, target: Str) {
   wait(1s)
 }
 
+// Returns what the page says about the object.
+pub fn look_up(tab: BrowserTab, typed: Str) -> Text {
+  tab.type("Look up an object", typed)
+  wait(1s)
+  lookup_answer(tab)
+}
+
+pub fn lookup_answer(tab: BrowserTab) -> Text { tab.texts(css("#lookup-answer")).join("") }
+
 // One column of the table of counts, without the spaces between thousands.
 pub fn column(tab: BrowserTab, number: Int) -> List<Text> {
   tab.texts(css(".count-table tbody td:nth-child({number})"))

@@ -3,7 +3,7 @@ import big { Nat }
 import ../core/finite { Finite }
 import ../core/grammar { Construction, builds }
 import ../notation/compiler { Grammar, root }
-import ../notation/syntax { Notes, Problem }
+import ../notation/syntax { Notes }
 import ../pictures/figures { Shape }
 import ../pictures/twins { shape_of }
 import ./charts { Chart }
@@ -19,7 +19,8 @@ pub const most_drawn = 12
 const most_steps = 12_000_000
 
 pub type Answer =
-  | refused(Problem)
+  // The culprit is the part of the text that's at fault.
+  | refused(culprit: Text, reason: Text)
   | too_large(size: Int, pieces: Int)
   | given_up(size: Int)
   | counted(size: Int, count: Nat, drawn: List<Construction>)
@@ -33,7 +34,10 @@ pub fn look_up(
 ) -> Answer {
   require finite.rules == grammar.rules
 
-  object = read_object(grammar, typed) catch problem { return :refused(problem) }
+  object = read_object(grammar, typed) catch problem {
+    return :refused(typed[problem.span.start..problem.span.end], problem.message)
+  }
+
   (size, pieces) = (measure(notes, object), object.count(it => it.0 is :piece(_)))
   if size > largest_size or pieces > most_pieces { return :too_large(size, pieces) }
 

@@ -12,7 +12,7 @@ pub fn answer_in(text: Str, typed: Str, name: Str = "", steps: Int = most_steps)
 
 fn said(text: Str, typed: Str, name: Str = "") -> Text {
   match answer_in(text, typed, name: name) {
-    :refused(_) => "refused"
+    :refused(_, _) => "refused"
     :too_large(size, pieces) => "too large: size {size}, {pieces} pieces"
     :given_up(_) => "given up"
     :counted(size, count, _) => "size {size}: {count}"

@@ -51,9 +51,8 @@ pub fn fits(notes: Notes, grammar: Grammar, places: [Size], id: RuleId) -> Bool 
     (:plain, :atom(_)) => places[id] == 0
     (_, :atom(size)) => places[id] == 0 and size == 0
     (_, :wrap(inner)) => places[id] == 0 and is_ordinary(grammar, places, inner)
-    (_, :either(a, b) | :pair(a, b)) => places[id] == 0
-      and is_ordinary(grammar, places, a)
-      and is_ordinary(grammar, places, b)
+    (_, :either(a, b) | :pair(a, b)) =>
+      places[id] == 0 and is_ordinary(grammar, places, a) and is_ordinary(grammar, places, b)
   }
 }
 

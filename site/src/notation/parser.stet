@@ -54,11 +54,11 @@ pub fn parse_object(text: Str) -> Pattern fails Problem {
 }
 
 table why_not_in_object(kind: tokens.Kind) -> Str? {
-  :name(_) => "A name stands for many objects. Write one out in full, with its letters in quotes."
-  :sign('|') => "A choice gives several objects. Write just one of them."
+  :name(_)                     => "A name stands for many objects. Write one out in full, with its letters in quotes."
+  :sign('|')                   => "A choice gives several objects. Write just one of them."
   :sign('*' | '+' | '?' | '^') => "An object can't have a repeat. Write out each copy."
-  :sign('=') => "Write just an object, and not a definition or a size."
-  else => none
+  :sign('=')                   => "Write just an object, and not a definition or a size."
+  else                         => none
 }
 
 fn Parser.definition(edit self, edit notes: Notes) {
@@ -111,7 +111,8 @@ fn Parser.choice(edit self) -> Pattern {
 fn Parser.row(edit self) -> Pattern {
   if not @has_term() {
     first = if @is_object { "a node" } else { "a name" }
-    message = "Something has to follow this, such as {first}, \"letters\", a tile like [2], or empty."
+    message =
+      "Something has to follow this, such as {first}, \"letters\", a tile like [2], or empty."
     fail if @next().kind is :sign(')' | '|' | ',') or @next().starts_line {
       Problem { message, span: @tokens[@at - 1].span }
     } else {

@@ -3,8 +3,15 @@ import codec
 import json { Json }
 import unicode
 
-// `guesses` has the guess for each definition, by its name.
-pub data Sheet { text: Text, guesses: Map<Text, Text> = Map() }
+// Each map goes by a definition's name, and has what was typed or chosen for it.
+pub data Sheet {
+  text: Text,
+  guesses: Map<Text, Text> = Map(),
+  lookups: Map<Text, Text> = Map(),
+  // The name of the definition that it's compared with.
+  rivals: Map<Text, Text> = Map(),
+}
+
 pub Sheet is Json
 
 // A sheet is called after its first line that says anything, which is usually a comment.

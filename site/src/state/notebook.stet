@@ -25,7 +25,9 @@ pub live has_failed = @library.has_failed
 pub var open_id = ""
 pub var text = ""
 var guesses = Map<Text, Text>()
-pub live sheet = Sheet { text: @text, guesses: @guesses }
+var lookups = Map<Text, Text>()
+var rivals = Map<Text, Text>()
+pub live sheet = Sheet { text: @text, guesses: @guesses, lookups: @lookups, rivals: @rivals }
 pub live is_example = examples.find(@open_id) is not none
 
 // Another tab may have deleted the sheet that's open here.
@@ -44,6 +46,9 @@ pub var openings = 0
 // How many times another tab has changed the text. Its field is replaced each time, or Undo would
 // replay old steps on the new text.
 var outside_edits = 0
+
+// The same, for the lookups.
+pub var outside_lookups = 0
 
 task reopen_last { show(@library.value.last_open) }
 
@@ -100,6 +105,12 @@ pub fn set_guess(name: Str, typed: Str) {
   if typed.is_empty() { _ = @guesses.swap_remove(name) } else { @guesses[name] = typed }
 }
 
+pub fn lookup_for(name: Str) -> Text { @lookups.get(name) else "" }
+
+pub fn set_lookup(name: Str, typed: Str) {
+  if typed.is_empty() { _ = @lookups.swap_remove(name) } else { @lookups[name] = typed }
+}
+
 // This is here because only a var's own file can tie it to a field. Python's colors suit the
 // notation, which has the same comments and strings.
 pub view TextField(marks: [Mark]) {
@@ -123,8 +134,14 @@ fn show(id: Str) {
 }
 
 fn load(id: Str, sheet: Sheet) {
-  (@open_id, @text, @guesses, @unedited) = (id, sheet.text, sheet.guesses, sheet)
+  @open_id = id
+  fill_in(sheet)
   @openings += 1
+}
+
+fn fill_in(sheet: Sheet) {
+  (@text, @guesses, @lookups, @rivals) = (sheet.text, sheet.guesses, sheet.lookups, sheet.rivals)
+  @unedited = sheet
 }
 
 fn store(entry: Saved) {
@@ -141,5 +158,6 @@ fn store(entry: Saved) {
 fn take_in_edits() {
   newest = @saved.first_where(it => it.id == @open_id)?.sheet else return
   if newest.text != @text { @outside_edits += 1 }
-  (@text, @guesses, @unedited) = (newest.text, newest.guesses, newest)
+  if newest.lookups != @lookups { @outside_lookups += 1 }
+  fill_in(newest)
 }

@@ -82,7 +82,8 @@ type Takeover = other_tab | example | deletion
 
 test "Undo and Redo go back over what was typed here, and never past a text from elsewhere" {
   set_time_limit(300s)
-  (field, takeover) = (each("Definitions", "Guess a formula"), each(Takeover.all))
+  (field, takeover) =
+    (each("Definitions", "Guess a formula", "Look up an object"), each(Takeover.all))
   tab = open_page()
   tab.type(field, "Tree = a")
   match takeover {

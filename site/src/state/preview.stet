@@ -8,7 +8,7 @@ import ./notebook
 
 pub type Reading = read(Notes) | faulty(Problem)
 
-const pause_in_typing = 150ms
+pub const pause_in_typing = 150ms
 
 pub live reading = read_notes(notebook.text)
 pub var largest_size: Size = 30

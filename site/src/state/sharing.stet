@@ -25,7 +25,7 @@ pub action copy_link() {
 
   link = "{window.origin}{router.url.cut('#').0}#{notebook.sheet.pack()}"
   if await Clipboard.write(link) {
-    toasts.show("Copied a link to this notepad and its guesses.", kind: :success)
+    toasts.show("Copied a link to this notepad, with its guesses and checks.", kind: :success)
   } else {
     toasts.show("This browser wouldn’t copy the link.", kind: :error)
   }

@@ -57,6 +57,17 @@ header :global([role="tablist"]) { max-width: 100%; margin: 0 }
 
 .paper:only-child { grid-column: 1 / -1 }
 
+.checks {
+  display: grid;
+  grid-template-columns: minmax(0, 1fr);
+  gap: 0.4rem;
+  margin-bottom: 0.9rem;
+  padding: 0.5rem 0.75rem;
+  border: 1px solid var(--border);
+  border-radius: 8px;
+  background: var(--sidebar);
+}
+
 aside {
   grid-area: 1 / 2;
   display: flex;

@@ -10,6 +10,7 @@ import ./ambiguity { Ambiguity }
 import ./clauses { PickedClause }
 import ./galleries { Galleries }
 import ./guess { CountsAndGuess }
+import ./lookup { Lookup }
 import ./refusals { Infinite, Rejected }
 import ./word_note { WordNote }
 
@@ -68,6 +69,9 @@ view Counted(shown: Preview, exhibit: Exhibit, search: Search) {
   </aside>
   <div class="paper" key={shown.name}>
     <WordNote notes={shown.notes} grammar={shown.grammar}/>
+    <section class="checks" aria-label="Checks">
+      <Lookup name={shown.name} grammar={shown.grammar}/>
+    </section>
     <Ambiguity name={shown.name} grammar={shown.grammar} search={search}/>
     <Galleries grammar={shown.grammar} exhibit={exhibit}/>
   </div>

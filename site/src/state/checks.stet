@@ -1,0 +1,43 @@
+// The answers to the shown definition's checks. Each is worked out in a worker and kept with its
+// question, so that it's gone as soon as the question changes.
+import unicode
+import worker
+import ../checks/lookups { Answer, look_up }
+import ./notebook
+import ./preview
+
+// `asked` is what was typed or chosen, for this definition in this text.
+data Question { text: Text, name: Text, asked: Text }
+
+live lookup_question = about_shown(notebook.lookup_for(preview.shown?.name else ""))
+var looked_up: (Question, Answer)? = none
+
+pub live lookup: Answer? = match @looked_up {
+  some((question, answer)) if question == @lookup_question => answer
+  else => none
+}
+
+task answer_lookup {
+  restart on @lookup_question
+
+  question = copy @lookup_question else return
+  await sleep(preview.pause_in_typing)
+  shown = preview.shown else return
+  :counted(exhibit, _) = shown.finding else return
+  (notes, grammar, finite) = (copy shown.notes, copy shown.grammar, copy exhibit.counts.finite)
+  answer = await worker.run(() => look_up(notes, grammar, finite, question.asked))
+    else look_up(notes, grammar, finite, question.asked)
+  @looked_up = (question, answer)
+}
+
+pub fn is_blank(asked: Str) -> Bool { unicode.trim(asked).is_empty() }
+
+// There's no question while the preview is behind the notepad.
+fn about_shown(asked: Str) -> Question? {
+  shown = try preview.shown
+  if not preview.is_current or shown.finding is not :counted(_, _) or is_blank(asked) {
+    return none
+  }
+
+  Question { text: shown.notes.text, name: shown.name, asked }
+}
