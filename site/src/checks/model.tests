@@ -1,9 +1,11 @@
 // Compares the checks with the pictures' model, which lists a draft's constructions by brute force.
+import ../notation/compiler { Grammar }
 import ../notation/drafts { Draft, Term }
 import ../notation/outcomes { fate_of }
 import ../notation/parser
 import ../pictures/model { Built, Spot, object_in, pictured, story }
 import ../pictures/previews { Preview }
+import ./comparisons { Surplus, compared }
 import ./lookups { look_up }
 
 const largest: Size = 5
@@ -78,7 +80,9 @@ fn expect_lookups(draft: Draft, seed: u64) -> List<Int> {
     modeled = stories.size
     expect (size, count.decimal(), drawn.size) == (example.size, "{modeled}", min(modeled, 12))
     for one in drawn {
-      _ = stories.remove(stories.find(pictured(preview, one).1) else panic("{text} is misdrawn"))
+      _ = stories.remove(
+        stories.find(pictured(preview.grammar, one).1) else panic("{text} is misdrawn")
+      )
     }
 
     modeled
@@ -103,4 +107,56 @@ test "the model gets to look up plenty of objects with none, one, several and ov
   for (least, most) in [(0, 0), (1, 1), (2, 12), (13, 300)] {
     expect counts.count(count => least <= count <= most) >= 5
   }
+}
+
+fn only_in(ours: [Built], theirs: [Built], size: Int) -> Set<Text> {
+  others = Set.of(theirs.map(it => object_in(it.spots)))
+  objects = ours.filter(it => it.size == size).map(it => object_in(it.spots))
+  Set.of(objects.filter(it => not others.has(it)))
+}
+
+fn expect_surplus(grammar: Grammar, found: Surplus, modeled: Set<Text>) {
+  drawn = found.drawn.map(one => pictured(grammar, one).0)
+  expect found.count == modeled.size and drawn.all(it => modeled.has(it))
+  expect drawn.size == min(modeled.size, 12) and Set.of(drawn).size == drawn.size
+}
+
+// Compares a draft with its variant, and returns how many sizes were the same.
+fn expect_comparison(draft: Draft, seed: u64) -> Int? {
+  variant = variant_of(draft, seed)
+  (ours, theirs) = (try listed(draft), try listed(variant))
+
+  // The variant's definitions are called X, Y and Z, and share the draft's size lines.
+  renamed = variant.written().text.cut_text("Spare").0.replace("A", "X").replace("Bé", "Y")
+  (preview, comparison) =
+    compared(renamed.replace("C", "Z") + draft.written().text, "A", "X", largest)
+  :compared(grammar, verdict) = comparison else panic("both are counted")
+
+  surpluses =
+    List.filled_by(largest + 1, size => (only_in(ours, theirs, size), only_in(theirs, ours, size)))
+  first = surpluses.find_where(it => it.0.size + it.1.size > 0)
+  expect verdict.equal_sizes == (first else largest + 1)
+  expect (verdict.difference is none) == (first is none)
+  if verdict.difference is some((here, there)) {
+    expect_surplus(preview.grammar, here, surpluses[verdict.equal_sizes].0)
+    expect_surplus(grammar, there, surpluses[verdict.equal_sizes].1)
+  }
+
+  verdict.equal_sizes
+}
+
+test "a comparison finds the first difference between the model's lists" (draft: Draft, seed: u64) {
+  set_time_limit(120s)
+  _ = expect_comparison(draft, seed)
+}
+
+test "so does a comparison of longer notepads" (seed: u64) {
+  set_time_limit(120s)
+  _ = expect_comparison(Draft.from_seed(seed), seed)
+}
+
+test "the model gets to compare notepads that first differ at each size, and at none" {
+  set_time_limit(120s)
+  found = List.filled_by(400, seed => expect_comparison(Draft.from_seed(u64(seed)), u64(seed)))
+  for sizes in 0..=largest + 1 { expect found.has(sizes) }
 }

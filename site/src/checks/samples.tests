@@ -10,3 +10,9 @@ pub const words = """
 pub const sums = `Sum = "1" | Sum "+" Sum`
 
 pub const brackets = "Word = empty | \"(\" Word \")\" Word\nsize \")\" = 0"
+
+// Two tries at the words with as many letters a as b.
+pub const balanced = """
+  S = empty | "a" S "b" S | "b" S "a" S
+  M = empty | "a" M "b" | "b" M "a" | "ab" M | "ba" M | M "ab" | M "ba"
+  """

@@ -2,6 +2,7 @@
 // are in each gallery, which two are the same, and what a click on each mark picks. It shares none
 // of the parser's, the compiler's or the counter's code.
 import ../core/grammar { Construction }
+import ../notation/compiler { Grammar }
 import ../notation/drafts { Draft, Name, Plan, Term, Written }
 import ../notation/outcomes { fate_of, used_by_a }
 import ../notation/parser
@@ -149,7 +150,7 @@ pub fn story(object: Str, steps: [Spot]) -> Text {
 }
 
 // Reads a drawing back as a person would, by its glyphs and its edges.
-fn spots_in(preview: Preview, figure: Figure, drawing: Drawing) -> List<Spot> {
+fn spots_in(grammar: Grammar, figure: Figure, drawing: Drawing) -> List<Spot> {
   var spots = List<Spot>()
   for mark in drawing.marks {
     parent = drawing.marks.find_where(other => mark.above == (other.x, other.y))
@@ -160,7 +161,7 @@ fn spots_in(preview: Preview, figure: Figure, drawing: Drawing) -> List<Spot> {
       is_in_object: mark.glyph.form is not :step | :empty,
       level,
       depth: level,
-      clause: preview.grammar.clauses[figure.parts[mark.part].clause].span,
+      clause: grammar.clauses[figure.parts[mark.part].clause].span,
       lit: (lit.count(part => part < mark.part), lit.count(part => part > mark.part)),
     })
   }
@@ -185,15 +186,15 @@ fn label_of(figure: Figure, mark: Mark) -> Text {
 }
 
 // The object that's drawn for a construction, and the story that its two pictures tell.
-pub fn pictured(preview: Preview, construction: Construction) -> (Text, Text) {
-  figure = Figure.of(preview.grammar, construction)
-  object = object_in(spots_in(preview, figure, drawings.draw(preview.grammar, figure, :object)))
-  (object, story(object, spots_in(preview, figure, drawings.draw(preview.grammar, figure, :steps))))
+pub fn pictured(grammar: Grammar, construction: Construction) -> (Text, Text) {
+  figure = Figure.of(grammar, construction)
+  object = object_in(spots_in(grammar, figure, drawings.draw(grammar, figure, :object)))
+  (object, story(object, spots_in(grammar, figure, drawings.draw(grammar, figure, :steps))))
 }
 
 fn expect_gallery(preview: Preview, gallery: Gallery, modeled: [Built]) {
   shelf = shelves.side_by_side(preview.grammar, gallery.constructions)
-  shown = shelf.cards.map(card => pictured(preview, card.construction))
+  shown = shelf.cards.map(card => pictured(preview.grammar, card.construction))
   expect shown.map(it => it.1).sorted()
     == modeled.map(it => story(object_in(it.spots), it.spots)).sorted()
 
@@ -222,7 +223,7 @@ fn expect_modeled(draft: Draft, largest: Size) -> List<Built> {
     by_size.find_where(list => Set.of(list.map(it => object_in(it.spots))).size < list.size)
   expect (search.twins?.size, search.clear_sizes) == (ambiguous_at, ambiguous_at else by_size.size)
   if search.twins is some(twins) {
-    (one, other) = (pictured(preview, twins.one), pictured(preview, twins.other))
+    (one, other) = (pictured(preview.grammar, twins.one), pictured(preview.grammar, twins.other))
     expect one.0 == other.0
   }
 
