@@ -33,6 +33,15 @@ pub fn look_up(tab: BrowserTab, typed: Str) -> Text {
 
 pub fn lookup_answer(tab: BrowserTab) -> Text { tab.texts(css("#lookup-answer")).join("") }
 
+// Returns what the page says about the two definitions.
+pub fn compare(tab: BrowserTab, other: Str) -> Text {
+  tab.type("Compare with", other)
+  wait(1s)
+  comparison_answer(tab)
+}
+
+pub fn comparison_answer(tab: BrowserTab) -> Text { tab.texts(css("#comparison p")).join(" ") }
+
 // One column of the table of counts, without the spaces between thousands.
 pub fn column(tab: BrowserTab, number: Int) -> List<Text> {
   tab.texts(css(".count-table tbody td:nth-child({number})"))

@@ -45,6 +45,9 @@ pub data Grammar {
   bare_nodes: List<BareNode> = [],
 }
 
+// The name of the definition that was compiled.
+pub fn Grammar.name(self) -> Str { @clauses[0].owner }
+
 type Compiler {
   notes: read Notes,
   grammar: Grammar = Grammar {},

@@ -2,6 +2,7 @@
 // question, so that it's gone as soon as the question changes.
 import unicode
 import worker
+import ../checks/comparisons { Comparison, compare_with }
 import ../checks/lookups { Answer, look_up }
 import ./notebook
 import ./preview
@@ -28,6 +29,33 @@ task answer_lookup {
   answer = await worker.run(() => look_up(notes, grammar, finite, question.asked))
     else look_up(notes, grammar, finite, question.asked)
   @looked_up = (question, answer)
+}
+
+// Unlike a lookup, a comparison also depends on how far the counts go.
+live comparison_question: (Question, Size)? = about_shown(
+  notebook.rival_for(preview.shown?.name else "")
+).map(question => (question, preview.largest_size))
+
+var compared: ((Question, Size), Comparison)? = none
+
+pub live comparison: Comparison? = match @compared {
+  some((question, answer)) if question == @comparison_question => answer
+  else => none
+}
+
+live is_counted_as_asked = preview.shown?.largest_size == preview.largest_size
+
+task answer_comparison {
+  run while @is_counted_as_asked
+  restart on @comparison_question
+
+  (question, largest) = copy @comparison_question else return
+  shown = preview.shown else return
+  :counted(counted, _) = shown.finding else return
+  (notes, grammar, exhibit) = (copy shown.notes, copy shown.grammar, copy counted)
+  answer = await worker.run(() => compare_with(notes, grammar, exhibit, question.asked, largest))
+    else compare_with(notes, grammar, exhibit, question.asked, largest)
+  @compared = ((question, largest), answer)
 }
 
 pub fn is_blank(asked: Str) -> Bool { unicode.trim(asked).is_empty() }

@@ -111,6 +111,12 @@ pub fn set_lookup(name: Str, typed: Str) {
   if typed.is_empty() { _ = @lookups.swap_remove(name) } else { @lookups[name] = typed }
 }
 
+pub fn rival_for(name: Str) -> Text { @rivals.get(name) else "" }
+
+pub fn set_rival(name: Str, other: Str) {
+  if other.is_empty() { _ = @rivals.swap_remove(name) } else { @rivals[name] = other }
+}
+
 // This is here because only a var's own file can tie it to a field. Python's colors suit the
 // notation, which has the same comments and strings.
 pub view TextField(marks: [Mark]) {

@@ -3,10 +3,11 @@ import ../core/grammar { Construction }
 import ../notation/compiler { Clause }
 import ./preview
 
-pub data Spot { construction: Construction, part: Size }
+// A comparison also has pictures of another definition, whose constructions mean something else.
+pub data Spot { definition: Text, construction: Construction, part: Size }
 
 // With no spot, the clause was picked from the list, and stands for all of its uses.
-pub data Pick { clause: Size, spot: Spot? }
+pub data Pick { clause: Clause, spot: Spot? }
 
 // A pick only means something for the text and the definition that it was made in.
 var made: (Text, Text, Pick)? = none
@@ -17,10 +18,7 @@ pub live pick: Pick? = match (@made, preview.shown) {
   else => none
 }
 
-pub live clause: Clause? = match (@pick, preview.shown) {
-  (some(found), some(shown)) => shown.grammar.clauses[found.clause]
-  else => none
-}
+pub live clause: Clause? = @pick?.clause
 
 // Picking the same thing again lets go of it.
 pub fn toggle(next: Pick) {

@@ -21,8 +21,8 @@ pub view ClauseList(shown: Preview) {
           <button
             class="plain ink-{index % inks}"
             aria-label="{place_of(clause)}: {clause.text}"
-            aria-pressed={selection.pick?.clause == index}
-            on.click={selection.toggle(Pick { clause: index, spot: none })}
+            aria-pressed={selection.clause == clause}
+            on.click={selection.toggle(Pick { clause, spot: none })}
           >
             <span class="swatch"></span>
             <code>

@@ -1,6 +1,6 @@
 // One construction, drawn. Clicking a part of it picks the clause that built that part.
 import ../core/grammar { Construction }
-import ../notation/compiler { Grammar }
+import ../notation/compiler { Clause, Grammar }
 import ../pictures/drawings { Mark, Style }
 import ../pictures/figures { Figure }
 import ../pictures/glyphs { Glyph, cell }
@@ -9,22 +9,31 @@ import ../state/selection { Pick, Spot }
 // The clauses take turns through this many colors.
 pub const inks = 8
 
-pub view Picture(grammar: Grammar, construction: Construction, style: Style) {
+// A picture of another definition is given the clauses that are `listed`, and keeps to their inks.
+pub view Picture(
+  grammar: Grammar,
+  construction: Construction,
+  style: Style,
+  listed: [Clause] = [],
+) {
   live figure = Figure.of(grammar, construction)
   live drawing = drawings.draw(grammar, @figure, style)
   live picked_part: Size? = match selection.pick?.spot {
-    some(spot) if spot.construction == construction => spot.part
+    some(spot) if spot.definition == grammar.name() and spot.construction == construction =>
+      spot.part
     else => none
   }
 
   live lit: Set<Size>? = match (@picked_part, selection.pick) {
     (some(part), _) => @figure.built_with(part)
-    (_, some(Pick { clause, spot: none })) => @figure.built_by(clause)
+    (_, some(Pick { clause, spot: none })) =>
+      grammar.clauses.find(clause).map(it => @figure.built_by(it)) else Set()
     else => none
   }
 
   fn pick_for(part: Size) -> Pick {
-    Pick { clause: @figure.parts[part].clause, spot: Spot { construction, part } }
+    spot = Spot { definition: grammar.name(), construction, part }
+    Pick { clause: grammar.clauses[@figure.parts[part].clause], spot }
   }
 
   // The arrow keys go through the marks in reading order.
@@ -54,8 +63,9 @@ pub view Picture(grammar: Grammar, construction: Construction, style: Style) {
       }
     }
     for mark in @drawing.marks {
+      ink = listed.find(grammar.clauses[mark.clause]) else listed.size + mark.clause
       <g
-        class="mark is-{mark.glyph.form.name} ink-{mark.clause % inks}"
+        class="mark is-{mark.glyph.form.name} ink-{ink % inks}"
         class.lit={@lit?.has(mark.part) else false}
         class.clicked={mark.part == @picked_part}
         transform="translate({mark.x} {mark.y})"

@@ -8,6 +8,7 @@ import ../state/browsing { Side }
 import ../state/preview
 import ./ambiguity { Ambiguity }
 import ./clauses { PickedClause }
+import ./comparison { Compare }
 import ./galleries { Galleries }
 import ./guess { CountsAndGuess }
 import ./lookup { Lookup }
@@ -71,6 +72,7 @@ view Counted(shown: Preview, exhibit: Exhibit, search: Search) {
     <WordNote notes={shown.notes} grammar={shown.grammar}/>
     <section class="checks" aria-label="Checks">
       <Lookup name={shown.name} grammar={shown.grammar}/>
+      <Compare shown={shown}/>
     </section>
     <Ambiguity name={shown.name} grammar={shown.grammar} search={search}/>
     <Galleries grammar={shown.grammar} exhibit={exhibit}/>
