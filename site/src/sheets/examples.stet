@@ -10,9 +10,16 @@ pub table Topic | title: Str {
 
 pub data Example { key id: Text, topic: Topic, sheet: Sheet }
 
-fn example(id: Str, topic: Topic, text: Str, guess: (Text, Text)? = none) -> Example {
+fn example(
+  id: Str,
+  topic: Topic,
+  text: Str,
+  guess: (Text, Text)? = none,
+  rival: (Text, Text)? = none,
+) -> Example {
   var sheet = Sheet { text }
   if guess is some((name, formula)) { sheet.guesses[name] = formula }
+  if rival is some((name, other)) { sheet.rivals[name] = other }
   Example { id, topic, sheet }
 }
 
@@ -141,6 +148,26 @@ pub const all: List<Example> = [
       As = "a"*
       """,
     guess: ("Word", "2^n"),
+  ),
+  example(
+    "as-many",
+    :traps,
+    text: """
+      # As many a as b
+      # Two tries at the same words. They
+      # agree on every short one, but M
+      # misses some. Can you see why?
+
+      S = empty
+        | "a" S "b" S
+        | "b" S "a" S
+
+      M = empty
+        | "a" M "b" | "b" M "a"
+        | "ab" M | "ba" M
+        | M "ab" | M "ba"
+      """,
+    rival: ("S", "M"),
   ),
   example("endless", :traps, text: """
     # Infinitely many

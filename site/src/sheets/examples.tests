@@ -30,6 +30,7 @@ test "each example does what its comments say" {
     "sums: 0 1 0 1 0 2 0 5, twins at 5",
     "contains-ab: 0 0 1 4 12 32 80 192, twins at 4, breaks at 4",
     "doubling: 1 2 4 8 16 31 57 99, breaks at 5",
+    "as-many: 1 0 2 0 8 0 40 0, twins at 4",
     "endless: refused",
   ]
 }

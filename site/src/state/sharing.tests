@@ -1,5 +1,8 @@
-import test_tabs { open_tab, wait }
-import ../steps { click, column, open_page, open_with, write }
+import codec
+import test_tabs { BrowserTab, open_blank_tab, open_tab, wait }
+import ../checks/samples { words }
+import ../steps { click, column, compare, comparison_answer, look_up, lookup_answer }
+import ../steps { open_page, open_with, write }
 
 with test_tabs
 
@@ -28,4 +31,40 @@ test "a damaged link says so, and leaves the open notepad alone" {
   wait(1s)
   expect tab.is_visible("That link doesn’t hold a notepad. It may have been cut short.")
   expect tab.value("Definitions") == "A = a"
+}
+
+// What's in the two checks' fields, and their answers.
+fn checks_in(tab: BrowserTab) -> List<Text> {
+  wait(1s)
+  fields = ["Look up an object", "Compare with"].map(field => tab.value(field))
+  fields + [lookup_answer(tab), comparison_answer(tab)]
+}
+
+test "the checks come back after a reload, in a link and in another tab" {
+  set_time_limit(120s)
+  tab = open_with(words.replace(`Bad = "a"+ "b" Any`, "Bad = Good"))
+  watcher = open_page()
+  filled: List<Text> = ["abab", "Bad", look_up(tab, "abab"), compare(tab, "Bad")]
+  expect filled[2].contains("2 constructions") and filled[3].contains("up to size 10.")
+  expect checks_in(watcher) == filled
+  tab.reload()
+  expect checks_in(tab) == filled
+
+  click(tab, "Copy a link")
+  link = tab.copied() else panic("it was copied")
+  expect checks_in(open_tab("/#" + (link.cut('#').1 else ""), browser: "friend")) == filled
+}
+
+test "a notepad or a link from before the checks opens with neither filled in" {
+  sheet = `{"text":"A = a*\nB = a+","guesses":{"A":"1"}}`
+  tab = open_blank_tab()
+  if each(true, false) {
+    tab.store(:local, "notepads", `{"sheets":[{"id":"x","sheet":` + sheet + `}],"last_open":"x"}`)
+    tab.visit("/")
+  } else {
+    tab.visit("/#" + codec.base64_url(sheet))
+  }
+
+  expect checks_in(tab) == ["", "", "", ""]
+  expect tab.value("Definitions") == "A = a*\nB = a+" and tab.value("Guess a formula") == "1"
 }

@@ -1,4 +1,5 @@
-// The whole notation, in two short lists.
+// The whole notation and the two checks, in three short lists.
+import ../checks/lookups { largest_size, most_pieces }
 import ../state/screen
 
 data Entry { codes: List<Text>, key meaning: Text }
@@ -29,6 +30,14 @@ const formulas = [
   entry(["… for n >= 1"], "leaves out the first sizes"),
 ]
 
+const objects = [
+  entry([`"abab"`], "a word"),
+  entry(["abab"], "the same, if the definition has only letters"),
+  entry(["[1] [2 red]"], "a strip of tiles"),
+  entry(["node(leaf, empty)"], "a tree, here with one place empty"),
+  entry(["empty"], "nothing at all"),
+]
+
 pub view Crib() {
   // On a phone the notepad is above the pictures, which an open list would push out of sight.
   <details open={not screen.is_narrow}>
@@ -44,6 +53,21 @@ pub view Crib() {
   <details>
     <summary>"Writing a guess"</summary>
     <Entries entries={formulas}/>
+  </details>
+  <details>
+    <summary>"Checking what it builds"</summary>
+    <p>
+      <b>"Look up an object"</b>
+      " to see how many constructions build it, and how. Write it out in full, with no names, "
+      "choices or repeats. It can have size {largest_size} and {most_pieces} pieces at most."
+    </p>
+    <Entries entries={objects}/>
+    <p>
+      <b>"Compare with"</b>
+      " another definition to find the first size where one builds an object that the other "
+      "doesn’t. How often an object is built makes no difference. Only the smaller sizes are "
+      "compared, so finding no difference isn’t a proof."
+    </p>
   </details>
 }
 

@@ -1,5 +1,5 @@
 import test_tabs { css }
-import ../steps { open_with, write }
+import ../steps { click, open_page, open_with, write }
 
 with test_tabs
 
@@ -14,4 +14,12 @@ test "the page says what commas do, and they do that" {
   expect tab.has_text(css(".twins"), "T is ambiguous")
   write(tab, "T = leaf | node(T T+)")
   expect tab.count(css(".no-twins")) == 1 and tab.count(css(".is-divider")) == 0
+}
+
+test "the help explains both checks" {
+  tab = open_page()
+  click(tab, "Checking what it builds")
+  help = tab.texts(css(".editor details:last-of-type p"))
+  expect help[0].starts_with("Look up an object") and help[0].contains("size 40 and 100 pieces")
+  expect help[1].starts_with("Compare with") and help[1].ends_with("isn’t a proof.")
 }
