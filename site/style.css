@@ -47,7 +47,16 @@ code { font-family: var(--font-code); font-variant-ligatures: none }
 
 /* A check is one line until it has an answer. */
 .check label { display: flex; align-items: center; gap: 0.5rem; margin: 0 }
-.check label span { flex: none; width: 9rem; font: 700 0.95rem var(--font-heading) }
+.check label span { flex: none; min-width: 8.25rem; font: 700 0.95rem var(--font-heading) }
 .check :is(input, select) { flex: 1; width: 0; min-width: 0; font-family: var(--font-code); font-variant-ligatures: none }
 .check p { margin: 0.4rem 0; overflow-wrap: anywhere }
 .check .cards { margin-bottom: 0.5rem }
+
+@container results (max-width: 480px) {
+  .check label:has(input:focus, input:not(:placeholder-shown)) { flex-wrap: wrap }
+  .check input:is(:focus, :not(:placeholder-shown)) { flex-basis: 100% }
+}
+
+/* An object of size 40 would shrink until it couldn't be read, so its card scrolls instead. */
+.check .cards > li { justify-content: safe center; overflow-x: auto }
+.check .picture { min-width: calc(0.7 * var(--width)) }

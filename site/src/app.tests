@@ -1,5 +1,5 @@
 import test_tabs { css, role, wait }
-import ./steps { click, column, marked, open_page, open_with, write }
+import ./steps { click, column, compare, look_up, marked, open_page, open_with, write }
 
 with test_tabs
 
@@ -64,6 +64,24 @@ test "on a phone, the pictures and the counts take turns, and nothing is too wid
   expect not tab.overflows_horizontally(css("html"))
   click(tab, "See size 10")
   expect tab.is_visible("All 3 of size 10.") and not tab.overflows_horizontally(css("html"))
+}
+
+test "on a phone, both checks are in sight, and a wide picture scrolls in its card" {
+  set_time_limit(120s)
+  tab = open_with("W = (\"a\" | \"b\")*\nV = \"a\"*")
+  tab.resize(360, 740)
+  wait(1s)
+  unused = tab.bounding_box(css(".checks"))
+  expect unused.y + unused.height < 740.0 and unused.height < 110.0
+  expect look_up(tab, "ab".repeat(20)).contains("1 construction")
+  expect compare(tab, "V").contains("size 1.") and not tab.overflows_horizontally(css("html"))
+
+  // Going left from the first mark leads to the last letter.
+  tab.press_in(css("#lookup .picture"), "left")
+  tab.press("left")
+  wait(1s)
+  letter = tab.bounding_box(css("#lookup .clicked"))
+  expect letter.width > 10.0 and 0.0 < letter.x < 350.0
 }
 
 test "the page survives being used at random" {

@@ -1,11 +1,13 @@
 // The answers to the shown definition's checks. Each is worked out in a worker and kept with its
 // question, so that it's gone as soon as the question changes.
+import browser
 import unicode
 import worker
 import ../checks/comparisons { Comparison, compare_with }
 import ../checks/lookups { Answer, look_up }
 import ./notebook
 import ./preview
+import ./selection
 
 // `asked` is what was typed or chosen, for this definition in this text.
 data Question { text: Text, name: Text, asked: Text }
@@ -56,6 +58,15 @@ task answer_comparison {
   answer = await worker.run(() => compare_with(notes, grammar, exhibit, question.asked, largest))
     else compare_with(notes, grammar, exhibit, question.asked, largest)
   @compared = ((question, largest), answer)
+}
+
+// The arrow keys may go to a part of a wide picture that's scrolled out of its card.
+task show_picked_part {
+  run while selection.pick is not none
+  restart on selection.pick
+
+  await next_draw()
+  document.query_selector(".check :focus .clicked")?.scroll_into_view(block: :nearest)
 }
 
 pub fn is_blank(asked: Str) -> Bool { unicode.trim(asked).is_empty() }

@@ -22,7 +22,7 @@ pub view Lookup(name: Str, grammar: Grammar) {
         autocapitalize="off"
         spellcheck="false"
         aria-describedby="lookup-answer"
-        placeholder="such as {sample(grammar)}"
+        placeholder={sample(grammar)}
         value={@typed}
         on.input={notebook.set_lookup(name, value)}
       />

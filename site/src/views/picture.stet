@@ -51,6 +51,7 @@ pub view Picture(
     aria-label={@figure.spelled()}
     viewBox="0 0 {@drawing.width} {@drawing.height}"
     width={@drawing.width}
+    style.--width="{@drawing.width}px"
     on.keydown.right.prevent={move_pick(1)}
     on.keydown.left.prevent={move_pick(-1)}
   >
