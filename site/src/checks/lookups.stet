@@ -8,6 +8,7 @@ import ../pictures/figures { Shape }
 import ../pictures/twins { shape_of }
 import ./charts { Chart }
 import ./goals { Target }
+import ./meaning { has_exactly, is_construction_of, size_by }
 import ./reading { read_object }
 import ./wellformed { WellFormed }
 
@@ -33,6 +34,15 @@ pub fn look_up(
   steps: Int = most_steps,
 ) -> Answer {
   require finite.rules == grammar.rules
+  claim (result is :refused(_, _)) == (read_object(grammar, typed) fails _)
+  claim if read_object(grammar, typed) returns object { is_answer(notes, grammar, object, result) }
+
+  // "None" is only said when it's true.
+  claim if result is :counted(_, count, _)
+      and count.is_zero()
+      and read_object(grammar, typed) returns object {
+    every one: Construction { not is_construction_of(grammar, object, one) }
+  }
 
   object = read_object(grammar, typed) catch problem {
     return :refused(typed[problem.span.start..problem.span.end], problem.message)
@@ -44,14 +54,43 @@ pub fn look_up(
   target = Target(WellFormed.of(notes, grammar), finite, object)
   chart = Chart.of(target, steps) else return :given_up(size)
   drawn = chart.drawable(most_drawn)
-  for i, one in drawn {
-    is_right = builds(grammar.rules, root, one) and shape_of(grammar, one) == object
-    if not is_right or drawn[..i].has(one) { panic("a chart gives the object's own, once each") }
-  }
-
+  if not are_its_own(grammar, object, drawn) { panic("a chart gives the object's own, once each") }
   :counted(size, chart.count(), drawn)
 }
 
+pub spec fn is_answer(notes: Notes, grammar: Grammar, object: Shape, answer: Answer) -> Bool {
+  (true_size, true_pieces) = (size_by(notes, object), object.count(it => it.0 is :piece(_)))
+  is_small = true_size <= 40 and true_pieces <= 100
+  match answer {
+    :refused(_, _) => false
+    :too_large(size, pieces) => not is_small and size == true_size and pieces == true_pieces
+    :given_up(size) => is_small and size == true_size
+    :counted(size, count, drawn) => is_small
+      and size == true_size
+      and has_exactly(grammar, object, count.value())
+      and are_different_constructions(grammar, object, drawn)
+  }
+}
+
+spec fn are_different_constructions(grammar: Grammar, object: Shape, all: [Construction]) -> Bool {
+  every j, one in all {
+    is_construction_of(grammar, object, one) and every i in 0..j { all[i] != one }
+  }
+}
+
+fn are_its_own(grammar: Grammar, object: Shape, all: [Construction]) -> Bool {
+  claim if result { are_different_constructions(grammar, object, all) }
+
+  for i, one in all {
+    if not builds(grammar.rules, root, one) or shape_of(grammar, one) != object { return false }
+    if all[..i].has(one) { return false }
+  }
+
+  true
+}
+
 fn measure(notes: Notes, object: Shape) -> Int {
+  claim result == size_by(notes, object)
+
   object.sum(it => if it.0 is :piece(piece) { notes.size_of(piece) } else { 0 })
 }
