@@ -86,6 +86,14 @@ proof fn is_object_in_bits(
 }
 
 // A construction's size can be read off its object.
+pub proof fn size_is_in_object(form: WellFormed, built: Construction) {
+  require builds(form.grammar.rules, root, built)
+  claim size_of(built) == size_by(form.notes, object_of(form.grammar, built))
+
+  is_whole_object(form.grammar, built)
+  size_is_in_stretch(form, root, built, 0, false)
+}
+
 pub proof fn size_is_in_stretch(
   form: WellFormed,
   id: RuleId,

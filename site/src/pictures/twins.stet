@@ -47,7 +47,7 @@ pub spec fn is_search_of(grammar: Grammar, exhibit: Exhibit, search: Search) -> 
     }
 }
 
-spec fn count_below(exhibit: Exhibit, size: Int) -> Int {
+pub spec fn count_below(exhibit: Exhibit, size: Int) -> Int {
   if size <= 0 {
     0
   } else {
