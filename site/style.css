@@ -49,7 +49,7 @@ code { font-family: var(--font-code); font-variant-ligatures: none }
 .check label { display: flex; align-items: center; gap: 0.5rem; margin: 0 }
 .check label span { flex: none; min-width: 8.25rem; font: 700 0.95rem var(--font-heading) }
 .check :is(input, select) { flex: 1; width: 0; min-width: 0; font-family: var(--font-code); font-variant-ligatures: none }
-.check p { margin: 0.4rem 0; overflow-wrap: anywhere }
+.check p { max-height: 9rem; margin: 0.4rem 0; overflow-y: auto; overflow-wrap: anywhere }
 .check .cards { margin-bottom: 0.5rem }
 
 @container results (max-width: 480px) {

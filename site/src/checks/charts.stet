@@ -10,7 +10,7 @@ import ./stretches { is_whole_object }
 part proofs/charts
 
 // Trying one way takes one step. Starting a goal takes about as long as this many.
-const steps_per_goal = 4
+const steps_per_goal = 10
 
 // `fewest_parts` is the number of rules in the simplest construction. It stops just past the most
 // that can be drawn, and is that too if there's no construction. Only the proof lists them `all`.

@@ -16,8 +16,8 @@ pub const largest_size = 40
 pub const most_pieces = 100
 pub const most_drawn = 12
 
-// This many take a browser a few seconds.
-const most_steps = 12_000_000
+// This many take a browser two or three seconds.
+const most_steps = 24_000_000
 
 pub type Answer =
   // The culprit is the part of the text that's at fault.
