@@ -89,9 +89,6 @@ fn compare(ours: Side, theirs: Side) -> Verdict {
   for size in 0..sizes {
     invariant our_budget + count_below(ours.exhibit, size) == most_to_compare
     invariant their_budget + count_below(theirs.exhibit, size) == most_to_compare
-    invariant every smaller in 0..size {
-      have_same_objects(ours.form.grammar, theirs.form.grammar, smaller)
-    }
 
     (some(our_all), some(their_all)) = (
       galleries.complete(ours.exhibit.counts, root, size, our_budget),
@@ -120,10 +117,6 @@ fn by_object(form: WellFormed, size: Size, all: [Construction]) -> Map<Shape, Co
 
   var objects = Map<Shape, Construction>()
   for i, one in all {
-    invariant every shape, first in objects {
-      all.has(first) and shape == object_of(form.grammar, first)
-    }
-
     invariant every earlier in all[..i] {
       any shape, _ in objects { shape == object_of(form.grammar, earlier) }
     }

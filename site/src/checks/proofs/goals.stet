@@ -47,6 +47,8 @@ proof fn pair_is_split(
   claim target.is_split_right(goal, a, b, at, one)
 
   :pair(left, right) = one else return
+
+  // Either half may be the blank one.
   blank_is_noticed(target, a, left, goal.depth, goal.is_divided)
   blank_is_noticed(target, b, right, goal.depth, goal.is_divided)
 }
@@ -86,6 +88,7 @@ proof fn blank_is_noticed(
     return
   }
 
+  // With no pieces it has size 0, which the counting has noticed.
   stretches.size_is_in_stretch(target.form, id, one, depth, is_divided)
   if stretch_of(target.form.grammar, id, one, depth, is_divided).size == 0 {
     empty_is_noticed(target.finite, id, one)
