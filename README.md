@@ -15,7 +15,7 @@ That gives 1, 1, 2, 5, 14, 42, … beside the trees themselves.
 - **Look up an object,** such as `abab` or `node(leaf, leaf)`, to see how many constructions build it, and how.
 - **Compare with another definition** to find the first size where they build different objects.
 - **Bigger sizes** can be paged through, or sampled with every construction equally likely.
-- **Examples** has twelve notepads, four of them traps. Whatever you edit is saved in the browser, and **Copy a link** puts a notepad in a link.
+- **Examples** has thirteen notepads, five of them traps. Whatever you edit is saved in the browser, and **Copy a link** puts a notepad in a link.
 
 It's written in Stet, whose pages are experimental. It has no server, and has only been tried in Chromium.
 
@@ -52,10 +52,11 @@ An answer is only shown while it's about the text, the object and the choice tha
 
 ## The rules that it keeps
 
-A notepad is compiled to four kinds of rule: an atom, a wrapper, a choice and a pair. The proofs begin once a notepad is compiled or a formula is read, and end at the values that the views are given. They cover calls that return. They're stated with three short definitions, which a reader has to take on trust:
+A notepad is compiled to four kinds of rule: an atom, a wrapper, a choice and a pair. The proofs begin once a notepad is compiled or a formula or an object is read, and end at the values that the views are given. They cover calls that return. They're stated with four short definitions, which a reader has to take on trust:
 
 - [core/grammar.stet](site/src/core/grammar.stet): what it means for the rules to build a construction, and its size.
 - [pictures/objects.stet](site/src/pictures/objects.stet): which object a construction is of, when a node gets bars, and which clause built each part.
+- [checks/meaning.stet](site/src/checks/meaning.stet): an object's size, what it means to have exactly so many constructions, and to be built by only one definition.
 - [guesses/meaning.stet](site/src/guesses/meaning.stet), with [ratios.stet](site/src/guesses/ratios.stet): what a formula means.
 
 | Rule | Proved | Only tested |
@@ -66,20 +67,26 @@ A notepad is compiled to four kinds of rule: an atom, a wrapper, a choice and a 
 | A definition with infinitely many of one size is refused, with the reason | Whatever is counted has finitely many of every size. Whatever is refused as infinite really has infinitely many constructions of the size that the preview names, and its examples are among them. Both rest on evidence that's checked on every call | That one kind of evidence or the other is always found, the words of the reason, and that a definition is only turned away as unfinished or too large when it is |
 | A matching guess only agrees up to the size checked | The verdict is about the formula that was read from what was typed. Each value is exactly what that formula means, in its lowest terms. “Agrees” names a range that ends at the last size counted, and the formula equals the count throughout it. “Differs” names the first checked size where it doesn't. A reason such as “divides by zero” is true, and so is the reason when nothing was checked. Checking begins at the first size that's neither before `for n >= …` nor a recurrence's starting value | Reading a formula and refusing one with two readings, that it's only given up on as too large or too slow when it is, and the words of the verdict |
 | Ambiguity is shown by example | The two constructions are different, have the same size and give the same object, and nothing smaller is built twice. “No object is built twice up to size 8” is true, and the search only stops there if the next size isn't counted, isn't drawn or would take it past 6,000. A gallery's = signs join just the constructions of one object, and “of 31 objects” is the number of different ones | Which sizes are simple enough to draw, and so to search |
+| A lookup's number is exactly the number of constructions of that object | The number is exact, so “no construction” is true. The size is the sum of the pieces' sizes, and an object is too large just when it's over size 40 or 100 pieces. That each one drawn is a different construction of that object is checked on every call, and so is that the compiled labels fit their rules, which the proof rests on | Reading the typed object, that all are drawn up to twelve unless they're too intricate, and that it only gives up after seconds of work |
+| An object shown for only one definition is built by it and not by the other | The other doesn't build it at any size, and they differ at no smaller size. Each side's number is that of the different objects that only it builds, and what's drawn is the first twelve of those, once each. This rests on the same check of the labels | That the other definition is only called refused when it is, and that two sides' nodes look different |
+| Definitions are only called the same up to a size | At every size up to it, each builds all of the other's objects. With no difference, the comparison stops just before the first size that either doesn't draw, or that would take either past 6,000 | Which sizes are drawn, the words of the verdict, and that an old answer goes at once |
 | A bar can be seen between a node's places just when one of them has several children | The object that's drawn and searched has bars between a compiled node's places just then, however many places it has | That the compiled places are those between the commas, that each bar gets a mark, and that the mark can be seen |
 | A node such as `aSb` gets a note | Of the nodes without brackets that the compiler lists for a definition, one is chosen just when some have a definition's name in theirs, and it's the first of those in the text | The compiler's list, that the note is shown, and that it changes no count, gallery or twins |
 
 Slow models, which share no code with what they check, cover most of the last column on generated input:
 
 - [pictures/model.tests](site/src/pictures/model.tests) lists every small construction of a notepad without the parser or the compiler. It compares the counts, the objects in each gallery as they're drawn, the twins, and what a click on each mark picks. Its nodes have up to six places.
+- [checks/model.tests](site/src/checks/model.tests) uses that list too. It types each listed object and some near misses into a lookup, and compares each notepad with a slightly changed one.
 - [notation/outcomes.tests](site/src/notation/outcomes.tests) decides whether a notepad should be counted, or refused as infinite or unfinished. [notation/model.tests](site/src/notation/model.tests) checks counts and infinite sizes by another method, from the parsed notepad.
 - [guesses/model.tests](site/src/guesses/model.tests) writes formulas with no brackets to spare, and works them out in small numbers.
 
 [pictures/pairs.tests](site/src/pictures/pairs.tests) checks that pairs of different objects are never called the same or drawn alike, and that an object answers clicks in a pair as it does alone.
 
-[test/pixels.mjs](site/test/pixels.mjs) takes screenshots of a few notepads in the built page: light, dark and at a phone's width. It reads each picture's letters and bars by their contrast with what's behind them, and checks that nodes, labels, edges, tiles and slopes can be seen and that no two tile colors look alike. It doesn't try a picture that has a highlight, or one so wide that it's shrunk to fit its card.
+[test/pixels.mjs](site/test/pixels.mjs) takes screenshots of a few notepads in the built page: light, dark and at a phone's width. It reads each picture's letters and bars by their contrast with what's behind them, and checks that nodes, labels, edges, tiles and slopes can be seen, that edges over a row of letters or tiles are unbroken, and that no two tile colors look alike. It doesn't try a picture that has a highlight, or one so wide that it's shrunk to fit its card.
 
-Nothing about the views or the page's state is proved. Page tests read back the counts, galleries, notes and verdicts, click every mark in a gallery of each of eight generated notepads, and try saving, a full storage, sharing, two tabs, Undo and a phone's screen.
+[test/largest.mjs](site/test/largest.mjs) runs the largest lookups and a slow comparison through the built page.
+
+Nothing about the views or the page's state is proved. Page tests read back the counts, galleries, notes, verdicts and checks, click every mark in a gallery of each of eight generated notepads, and try saving, a full storage, sharing, two tabs, Undo and a phone's screen.
 
 ## What it decides where the brief is silent
 
@@ -92,6 +99,7 @@ Nothing about the views or the page's state is proved. Page tests read back the 
 - **`2^2n` gets no verdict.** That goes for any exponent in ordinary digits after `^` or `**`, with or without minus signs, that's touched by `n` or a sum's letter. In `2^2 n`, `2²n`, `n^2(n+1)` and `2^n(n+1)`, the power is multiplied by what follows it.
 - **A guess stays with its definition's name,** and so do a lookup and a comparison. They don't follow a renaming, and come back with the old name.
 - **In a lookup,** the joint of `(A, B)` is one of the 100 pieces, and an empty place isn't. A piece that the notepad doesn't have has its usual size. Nothing but spaces gets no answer, and among plain letters `ε`, `*` and `#` are letters too. Brackets can go 200 deep, where a notepad's go 30.
+- **A lookup gives up after a fixed number of steps,** which is about two seconds' work, so it gives up on the same objects on any device.
 - **A construction that uses over 1,500 rules is too intricate to draw.** If only some of an object's are, the others are drawn.
 - **A comparison draws objects, never paths,** and labels nodes enough to tell apart those of both definitions.
 - **Work that couldn't be saved** stays in its tab, and the browser asks before that's closed or reloaded. If another tab has saved meanwhile, this one can't save again, so use **Copy a link**. A notepad that another tab deletes stays open and says so, and an edit saves it again. Undo doesn't reach back past another tab's edit, or a change between the wide and narrow layouts.
@@ -99,15 +107,16 @@ Nothing about the views or the page's state is proved. Page tests read back the 
 
 ## The code
 
-It's all in site/src, apart from the script in site/test.
+It's all in site/src, apart from the scripts in site/test.
 
 | Folder | What's in it |
 |-|-|
 | core | Counting, numbering and the evidence for finite and infinite |
 | notation | Reading a notepad, compiling it to rules, and finding nodes such as `aSb` |
 | pictures | Objects, galleries, the search for ambiguity, and layout |
+| checks | Looking up an object, and comparing two definitions |
 | guesses | Formulas, what they mean, exact fractions and the verdict |
 | sheets | A saved notepad, and the examples |
 | state, views | The page |
 
-The page uses Stet's look, `CodeField`, data_table, panes, tabs, menus, toasts and icons. It leaves out tree_view, which draws an outline and not a diagram, and zoomable, since a picture shrinks to fit its card and a click on it already picks a clause. The panes aren't used on a phone, where the notepad goes above the preview.
+The page uses Stet's look, `CodeField`, data_table, panes, tabs, menus, toasts and icons. It leaves out tree_view, which draws an outline and not a diagram, and zoomable, since a picture shrinks to fit its card and a click on it already picks a clause. A check's picture only shrinks so far, and then its card scrolls. “Compare with” is a plain select, since a notepad has too few definitions to need combobox. The panes aren't used on a phone, where the notepad goes above the preview.
