@@ -45,7 +45,7 @@ test "brackets, quotes, other capitals and comments get no note" {
 }
 
 test "no example gets a note" {
-  expect examples.all.size == 12
+  expect examples.all.size == 13
   for example in examples.all { expect named(example.sheet.text).all(it => it is none) }
 }
 
