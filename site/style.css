@@ -53,8 +53,8 @@ code { font-family: var(--font-code); font-variant-ligatures: none }
 .check .cards { margin-bottom: 0.5rem }
 
 @container results (max-width: 480px) {
-  .check label:has(input:focus, input:not(:placeholder-shown)) { flex-wrap: wrap }
-  .check input:is(:focus, :not(:placeholder-shown)) { flex-basis: 100% }
+  .check label:has(input:not(:placeholder-shown)) { flex-wrap: wrap }
+  .check input:not(:placeholder-shown) { flex-basis: 100% }
 }
 
 /* An object of size 40 would shrink until it couldn't be read, so its card scrolls instead. */
