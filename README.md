@@ -42,6 +42,8 @@ It's written in Stet, whose pages are experimental. It has no server, and has on
 
 A guess can use `n`, `+ - * / ^ !`, raised digits as in `n²`, `mod`, `C(n, k)`, `F(n)`, `floor`, `ceil`, `sum(k = 0..n, …)` and earlier counts such as `a(n-1)`, and can end with `for n >= 1`. It's worked out in exact fractions, so there are no roots or decimals. `1/2n` and `2^2n` are refused, since people read each in two ways.
 
+A size is **skipped** if it has no objects and the guess has no value there, because it has a fraction where a whole number is needed, divides by zero, or takes the factorial of a negative number. So `C(n, n/2)/(n/2 + 1)` agrees with `P = empty | "U" P "D" P`, and the verdict adds that sizes were skipped. A size that has objects is never skipped in this way, and nor is one where the guess gives a number. Skipped sizes at the start are left out of the verdict's range. They don't end a recurrence's starting values, and no skipped size holds back the hint to end with `for n >= …`.
+
 ## The two checks
 
 **A lookup** is typed with quoted letters, tiles, nodes, brackets, commas and `empty`. Names, choices and repeats are refused. If all of the definition's pieces are letters, text with no quotes, other than `empty`, is read as letters, without the spaces at its ends. The page gives the object's size and exactly how many constructions build it, and draws up to twelve. That works up to size 40 and 100 pieces, whatever “Count up to size” says, though a lookup that would take seconds gives up and says so.
@@ -93,9 +95,11 @@ Nothing about the views or the page's state is proved. Page tests read back the 
 - **It counts constructions.** An ambiguous definition is still counted, with a warning, and one that builds a single object in infinitely many ways is refused.
 - **Two objects are the same** if they have the same pieces in the same arrangement. A tile's own color matters, and the ink of the clause that built a piece doesn't. In `node(T?, T?)`, a left child differs from a right one.
 - **Commas matter.** Bars are drawn between a node's places just when one of them has several children, however many places it has, so `(W, W)` keeps (a, aa) apart from (aa, a). `node(T+, T+)` is a pair of rows and isn't ambiguous. A row of children is written without commas, and `node(T+ T+)` is ambiguous.
+- **In a picture of how something is built, no edge passes behind a box** or any other mark that it doesn't join.
 - **`aSb` is one node, and gets a note.** A counted definition has the note if it uses, directly or through others, a node without brackets whose name contains that of any definition in the notepad, with the same capitals. Of several, it names the one that's written first in the definitions that it uses. The note changes no count or gallery, nor what's said about ambiguity, and letters in quotes never get it.
 - **A definition that can never be finished,** such as `T = node(T, T)`, is refused rather than counted as zeros. A refusal only affects the definitions that use the faulty one, but a line that can't be read stops them all, and dims the last preview.
 - **A recurrence is checked against the true counts,** and can't use `a(n)` itself.
+- **Skipping alone never agrees.** If it leaves no size to check, the verdict says that nothing was checked, and the hint isn't given if nothing would be checked after it. A size before `for n >= …` doesn't make the verdict mention skipping. Where a wrong guess is told how far it agrees, that range ends at a size that was really compared.
 - **`2^2n` gets no verdict.** That goes for any exponent in ordinary digits after `^` or `**`, with or without minus signs, that's touched by `n` or a sum's letter. In `2^2 n`, `2²n`, `n^2(n+1)` and `2^n(n+1)`, the power is multiplied by what follows it.
 - **A guess stays with its definition's name,** and so do a lookup and a comparison. They don't follow a renaming, and come back with the old name.
 - **In a lookup,** the joint of `(A, B)` is one of the 100 pieces, and an empty place isn't. A piece that the notepad doesn't have has its usual size. Nothing but spaces gets no answer, and among plain letters `ε`, `*` and `#` are letters too. Brackets can go 200 deep, where a notepad's go 30.
