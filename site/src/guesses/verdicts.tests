@@ -24,3 +24,36 @@ test "a near miss, a wrong sign or a missing value never agrees" {
 
 expect compared("2^(n-1)", [1, 1, 2, 4, 8, 16]).settles_at() == 1
 expect compared("2^n", regions).settles_at() is none
+
+const paths: List<u64> = [1, 0, 1, 0, 2, 0, 5, 0, 14, 0, 42, 0]
+
+test "a size with no objects is skipped for three reasons, and for no other" {
+  for typed in ["1^(n/2)", "1/(n-1)^2", "((n-1)^2 - 1)!"] {
+    found = compared(typed, [1, 0, 1])
+    expect found.verdict == :agrees(0, 2) and found.has_skipped()
+    expect [0, 1, 2].map(size => found.is_checked(size)) == [true, false, true]
+    expect compared(typed, [1, 1, 1]).verdict == :breaks(0, 1)
+  }
+
+  // These look ahead, look too far back, are too large and give a fraction, each at size 1 alone.
+  for term in ["a(1)", "a(-1)", "9^9^9", "1/2"] {
+    found = compared("1 - n + sum(k = 1..n, {term})", [1, 0])
+    expect found.verdict == :breaks(0, 1) and not found.has_skipped()
+  }
+}
+
+test "skipping alone never agrees" {
+  expect compared("1/0", [0, 0, 0]).verdict == :skips_all_it_could_check
+  expect compared("1/0 for n >= 11", paths).verdict == :skips_all_it_could_check
+  expect compared("a(n/2 - 9)", paths).verdict == :skips_all_it_could_check
+  expect compared("a(n - 12)", paths).verdict == :always_looks_too_far_back
+}
+
+test "the hint passes over skipped sizes, but has to leave one to check" {
+  expect compared("C(n, n/2)/(n/2 + 1) + C(2, n)", paths).settles_at() == 3
+  expect compared("C(n, n/2)/(n/2 + 1) + C(4, n)", paths).settles_at() is none
+  expect compared("1/0", [1, 0, 0, 0, 0, 0]).settles_at() is none
+}
+
+expect compared("1^(n/2)", paths).last_agreement() == 2
+expect compared("2", paths).last_agreement() is none

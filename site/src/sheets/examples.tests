@@ -13,7 +13,7 @@ fn summary(sheet: Sheet) -> Text {
   match Comparison.of(formulas.parse(guess), exhibit.sequence()).verdict {
     :agrees(_, _) => "{text}, agrees"
     :breaks(_, size) => "{text}, breaks at {size}"
-    :begins_too_late | :always_looks_too_far_back => "{text}, unchecked"
+    :begins_too_late | :always_looks_too_far_back | :skips_all_it_could_check => "{text}, unchecked"
   }
 }
 

@@ -46,10 +46,15 @@ view Verdict(found: Comparison) {
       "Nothing was checked, since the guess needs a count from before size 0 at every size from "
       "{found.guess.first_size} to {found.counts.size - 1}."
     </p>
+    :skips_all_it_could_check => <p class="verdict">
+      "Nothing was checked, since the guess has no value at any size from "
+      "{found.guess.first_size} to {found.counts.size - 1}."
+    </p>
     :agrees(first, last) => <p class="verdict agrees">
       <b>"Agrees up to size {last}"</b>
       if first > 0 { ", starting from size {first}" }
       ". That’s as far as it was checked, so it isn’t a proof."
+      if found.has_skipped() { " Some sizes with no objects were skipped." }
     </p>
     :breaks(first, size) => <p class="verdict breaks">
       match found.values[size] {
@@ -62,7 +67,9 @@ view Verdict(found: Comparison) {
           ", where it {trouble.reason}."
         }
       }
-      if size > first + 1 { " It agrees from size {first} to size {size - 1}." }
+      if found.last_agreement() is some(last) and last > first {
+        " It agrees from size {first} to size {last}."
+      }
       if found.settles_at() is some(start) {
         " To check only the later sizes, make it end with " <code>"for n >= {start}"</code> "."
       }

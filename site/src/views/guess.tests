@@ -1,4 +1,4 @@
-import test_tabs { BrowserTab, css, role }
+import test_tabs { BrowserTab, css, role, wait }
 import ../steps { click, column, open_page, open_with, write }
 
 with test_tabs
@@ -100,4 +100,91 @@ test "no digit of a wrong guess is cut off" {
   _ = guess(tab, "9^n")
   (aside, cells) = (tab.bounding_box(css("aside")), tab.bounding_box(css(".count-table table")))
   expect cells.x + cells.width <= aside.x + aside.width - 8.0
+}
+
+const paths = `P = empty | "U" P "D" P`
+const skipping = "{caveat} Some sizes with no objects were skipped."
+
+// The Guess column of a guess that's right at every `step` sizes from `first`.
+fn ticks(step: Size, first: Size = 0) -> List<Text> {
+  List.filled_by(31, size => if size >= first and size % step == 0 { "✓" } else { "skipped" })
+}
+
+test "a size with no objects is skipped if the guess has no value there" {
+  tab = open_with(paths)
+  expect guess(tab, "C(n, n/2)/(n/2 + 1)") == "Agrees up to size 30. {skipping}"
+  expect tab.count(css(".verdict.agrees")) == 1 and column(tab, 3) == ticks(2)
+  click(tab, "Count up to size 100")
+  expect verdict(tab) == "Agrees up to size 100. {skipping}"
+
+  // A table this long only draws the rows that are in view.
+  expect column(tab, 3)[..9] == ticks(2)[..9]
+  tab.scroll_by(css(".count-table tbody"), 0.0, 99999.0)
+  wait(1s)
+  expect column(tab, 1).last() == "100" and column(tab, 3).reversed()[..9] == ticks(2)[..9]
+}
+
+test "a guess still agrees up to the last size counted if that one is skipped" {
+  tab = open_with("S = ([3] | [3 red])*")
+  expect guess(tab, "2^(n/3)") == "Agrees up to size 30. {skipping}" and column(tab, 3) == ticks(3)
+  click(tab, "Count up to size 10")
+  expect verdict(tab) == "Agrees up to size 10. {skipping}"
+}
+
+test "a wrong guess that skips sizes is told where it first goes wrong" {
+  tab = open_with(paths)
+  expect guess(tab, "C(n, n/2)") == "Differs at size 2, where it gives 2 and the count is 1."
+  expect column(tab, 3)[..5] == ["✓", "skipped", "2", "skipped", "6"]
+  expect guess(tab, "(n/2)!")
+    == "Differs at size 6, where it gives 6 and the count is 5. It agrees from size 0 to size 4."
+}
+
+test "a size isn't skipped if the guess gives a number, or has none for another reason" {
+  tab = open_with(`E = "aa"*`)
+  expect guess(tab, "1") == "Differs at size 1, where it gives 1 and the count is 0."
+  expect guess(tab, "(n + 1) mod 2") == "Agrees up to size 30. {caveat}"
+  expect column(tab, 3) == ticks(1)
+  expect guess(tab, "a(n) for n >= 1")
+    == "Can’t be compared at size 1, where it uses the count at its own size or a later one."
+}
+
+test "a size that has objects isn't skipped" {
+  tab = open_with(`W = ("a" | "b")*`)
+  expect guess(tab, "2^(n/2) * 2^(n/2)")
+    == "Can’t be compared at size 1, where it has a fraction where a whole number is needed."
+  expect column(tab, 2)[1] == "2" and column(tab, 3)[..3] == ["✓", "?", "✓"]
+}
+
+test "skipped sizes at the start are left out of the verdict's range" {
+  tab = open_with(`A = "a"+`)
+  expect guess(tab, "n/n") == "Agrees up to size 30, starting from size 1. {skipping}"
+  expect guess(tab, "n/n for n >= 1") == "Agrees up to size 30, starting from size 1. {caveat}"
+  write(tab, `Two = "a"* "b" "a"* "b" "a"*`)
+  expect guess(tab, "n!/(2 * (n-2)!)") == "Agrees up to size 30, starting from size 2. {skipping}"
+  expect column(tab, 3) == ticks(1, first: 2)
+}
+
+test "a skipped size doesn't hold back the hint to start later" {
+  tab = open_with(paths)
+  recurrence = "sum(k = 0..n/2 - 1, a(2k) * a(n - 2 - 2k))"
+  expect guess(tab, recurrence)
+    == "Differs at size 0, where it gives 0 and the count is 1. "
+      + "To check only the later sizes, make it end with for n >= 1."
+  expect guess(tab, "{recurrence} for n >= 1")
+    == "Agrees up to size 30, starting from size 2. {skipping}"
+}
+
+test "a skipped size doesn't end a recurrence's starting values" {
+  tab = open_with(`D = ("aa" | "bb")*`)
+  expect guess(tab, "3 * 2^(n/2 - 2) + a(n-4)")
+    == "Agrees up to size 30, starting from size 4. {skipping}"
+  expect column(tab, 3) == ticks(2, first: 4)
+}
+
+test "a guess that's skipped at every size is told that nothing was checked" {
+  tab = open_with(`A = "a"`)
+  expect guess(tab, "1/0 for n >= 2")
+    == "Nothing was checked, since the guess has no value at any size from 2 to 30."
+  expect tab.count(css(".verdict.agrees")) == 0 and column(tab, 3) == List.filled(31, "skipped")
+  expect guess(tab, "1/0") == "Can’t be compared at size 1, where it divides by zero."
 }
