@@ -37,8 +37,11 @@ const others = [
     ".is-node text": thin, ".is-bud text": thin, ".is-tile circle": faint, "line.to-gap": faint,
     "line.to-node": thin, "line.to-bud": thin, "line.to-joint": thin, "line.to-letter": thin, "line.to-tile": thin,
   }],
+  [everyPiece, 4, "How they’re built", { "polyline.to-step": thin, "polyline.to-letter": thin, "polyline.to-gap": faint }],
   ['P = "UFD"', 3, "Paths", { ".is-slope path": strong }],
 ]
+
+const balanced = 'S = empty | "a" S "b" S | "b" S "a" S'
 
 // A notepad, a size and a style whose edges fan out over a row of letters or tiles.
 const fans = [
@@ -46,12 +49,13 @@ const fans = [
   ['P = node(leaf "aaaaaaa" leaf)', 10, "Objects"],
   ["P = node([1]^6)", 7, "Objects"],
   ['P = "a"^7', 7, "How they’re built"],
+  [balanced, 4, "How they’re built"],
 ]
 
 const colors = ["", "red", "orange", "yellow", "green", "blue", "purple", "white", "black"]
 
-async function open(tab, text) {
-  await tab.run(text => { location.hash = text }, Buffer.from(JSON.stringify({ text })).toString("base64url"))
+async function open(tab, text, lookups = {}) {
+  await tab.run(text => { location.hash = text }, Buffer.from(JSON.stringify({ text, lookups })).toString("base64url"))
   await until(tab, text => {
     return document.querySelector("textarea").value == text && !!document.querySelector(".sheet:not(.stale) .shelf")
   }, text)
@@ -165,14 +169,14 @@ async function checkEdges(tab, where) {
   for (const [text, size, style] of fans) {
     await open(tab, text)
     await drawAs(tab, style)
-    await photographWithAndWithout(tab, size, "line")
+    await photographWithAndWithout(tab, size, "line, polyline")
     const { points, breaks } = await tab.run(size => {
       let points = 0, breaks = 0
       for (const picture of document.querySelectorAll(`#size-${size} .picture`)) {
         const boxes = [...picture.querySelectorAll(".body")].map(it => it.getBoundingClientRect())
         const isIn = (box, { x, y }) => x > box.left - 4 && x < box.right + 4 && y > box.top - 4 && y < box.bottom + 4
         const distance = (box, { x, y }) => Math.hypot(box.x + box.width / 2 - x, box.y + box.height / 2 - y)
-        for (const line of picture.querySelectorAll("line:not(.to-divider)")) {
+        for (const line of picture.querySelectorAll(":is(line, polyline):not(.to-divider)")) {
           const length = line.getTotalLength()
           const at = along => line.getPointAtLength(along).matrixTransform(line.getScreenCTM())
           const ends = [at(0), at(length)].map(end => boxes.toSorted((a, b) => distance(a, end) - distance(b, end))[0])
@@ -192,6 +196,29 @@ async function checkEdges(tab, where) {
   }
 }
 
+// In a lookup's picture and in the twins', an edge only enters the boxes that its ends are in.
+async function checkBoxes(tab, where) {
+  await open(tab, balanced, { S: "aabbbbaa" })
+  await until(tab, () => !!document.querySelector("#lookup .picture"))
+  const pictures = await tab.run(() => {
+    return [...document.querySelectorAll(":is(#lookup, .twins) li .picture")].map(picture => {
+      const boxes = [...picture.querySelectorAll(".is-step .body")].map(it => it.getBoundingClientRect())
+      const isIn = (box, { x, y }) => x > box.left - 2 && x < box.right + 2 && y > box.top - 2 && y < box.bottom + 2
+      const edges = [...picture.querySelectorAll("line, polyline")]
+      const behind = edges.filter(edge => {
+        const length = edge.getTotalLength()
+        const at = along => edge.getPointAtLength(along).matrixTransform(edge.getScreenCTM())
+        const points = Array.from({ length }, (_, along) => at(along))
+        return boxes.some(box => !isIn(box, at(0)) && !isIn(box, at(length)) && points.some(it => isIn(box, it)))
+      })
+
+      return `${behind.length} of ${edges.length}`
+    })
+  })
+
+  assert.deepEqual(pictures, ["0 of 21", "0 of 11", "0 of 11"], `${where}: ${pictures.join(", ")} edges pass behind a box`)
+}
+
 async function checkColors(tab, where) {
   await open(tab, `S = ${colors.map(it => `[1 ${it}]`).join(" ")}`)
   const [tiles] = await look(tab, colors.length, { ".is-tile .body": strong })
@@ -209,6 +236,6 @@ await withTab(async tab => {
   for (const [scheme, width] of [["light", 1280], ["dark", 1280], ["light", 390]]) {
     await tab.send("Emulation.setEmulatedMedia", { features: [{ name: "prefers-color-scheme", value: scheme }] })
     await tab.send("Emulation.setDeviceMetricsOverride", { width, height: 1200, deviceScaleFactor: 1, mobile: false })
-    for (const check of [checkBars, checkOthers, checkEdges, checkColors]) await check(tab, `${scheme}, ${width} wide`)
+    for (const check of [checkBars, checkOthers, checkEdges, checkBoxes, checkColors]) await check(tab, `${scheme}, ${width} wide`)
   }
 })

@@ -19,6 +19,14 @@ pub fn Mark.edge_y(self) -> F64 {
   if @glyph.form is :letter | :empty | :tile { @y - @glyph.height / 2.0 } else { @y }
 }
 
+// In a picture of the steps, a straight edge would pass behind boxes. So it goes across halfway to
+// the next row, where there are no marks, and then down the column that the layout keeps clear.
+pub fn Mark.bent_edge(self) -> List<(F64, F64)> {
+  (x, y) = @above else return []
+  across = y + step_rise / 2.0
+  [(x, y), (x, across), (@x, across), (@x, @edge_y())]
+}
+
 // A path has a `ground`, which is the level that it starts from.
 pub data Drawing { width: F64, height: F64, marks: List<Mark>, ground: F64? = none }
 
@@ -26,6 +34,7 @@ pub data Drawing { width: F64, height: F64, marks: List<Mark>, ground: F64? = no
 type Shown { part: Size, glyph: Glyph, parent: Size?, level: Size }
 
 const margin = 4.0
+const step_rise = 30.0
 
 // Words can be paths if every letter is a step, and some go up and some go down.
 pub fn styles_for(grammar: Grammar) -> List<Style> {
@@ -58,7 +67,7 @@ pub fn draw(grammar: Grammar, figure: Figure, style: Style) -> Drawing {
 
   (gap, rise) = match style {
     :object | :path => (if is_flat { 0.0 } else { 7.0 }, 23.0)
-    :steps => (5.0, 30.0)
+    :steps => (5.0, step_rise)
   }
 
   centers = layout.centers(items, gap)

@@ -91,6 +91,30 @@ test "clicks and arrow keys in a lookup's pictures highlight the clause" {
   expect marked(tab) == `Sum"+"Sum`
 }
 
+test "each part of a word's steps highlights its clause, in a lookup and in the twins below it" {
+  set_time_limit(120s)
+  tab = open_page()
+  click(tab, "Examples")
+  click(tab, "As many a as b")
+  _ = look_up(tab, "aabbbbaa")
+  choices = ["empty", `"a"S"b"S`, `"b"S"a"S`]
+
+  // Each picture's marks in reading order, by the number of the choice that built them.
+  cards = [
+    ("#lookup", "2222112112333311311311"),
+    (".twins li:first-child", "221122211211"),
+    (".twins li:last-child", "223311311211"),
+  ]
+
+  for (card, numbers) in cards {
+    expect tab.count(css("{card} g")) == numbers.size
+    for i, number in numbers.bytes {
+      tab.click(css("{card} g:nth-of-type({i + 1})"))
+      expect marked(tab) == choices[number - '1']
+    }
+  }
+}
+
 test "an answer goes as soon as its object or its notepad changes, and a new one follows" {
   tab = open_with(words)
   expect look_up(tab, "abab") == twice

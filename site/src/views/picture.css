@@ -1,10 +1,13 @@
 .picture { display: block; max-width: 100%; height: auto; overflow: visible }
 .picture:focus:not(:focus-visible) { outline: none }
 
-line { stroke: var(--ink); stroke-width: 1.3; stroke-linecap: round }
-line.to-gap { stroke-dasharray: 1 3.5; opacity: 0.4 }
-line.to-divider { display: none }
-line.to-step, line.to-empty { opacity: 0.55 }
+line, polyline { stroke: var(--ink); stroke-width: 1.3; stroke-linecap: round }
+.to-gap { stroke-dasharray: 1 3.5 }
+line.to-gap { opacity: 0.4 }
+.to-divider { display: none }
+
+/* One parent's bent edges overlap, so they're paled by their color and not by their opacity. */
+polyline { fill: none; stroke: color-mix(in srgb, var(--ink) 70%, var(--card)); stroke-linejoin: round }
 
 .body { fill: var(--clause); stroke-width: 1.3; rx: 9px }
 text { fill: var(--paper); font: 600 11px var(--font-code); text-anchor: middle; dominant-baseline: central }
@@ -40,6 +43,7 @@ line.ground { stroke-dasharray: 2 3; stroke-width: 1; opacity: 0.4 }
 .clicked:not(.is-letter, .is-empty, .is-slope) .body { stroke: var(--ink); stroke-width: 2 }
 .clicked.is-letter text { text-decoration: underline }
 .has-pick line { opacity: 0.35 }
+.has-pick polyline { stroke: color-mix(in srgb, var(--ink) 35%, var(--card)) }
 .has-pick .mark:not(.lit) > :not(.halo) { opacity: 0.35 }
 
 /* A tile that has no color of its own is tinted by the clause that laid it. */

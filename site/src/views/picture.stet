@@ -60,7 +60,11 @@ pub view Picture(
     }
     for mark in @drawing.marks {
       if mark.above is some((x, y)) {
-        <line class="to-{mark.glyph.form.name}" x1={x} y1={y} x2={mark.x} y2={mark.edge_y()}/>
+        if style == :steps {
+          <polyline class="to-{mark.glyph.form.name}" points={points(mark.bent_edge())}/>
+        } else {
+          <line class="to-{mark.glyph.form.name}" x1={x} y1={y} x2={mark.x} y2={mark.edge_y()}/>
+        }
       }
     }
     for mark in @drawing.marks {
@@ -78,6 +82,8 @@ pub view Picture(
     }
   </svg>
 }
+
+fn points(corners: [(F64, F64)]) -> Text { corners.map(((x, y)) => "{x},{y}").join(" ") }
 
 view Symbol(glyph: Glyph) {
   live left = -glyph.width / 2.0
