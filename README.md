@@ -67,7 +67,8 @@ A notepad is compiled to four kinds of rule: an atom, a wrapper, a choice and a 
 | A complete gallery holds exactly that many constructions | It has every construction of its size, once each, and nothing else. Putting twins side by side only reorders it. Every piece of a construction gets a mark in its picture. A bigger one is a construction of its size, with its own number, and a page of them skips none | Which sizes get a gallery, that gaps and bars get marks too, what each mark looks like and where it goes, the Previous button, and that a random pick is fair |
 | Clicking a part highlights the clause that built it | Each part of a picture, and the mark that's drawn for it, has the innermost clause that its construction went through. An empty subtree has the last clause that left it empty | That a compiled clause points at the right text, which marks light up with it, and the click and the highlight themselves |
 | A definition with infinitely many of one size is refused, with the reason | Whatever is counted has finitely many of every size. Whatever is refused as infinite really has infinitely many constructions of the size that the preview names, and its examples are among them. Both rest on evidence that's checked on every call | That one kind of evidence or the other is always found, the words of the reason, and that a definition is only turned away as unfinished or too large when it is |
-| A matching guess only agrees up to the size checked | The verdict is about the formula that was read from what was typed. Each value is exactly what that formula means, in its lowest terms. “Agrees” names a range that ends at the last size counted, and the formula equals the count throughout it. “Differs” names the first checked size where it doesn't. A reason such as “divides by zero” is true, and so is the reason when nothing was checked. Checking begins at the first size that's neither before `for n >= …` nor a recurrence's starting value | Reading a formula and refusing one with two readings, that it's only given up on as too large or too slow when it is, and the words of the verdict |
+| A matching guess only agrees up to the size checked | The verdict is about the formula that was read from what was typed. Each value is exactly what that formula means, in its lowest terms. “Agrees” names a range that ends at the last size counted, and the formula equals the count at its first size and at every other that isn't skipped. “Differs” names the first checked size where it doesn't. A reason such as “divides by zero” is true, and so is the reason when nothing was checked. Checking begins at the first size that isn't before `for n >= …`, a recurrence's starting value or skipped | Reading a formula and refusing one with two readings, that it's only given up on as too large or too slow when it is, and the words of the verdict |
+| A size that has objects, or where the guess gives a number, is never skipped | A skipped size has a count of 0, and the formula really has no value there, for one of the three reasons. A guess is never stopped at such a size, unless it's given up on as too large or too slow. The hint names the size after the last wrong one, whatever is skipped after it | That the table says “skipped”, and that the verdict mentions it |
 | Ambiguity is shown by example | The two constructions are different, have the same size and give the same object, and nothing smaller is built twice. “No object is built twice up to size 8” is true, and the search only stops there if the next size isn't counted, isn't drawn or would take it past 6,000. A gallery's = signs join just the constructions of one object, and “of 31 objects” is the number of different ones | Which sizes are simple enough to draw, and so to search |
 | A lookup's number is exactly the number of constructions of that object | The number is exact, so “no construction” is true. The size is the sum of the pieces' sizes, and an object is too large just when it's over size 40 or 100 pieces. That each one drawn is a different construction of that object is checked on every call, and so is that the compiled labels fit their rules, which the proof rests on | Reading the typed object, that all are drawn up to twelve unless they're too intricate, and that it only gives up after seconds of work |
 | An object shown for only one definition is built by it and not by the other | The other doesn't build it at any size, and they differ at no smaller size. Each side's number is that of the different objects that only it builds, and what's drawn is the first twelve of those, once each. This rests on the same check of the labels | That the other definition is only called refused when it is, and that two sides' nodes look different |
@@ -84,7 +85,9 @@ Slow models, which share no code with what they check, cover most of the last co
 
 [pictures/pairs.tests](site/src/pictures/pairs.tests) checks that pairs of different objects are never called the same or drawn alike, and that an object answers clicks in a pair as it does alone.
 
-[test/pixels.mjs](site/test/pixels.mjs) takes screenshots of a few notepads in the built page: light, dark and at a phone's width. It reads each picture's letters and bars by their contrast with what's behind them, and checks that nodes, labels, edges, tiles and slopes can be seen, that edges over a row of letters or tiles are unbroken, and that no two tile colors look alike. It doesn't try a picture that has a highlight, or one so wide that it's shrunk to fit its card.
+[pictures/edges.tests](site/src/pictures/edges.tests) checks, in pictures of how things are built, that each edge keeps clear of the marks that it doesn't join, and of the edges that it shares no mark with.
+
+[test/pixels.mjs](site/test/pixels.mjs) takes screenshots of a few notepads in the built page: light, dark and at a phone's width. It reads each picture's letters and bars by their contrast with what's behind them, and checks that nodes, labels, edges, tiles and slopes can be seen, that edges over a row of letters or tiles are unbroken, that none passes behind a box in one lookup and its twins, and that no two tile colors look alike. It doesn't try a picture that has a highlight, or one so wide that it's shrunk to fit its card.
 
 [test/largest.mjs](site/test/largest.mjs) runs the largest lookups and a slow comparison through the built page.
 
@@ -95,7 +98,7 @@ Nothing about the views or the page's state is proved. Page tests read back the 
 - **It counts constructions.** An ambiguous definition is still counted, with a warning, and one that builds a single object in infinitely many ways is refused.
 - **Two objects are the same** if they have the same pieces in the same arrangement. A tile's own color matters, and the ink of the clause that built a piece doesn't. In `node(T?, T?)`, a left child differs from a right one.
 - **Commas matter.** Bars are drawn between a node's places just when one of them has several children, however many places it has, so `(W, W)` keeps (a, aa) apart from (aa, a). `node(T+, T+)` is a pair of rows and isn't ambiguous. A row of children is written without commas, and `node(T+ T+)` is ambiguous.
-- **In a picture of how something is built, no edge passes behind a box** or any other mark that it doesn't join.
+- **In a picture of how something is built, no edge passes behind a box** or any other mark that it doesn't join. Edges there go across between two rows and then straight down, for trees and strips as well as words.
 - **`aSb` is one node, and gets a note.** A counted definition has the note if it uses, directly or through others, a node without brackets whose name contains that of any definition in the notepad, with the same capitals. Of several, it names the one that's written first in the definitions that it uses. The note changes no count or gallery, nor what's said about ambiguity, and letters in quotes never get it.
 - **A definition that can never be finished,** such as `T = node(T, T)`, is refused rather than counted as zeros. A refusal only affects the definitions that use the faulty one, but a line that can't be read stops them all, and dims the last preview.
 - **A recurrence is checked against the true counts,** and can't use `a(n)` itself.
