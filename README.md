@@ -54,29 +54,39 @@ An answer is only shown while it's about the text, the object and the choice tha
 
 ## The rules that it keeps
 
-A notepad is compiled to four kinds of rule: an atom, a wrapper, a choice and a pair. The proofs begin once a notepad is compiled or a formula or an object is read, and end at the values that the views are given. They cover calls that return. They're stated with four short definitions, which a reader has to take on trust:
+The proofs are about the work in the middle: counting, listing, searching and comparing. Three gaps apply to every rule below.
 
-- [core/grammar.stet](site/src/core/grammar.stet): what it means for the rules to build a construction, and its size.
+- **Reading what you type is only tested.** That goes for a notepad, a guess and an object to look up. If one is misread, the answer is exactly right about something that you didn't mean. [REVIEWS.md](REVIEWS.md) has a guess where that happens.
+- **Showing an answer is only tested.** That covers the words and digits, how a picture looks, clicks and highlights, and keeping the page up to date as you type.
+- **It isn't proved that an answer always comes.** The proofs say that it's right when it does.
+
+A **construction** is one way to build an object, so an ambiguous definition has more constructions than objects.
+
+| Rule | Proved | Only tested |
+|-|-|-|
+| Counts are exact whole numbers | Each count is the number of constructions of that size, for the definition that you chose. Counting reaches the size that you asked for, unless some part of the definition would have a count of over 300 digits | Just the gaps above |
+| A complete gallery holds exactly that many constructions | It has every construction of its size once, and nothing else. Every letter, tile and node is in its picture. At bigger sizes, each one shown has the right size and number, and Next skips none | Which sizes get a gallery, that empty places are drawn, the Previous button, and that a random pick is fair |
+| Clicking a part highlights the clause that built it | Each part of a picture belongs to the innermost clause that built it. An empty subtree belongs to the last clause that left it empty | That the clause's own text is what's highlighted, and which other parts light up |
+| A definition with infinitely many of one size is refused, with the reason | Whatever is counted has finitely many constructions of every size. Whatever is refused as infinite has infinitely many of the size that's named, and the examples are among them. Both rest on evidence that's checked on every call | That the evidence is always found, the reason that's given, and that a definition is only refused as unfinished or too large when it is |
+| A matching guess only agrees up to the size checked | A guess is worked out exactly. “Agrees” means that it equals the count at the first size of its range, and at every later one that's counted and isn't skipped. “Differs” names the first checked size where it's wrong. The only other sizes left out are a recurrence's starting values and those before `for n >= …`. A reason such as “divides by zero” is true, and so is the reason when nothing was checked | Refusing a formula that has two readings, and when a guess is given up on as too large or too slow |
+| A size that has objects, or where the guess gives a number, is never skipped | A skipped size has no objects, and the guess has no value there, for one of the three reasons above. Such a size never counts against a guess, unless working it out was given up on. The hint to end with `for n >= …` names the size after the last wrong one. Skipped sizes don't hold it back, so long as the guess is right at some later size | That the table and the verdict say so. The table also says “skipped” for starting values and for sizes before `for n >= …`, which may have objects |
+| Ambiguity is shown by example | The two constructions are different and build the same object, and nothing smaller is built twice. “No object is built twice up to size 8” is true. The search only stops short at a size that isn't counted or drawn, or that would take it past 6,000 constructions. A gallery's = signs and its “of 31 objects” are right | Which sizes are drawn |
+| A lookup's number is exactly the number of constructions of that object | The number and the size are exact, so “no construction” is true. An object is too large just when it's over size 40 or 100 pieces. The pictures are different constructions of that object, which is checked on every call | That all are drawn, up to twelve, unless they're too intricate, and that it only gives up after seconds of work |
+| An object shown for only one definition is built by it and not by the other | The other doesn't build it at any size, and the two differ at no smaller size. Each side's number of objects is exact, and up to twelve of those are drawn, once each | That the other definition is only called refused when it is, and that different nodes look different |
+| Definitions are only called the same up to a size | Up to that size, each builds all of the other's objects. A comparison that finds no difference only stops at a size that isn't counted or drawn for either one, or that would take either past 6,000 constructions | Which sizes are drawn |
+| A bar can be seen between a node's places just when one of them has several children | The object that's drawn and searched has bars just then, however many places the node has | That each bar is drawn, and can be seen |
+| A node such as `aSb` gets a note | Of the nodes without brackets that were found in a definition, the note is about the first whose name contains a definition's name. If none does, there's no note | Finding those nodes, and that the note changes no count, gallery or warning of ambiguity |
+
+The proofs for a lookup and a comparison also need the compiled notepad to be well formed, which is checked on every call.
+
+The claims are stated with four short sets of definitions, which a reader has to take on trust:
+
+- [core/grammar.stet](site/src/core/grammar.stet): the four kinds of rule that a notepad is compiled to, what they build, and its size.
 - [pictures/objects.stet](site/src/pictures/objects.stet): which object a construction is of, when a node gets bars, and which clause built each part.
 - [checks/meaning.stet](site/src/checks/meaning.stet): an object's size, what it means to have exactly so many constructions, and to be built by only one definition.
 - [guesses/meaning.stet](site/src/guesses/meaning.stet), with [ratios.stet](site/src/guesses/ratios.stet): what a formula means.
 
-| Rule | Proved | Only tested |
-|-|-|-|
-| Counts are exact whole numbers | Each count is the number of constructions of that size: every construction has a different number below the count, and every such number has a construction. A preview is of the chosen definition, and counts up to the size asked for, unless some part's count in the next size needs over 300 digits | Reading and compiling the notation, and writing a count in digits |
-| A complete gallery holds exactly that many constructions | It has every construction of its size, once each, and nothing else. Putting twins side by side only reorders it. Every piece of a construction gets a mark in its picture. A bigger one is a construction of its size, with its own number, and a page of them skips none | Which sizes get a gallery, that gaps and bars get marks too, what each mark looks like and where it goes, the Previous button, and that a random pick is fair |
-| Clicking a part highlights the clause that built it | Each part of a picture, and the mark that's drawn for it, has the innermost clause that its construction went through. An empty subtree has the last clause that left it empty | That a compiled clause points at the right text, which marks light up with it, and the click and the highlight themselves |
-| A definition with infinitely many of one size is refused, with the reason | Whatever is counted has finitely many of every size. Whatever is refused as infinite really has infinitely many constructions of the size that the preview names, and its examples are among them. Both rest on evidence that's checked on every call | That one kind of evidence or the other is always found, the words of the reason, and that a definition is only turned away as unfinished or too large when it is |
-| A matching guess only agrees up to the size checked | The verdict is about the formula that was read from what was typed. Each value is exactly what that formula means, in its lowest terms. “Agrees” names a range that ends at the last size counted, and the formula equals the count at its first size and at every other that isn't skipped. “Differs” names the first checked size where it doesn't. A reason such as “divides by zero” is true, and so is the reason when nothing was checked. Checking begins at the first size that isn't before `for n >= …`, a recurrence's starting value or skipped | Reading a formula and refusing one with two readings, that it's only given up on as too large or too slow when it is, and the words of the verdict |
-| A size that has objects, or where the guess gives a number, is never skipped | A skipped size has a count of 0, and the formula really has no value there, for one of the three reasons. A guess is never stopped at such a size, unless it's given up on as too large or too slow. The hint names the size after the last wrong one, whatever is skipped after it | That the table says “skipped”, and that the verdict mentions it |
-| Ambiguity is shown by example | The two constructions are different, have the same size and give the same object, and nothing smaller is built twice. “No object is built twice up to size 8” is true, and the search only stops there if the next size isn't counted, isn't drawn or would take it past 6,000. A gallery's = signs join just the constructions of one object, and “of 31 objects” is the number of different ones | Which sizes are simple enough to draw, and so to search |
-| A lookup's number is exactly the number of constructions of that object | The number is exact, so “no construction” is true. The size is the sum of the pieces' sizes, and an object is too large just when it's over size 40 or 100 pieces. That each one drawn is a different construction of that object is checked on every call, and so is that the compiled labels fit their rules, which the proof rests on | Reading the typed object, that all are drawn up to twelve unless they're too intricate, and that it only gives up after seconds of work |
-| An object shown for only one definition is built by it and not by the other | The other doesn't build it at any size, and they differ at no smaller size. Each side's number is that of the different objects that only it builds, and what's drawn is the first twelve of those, once each. This rests on the same check of the labels | That the other definition is only called refused when it is, and that two sides' nodes look different |
-| Definitions are only called the same up to a size | At every size up to it, each builds all of the other's objects. With no difference, the comparison stops just before the first size that either doesn't draw, or that would take either past 6,000 | Which sizes are drawn, the words of the verdict, and that an old answer goes at once |
-| A bar can be seen between a node's places just when one of them has several children | The object that's drawn and searched has bars between a compiled node's places just then, however many places it has | That the compiled places are those between the commas, that each bar gets a mark, and that the mark can be seen |
-| A node such as `aSb` gets a note | Of the nodes without brackets that the compiler lists for a definition, one is chosen just when some have a definition's name in theirs, and it's the first of those in the text | The compiler's list, that the note is shown, and that it changes no count, gallery or twins |
-
-Slow models, which share no code with what they check, cover most of the last column on generated input:
+Slow models, which share no code with what they check, cover most of what's only tested, on generated input:
 
 - [pictures/model.tests](site/src/pictures/model.tests) lists every small construction of a notepad without the parser or the compiler. It compares the counts, the objects in each gallery as they're drawn, the twins, and what a click on each mark picks. Its nodes have up to six places.
 - [checks/model.tests](site/src/checks/model.tests) uses that list too. It types each listed object and some near misses into a lookup, and compares each notepad with a slightly changed one.
@@ -91,7 +101,7 @@ Slow models, which share no code with what they check, cover most of the last co
 
 [test/largest.mjs](site/test/largest.mjs) runs the largest lookups and a slow comparison through the built page.
 
-Nothing about the views or the page's state is proved. Page tests read back the counts, galleries, notes, verdicts and checks, click every mark in a gallery of each of eight generated notepads, and try saving, a full storage, sharing, two tabs, Undo and a phone's screen.
+Saving and sharing aren't proved either. Page tests read back the counts, galleries, notes, verdicts and checks, click every mark in a gallery of each of eight generated notepads, and try saving, a full storage, sharing, two tabs, Undo and a phone's screen.
 
 ## What it decides where the brief is silent
 
@@ -110,7 +120,7 @@ Nothing about the views or the page's state is proved. Page tests read back the 
 - **A construction that uses over 1,500 rules is too intricate to draw.** If only some of an object's are, the others are drawn.
 - **A comparison draws objects, never paths,** and labels nodes enough to tell apart those of both definitions.
 - **Work that couldn't be saved** stays in its tab, and the browser asks before that's closed or reloaded. If another tab has saved meanwhile, this one can't save again, so use **Copy a link**. A notepad that another tab deletes stays open and says so, and an edit saves it again. Undo doesn't reach back past another tab's edit, or a change between the wide and narrow layouts.
-- **Limits.** Counting goes up to size 100, or until the count of some part of the definition has about 300 digits, and drawing up to size 40. Up to nine of the smallest sizes get complete galleries, of at most 100 each. The search for ambiguity stops before the size that would take it past 6,000 constructions. A notepad has at most 10,000 bytes, and a definition that compiles to over 1,000 rules, or has a part whose smallest construction uses over 1,500, is refused as too large.
+- **Limits.** Counting goes up to size 100, or until the count of some part of the definition has about 300 digits, and drawing up to size 40. Up to nine of the smallest sizes get complete galleries, of at most 100 each. The search for ambiguity stops before the size that would take it past 6,000 constructions. A notepad has at most 10,000 bytes, and a definition that compiles to over 1,000 rules, or has a part whose smallest construction uses over 1,500, is refused as too large. A guess is given up on if it needs a number of over about 2,400 digits, or one of 2^40 or more as an exponent or inside `C(…)`. The hint to end with `for n >= …` never names a size over 4.
 
 ## The code
 
