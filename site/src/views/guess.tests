@@ -124,11 +124,27 @@ test "a size with no objects is skipped if the guess has no value there" {
   expect column(tab, 1).last() == "100" and column(tab, 3).reversed()[..9] == ticks(2)[..9]
 }
 
-test "a guess still agrees up to the last size counted if that one is skipped" {
+test "a guess only agrees up to the last size that was compared" {
   tab = open_with("S = ([3] | [3 red])*")
   expect guess(tab, "2^(n/3)") == "Agrees up to size 30. {skipping}" and column(tab, 3) == ticks(3)
   click(tab, "Count up to size 10")
-  expect verdict(tab) == "Agrees up to size 10. {skipping}"
+  expect verdict(tab) == "Agrees up to size 9. {skipping}"
+
+  write(tab, "T = leaf | node(T, T)")
+  click(tab, "Count up to size 30")
+  expect guess(tab, "C(n-1, (n-1)/2)/((n+1)/2)")
+    == "Agrees up to size 29, starting from size 1. {skipping}"
+  expect column(tab, 3)[28..] == ["skipped", "✓", "skipped"]
+  click(tab, "Count up to size 100")
+  expect verdict(tab) == "Agrees up to size 99, starting from size 1. {skipping}"
+}
+
+test "skipped sizes are mentioned even if they all come after the size that's named" {
+  tab = open_with("L = [20]*")
+  expect guess(tab, "(n/20)!") == "Agrees up to size 20. {skipping}"
+  write(tab, `V = "a" | "bb"`)
+  expect guess(tab, "1 + 0 * (2-n)! for n >= 1")
+    == "Agrees up to size 2, starting from size 1. {skipping}"
 }
 
 test "a wrong guess that skips sizes is told where it first goes wrong" {
