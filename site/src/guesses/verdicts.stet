@@ -36,9 +36,10 @@ pub type Comparison {
     :skips_all_it_could_check => any size in @guess.first_size..@counts.size {
       can_skip(@values[size], @counts[size])
     }
-    :agrees(first, last) => first <= last
-      and last + 1 == @counts.size
-      and every size in first..=last { passes(@values[size], @counts[size]) }
+    :agrees(first, last) => first <= last < @counts.size
+      and is_match(@values[last], @counts[last])
+      and (every size in first..last { passes(@values[size], @counts[size]) })
+      and every size in last + 1..@counts.size { can_skip(@values[size], @counts[size]) }
     :breaks(first, at) => first <= at < @counts.size
       and not passes(@values[at], @counts[at])
       and every size in first..at { passes(@values[size], @counts[size]) }
@@ -81,8 +82,9 @@ pub proof fn verdict_is_fair(found: Comparison, size: Size) {
     found.values[size] is :missing(trouble) and trouble.is_limit
   }
 
-  // Skipping alone never makes a guess agree.
-  claim if found.verdict is :agrees(first, _) and first == size { is_right }
+  // Both of the sizes that are named were really compared, and no later one could have been.
+  claim if found.verdict is :agrees(first, last) and (size == first or size == last) { is_right }
+  claim if found.verdict is :agrees(_, last) and size > last { is_excused(found, size) }
 }
 
 // Nor must skipping ever hide a size that has objects, or a number that the guess gives.
