@@ -42,7 +42,7 @@ It's written in Stet, whose pages are experimental. It has no server, and has on
 
 A guess can use `n`, `+ - * / ^ !`, raised digits as in `n²`, `mod`, `C(n, k)`, `F(n)`, `floor`, `ceil`, `sum(k = 0..n, …)` and earlier counts such as `a(n-1)`, and can end with `for n >= 1`. It's worked out in exact fractions, so there are no roots or decimals. `1/2n` and `2^2n` are refused, since people read each in two ways.
 
-A size is **skipped** if it has no objects and the guess has no value there, because it has a fraction where a whole number is needed, divides by zero, or takes the factorial of a negative number. So `C(n, n/2)/(n/2 + 1)` agrees with `P = empty | "U" P "D" P`, and the verdict adds that sizes were skipped. A size that has objects is never skipped in this way, and nor is one where the guess gives a number. Skipped sizes at the start are left out of the verdict's range. They don't end a recurrence's starting values, and no skipped size holds back the hint to end with `for n >= …`.
+A size is **skipped** if it has no objects and the guess has no value there, because it has a fraction where a whole number is needed, divides by zero, or takes the factorial of a negative number. So `C(n, n/2)/(n/2 + 1)` agrees with `P = empty | "U" P "D" P`, and the verdict adds that sizes were skipped. A size that has objects is never skipped in this way, and nor is one where the guess gives a number. Skipped sizes at either end are left out of the verdict's range, so “Agrees up to size 29” names the last size that was compared. They don't end a recurrence's starting values, and no skipped size holds back the hint to end with `for n >= …`.
 
 ## The two checks
 
@@ -68,7 +68,7 @@ A **construction** is one way to build an object, so an ambiguous definition has
 | A complete gallery holds exactly that many constructions | It has every construction of its size once, and nothing else. Every letter, tile and node is in its picture. At bigger sizes, each one shown has the right size and number, and Next skips none | Which sizes get a gallery, that empty places are drawn, the Previous button, and that a random pick is fair |
 | Clicking a part highlights the clause that built it | Each part of a picture belongs to the innermost clause that built it. An empty subtree belongs to the last clause that left it empty | That the clause's own text is what's highlighted, and which other parts light up |
 | A definition with infinitely many of one size is refused, with the reason | Whatever is counted has finitely many constructions of every size. Whatever is refused as infinite has infinitely many of the size that's named, and the examples are among them. Both rest on evidence that's checked on every call | That the evidence is always found, the reason that's given, and that a definition is only refused as unfinished or too large when it is |
-| A matching guess only agrees up to the size checked | A guess is worked out exactly. “Agrees” means that it equals the count at the first size of its range, and at every later one that's counted and isn't skipped. “Differs” names the first checked size where it's wrong. The only other sizes left out are a recurrence's starting values and those before `for n >= …`. A reason such as “divides by zero” is true, and so is the reason when nothing was checked | Refusing a formula that has two readings, and when a guess is given up on as too large or too slow |
+| A matching guess only agrees up to the size checked | A guess is worked out exactly. “Agrees up to size N” means that it equals the count at size N, at the first size of its range, and at every one between that isn't skipped. Any size that's counted after N was skipped. “Differs” names the first checked size where it's wrong. The only other sizes left out are a recurrence's starting values and those before `for n >= …`. A reason such as “divides by zero” is true, and so is the reason when nothing was checked | Refusing a formula that has two readings, and when a guess is given up on as too large or too slow |
 | A size that has objects, or where the guess gives a number, is never skipped | A skipped size has no objects, and the guess has no value there, for one of the three reasons above. Such a size never counts against a guess, unless working it out was given up on. The hint to end with `for n >= …` names the size after the last wrong one. Skipped sizes don't hold it back, so long as the guess is right at some later size | That the table and the verdict say so. The table also says “skipped” for starting values and for sizes before `for n >= …`, which may have objects |
 | Ambiguity is shown by example | The two constructions are different and build the same object, and nothing smaller is built twice. “No object is built twice up to size 8” is true. The search only stops short at a size that isn't counted or drawn, or that would take it past 6,000 constructions. A gallery's = signs and its “of 31 objects” are right | Which sizes are drawn |
 | A lookup's number is exactly the number of constructions of that object | The number and the size are exact, so “no construction” is true. An object is too large just when it's over size 40 or 100 pieces. The pictures are different constructions of that object, which is checked on every call | That all are drawn, up to twelve, unless they're too intricate, and that it only gives up after seconds of work |

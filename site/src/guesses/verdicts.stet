@@ -12,7 +12,7 @@ pub type Verdict =
   | begins_too_late
   | always_looks_too_far_back
   | skips_all_it_could_check
-  // Both of these pass over the sizes that are skipped.
+  // Both of these pass over the sizes that are skipped, so `last` is the last that was compared.
   | agrees(first: Size, last: Size)
   // It agrees from `first` until just before `size`, and not there.
   | breaks(first: Size, size: Size)
@@ -149,13 +149,20 @@ pub fn Comparison.of(guess: Guess, counts: [Nat]) -> Comparison {
     return Comparison { guess, counts, values: found, verdict }
   }
 
+  var last = first
   for size in first..counts.size {
-    if not passes(found[size], counts[size]) {
+    invariant size == last == first
+      or (first <= last < size and is_match(found[last], counts[last]))
+    invariant every later in last + 1..size { can_skip(found[later], counts[later]) }
+
+    if is_match(found[size], counts[size]) {
+      last = size
+    } else if not can_skip(found[size], counts[size]) {
       return Comparison { guess, counts, values: found, verdict: :breaks(first, size) }
     }
   }
 
-  Comparison { guess, counts, values: found, verdict: :agrees(first, counts.size - 1) }
+  Comparison { guess, counts, values: found, verdict: :agrees(first, last) }
 }
 
 pub fn Comparison.is_checked(self, size: Size) -> Bool {

@@ -57,7 +57,8 @@ pub view Crib() {
       "A size with no objects is skipped if the guess has no value there, because it has a fraction "
       "where a whole number is needed, divides by zero or takes the factorial of a negative number. "
       "So if only the even sizes have objects, you can write " <code>"2^(n/2)"</code>
-      ". A size that has objects, or where the guess gives a number, isn’t skipped in this way."
+      ". A size that has objects, or where the guess gives a number, isn’t skipped in this way. "
+      "A guess only agrees up to the last size where it was compared with the count."
     </p>
   </details>
   <details>
