@@ -29,6 +29,22 @@ test "a word has one construction for each ab in it" {
   for typed in [`"a"*`, `"a" | "b"`, `"a" Any`, `"ab`] { expect said(words, typed) == "refused" }
 }
 
+test "spaces and ε among plain letters are ignored, each unless the definition uses it" {
+  expect said(sums, "1 + 1 + 1") == "size 5: 2"
+
+  nested = `S = ε | "a" S "b" S`
+  expect ["ε", "ϵ", "aεb", "a b a b", "abc", `"a b"`].map(typed => said(nested, typed))
+    == ["size 0: 1", "size 0: 1", "size 2: 1", "size 4: 1", "size 3: 0", "size 3: 0"]
+
+  with_both = `G = ("a" | " " | "ε")*`
+  expect ["a a", "aε", "ε", "aϵ"].map(typed => said(with_both, typed))
+    == ["size 3: 1", "size 2: 1", "size 1: 1", "size 1: 1"]
+
+  // Only the letters of the definition that's asked about matter, with those that it uses.
+  several = "A = \"a\"*\nB = A G\n{with_both}"
+  expect said(several, "a a") == "size 2: 1" and said(several, "a a", name: "B") == "size 3: 2"
+}
+
 test "the number is exact, however many constructions there are" {
   expect said(sums, "1+1+1+1") == "size 7: 5"
   expect said(sums, "1+".repeat(19) + "1") == "size 39: 1767263190"

@@ -28,6 +28,27 @@ test "a word's size and constructions are given, and each is drawn" {
   expect pictures(tab, "#lookup") == ["ε"]
 }
 
+test "an object can be looked up as the page draws it" {
+  tab = open_with(sums)
+  drawn = tab.texts(css(".twins .object text")).join(" ")
+  expect drawn == "1 + 1 + 1"
+  expect look_up(tab, drawn) == "It has size 5, and 2 constructions of Sum build it."
+  expect pictures(tab, "#lookup") == ["1+1+1", "1+1+1"]
+
+  write(tab, `S = ε | "a" S "b" S`)
+  expect look_up(tab, "ε") == "It has size 0, and 1 construction of S builds it."
+}
+
+test "when nothing builds an object, a bracket that's apart from a node's name is mentioned" {
+  tab = open_with("T = leaf | node(T, T)")
+  expect look_up(tab, "node (leaf, leaf)")
+    == "It has size 3, and no construction of T builds it. A node’s bracket has to touch its name."
+  expect look_up(tab, "node(leaf)") == "It has size 2, and no construction of T builds it."
+
+  write(tab, "R = node (leaf, leaf)")
+  expect look_up(tab, "node (leaf, leaf)") == "It has size 3, and 1 construction of R builds it."
+}
+
 test "a lookup goes up to size 40, however far the counts go" {
   set_time_limit(120s)
   tab = open_with(words)
