@@ -1,4 +1,6 @@
 import ../notation/drafts { Draft, Term }
+import ../pictures/drawings { draw }
+import ../pictures/figures { Figure }
 import ../pictures/samples { exhibit_of }
 import ../pictures/twins { shape_of }
 
@@ -30,6 +32,46 @@ test "anything but a quote or the word empty is then a letter" {
 
   expect as_word("e\u{301}🇭🇺") == [(:piece(:letter("é")), 0), (:piece(:letter("🇭🇺")), 0)]
   expect as_word(" empty ") == [] and as_word(`"empty"`).size == 5
+}
+
+// The words of these letters.
+fn words_of(letters: [Text]) -> Text { "W = ({letters.map(it => "\"{it}\"").join(" | ")})*" }
+
+// Some of these are made of several characters, or have an ε in them.
+const plain_letters: List<Text> = ["a", "+", "(", "#", "e\u{301}", "ε\u{301}", "ε\u{304}", "🇭🇺"]
+const fillers: List<Text> = [" ", "\t", "\u{a0}", "\u{2009}", "ε", "ϵ"]
+
+test "a word that's copied from a gallery is read as that word" {
+  (grammar, exhibit) = exhibit_of(words_of([each(plain_letters), "b"]), largest: 3)
+  for built in exhibit.galleries.flat_map(gallery => gallery.constructions) {
+    marks = draw(grammar, Figure.of(grammar, built), :object).marks.map(it => it.glyph.text)
+    for gap in ["", " ", "\n"] {
+      expect read_object(grammar, marks.join(gap)) == shape_of(grammar, built)
+    }
+  }
+}
+
+test "spaces and ε that aren't the definition's letters change nothing, wherever they are" (
+  is_used: [Bool; 6],
+  picks: List<u8>,
+  extras: List<(u8, u8)>,
+) {
+  used = fillers.filter(it => fillers.find(it) is some(i) and is_used[i])
+  unused = fillers.filter(it => not used.has(it))
+  letters = plain_letters + used
+  grammar = exhibit_of(words_of(letters), largest: 0).0
+
+  word = picks.map(it => letters[it % letters.size])
+  expect read_object(grammar, word.join("")) == as_tree("\"{unicode.trim(word.join(""))}\"")
+  if unused.is_empty() { return }
+  for bare in [word, ["e", "m", "p", "t", "y"]] {
+    var padded = copy bare
+    for (at, pick) in extras {
+      padded.insert(at % (padded.size + 1), unused[pick % unused.size])
+    }
+
+    expect read_object(grammar, padded.join("")) == read_object(grammar, bare.join(""))
+  }
 }
 
 test "names, choices, repeats and unreadable text are refused with the reason" {
