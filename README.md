@@ -46,7 +46,7 @@ A size is **skipped** if it has no objects and the guess has no value there, bec
 
 ## The two checks
 
-**A lookup** is typed with quoted letters, tiles, nodes, brackets, commas and `empty`. Names, choices and repeats are refused. If all of the definition's pieces are letters, text with no quotes, other than `empty`, is read as letters, without the spaces at its ends. The page gives the object's size and exactly how many constructions build it, and draws up to twelve. That works up to size 40 and 100 pieces, whatever “Count up to size” says, though a lookup that would take seconds gives up and says so.
+**A lookup** is typed with quoted letters, tiles, nodes, brackets, commas and `empty`. Names, choices and repeats are refused. If all of the definition's pieces are letters, text with no quotes is read as plain letters. Among those, spaces, `ε` and `ϵ` are ignored, each unless the definition uses it as a letter, so `1 + 1 + 1` is `1+1+1`. The page gives the object's size and exactly how many constructions build it, and draws up to twelve. That works up to size 40 and 100 pieces, whatever “Count up to size” says, though a lookup that would take seconds gives up and says so.
 
 **A comparison** treats two definitions as sets of objects, and goes size by size from 0. At the first size where they differ, it says how many objects only each one builds, and draws up to twelve a side. Otherwise it says that they're the same up to the last size compared. It stops before the first size that isn't counted or drawn for either one, or that would take either past 6,000 constructions in all.
 
@@ -115,7 +115,7 @@ Saving and sharing aren't proved either. Page tests read back the counts, galler
 - **Skipping alone never agrees.** If it leaves no size to check, the verdict says that nothing was checked, and the hint isn't given if nothing would be checked after it. A size before `for n >= …` doesn't make the verdict mention skipping. Where a wrong guess is told how far it agrees, that range ends at a size that was really compared.
 - **`2^2n` gets no verdict.** That goes for any exponent in ordinary digits after `^` or `**`, with or without minus signs, that's touched by `n` or a sum's letter. In `2^2 n`, `2²n`, `n^2(n+1)` and `2^n(n+1)`, the power is multiplied by what follows it.
 - **A guess stays with its definition's name,** and so do a lookup and a comparison. They don't follow a renaming, and come back with the old name.
-- **In a lookup,** the joint of `(A, B)` is one of the 100 pieces, and an empty place isn't. A piece that the notepad doesn't have has its usual size. Nothing but spaces gets no answer, and among plain letters `ε`, `*` and `#` are letters too. Brackets can go 200 deep, where a notepad's go 30.
+- **In a lookup,** the joint of `(A, B)` is one of the 100 pieces, and an empty place isn't. A piece that the notepad doesn't have has its usual size. Nothing but spaces gets no answer. Among plain letters, `*` and `#` are letters too, and spaces at the ends are dropped even if the definition uses them. If what's left spells `empty`, as `e m p t y` does, it's the empty word, so that word's five letters need quotes. Brackets can go 200 deep, where a notepad's go 30.
 - **A lookup gives up after a fixed number of steps,** which is about two seconds' work, so it gives up on the same objects on any device.
 - **A construction that uses over 1,500 rules is too intricate to draw.** If only some of an object's are, the others are drawn.
 - **A comparison draws objects, never paths,** and labels nodes enough to tell apart those of both definitions.

@@ -2,23 +2,37 @@
 import unicode
 import ../notation/compiler { Grammar }
 import ../notation/parser
-import ../notation/syntax { Pattern, Problem, is_quote_mark }
+import ../notation/syntax { Pattern, Problem, is_epsilon, is_quote_mark }
 import ../pictures/figures { Shape }
 
 pub fn has_only_letters(grammar: Grammar) -> Bool {
   grammar.pieces.all((piece, _) => piece is :letter(_))
 }
 
-// The grammar only decides whether letters can go without their quotes.
+// The grammar only decides whether letters can go without their quotes, and which are then ignored.
 pub fn read_object(grammar: Grammar, typed: Str) -> Shape fails Problem {
-  text = unicode.trim(typed)
-  if has_only_letters(grammar) and text != "empty" and not text.chars.any(is_quote_mark) {
-    var word = Shape()
-    for letter in unicode.graphemes(unicode.nfc(text)) { word.push((:piece(:letter(letter)), 0)) }
-    return word
+  if not is_plain_letters(grammar, typed) { return shape_at(parser.parse_object(typed), 0) }
+
+  // Fillers go first, so that they can't change what's trimmed, or whether this is `empty`.
+  var kept = "", word = Shape()
+  for letter in unicode.graphemes(unicode.nfc(typed)) {
+    if not is_filler(grammar, letter) { kept.add(letter) }
   }
 
-  shape_at(parser.parse_object(typed), 0)
+  text = unicode.trim(kept)
+  if text == "empty" { return [] }
+  for letter in unicode.graphemes(unicode.nfc(text)) { word.push((:piece(:letter(letter)), 0)) }
+  word
+}
+
+fn is_plain_letters(grammar: Grammar, typed: Str) -> Bool {
+  has_only_letters(grammar) and not typed.chars.any(is_quote_mark)
+}
+
+// The page draws gaps between a word's letters, and draws the empty word as ε.
+fn is_filler(grammar: Grammar, letter: Str) -> Bool {
+  (is_epsilon(letter) or letter.chars.all(c => c.is_space()))
+    and not grammar.pieces.has(:letter(letter))
 }
 
 fn shape_at(pattern: Pattern, depth: Size) -> Shape {

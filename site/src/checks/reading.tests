@@ -25,9 +25,11 @@ test "letters can go without quotes, if the definition has nothing else" {
   expect as_tree("abab") == [(:piece(:node("abab")), 0)]
 }
 
-test "anything but a quote or the word empty is then a letter" {
+test "anything but a quote, the word empty, or a space or ε that it doesn't use is then a letter" {
+  with_both = exhibit_of(`W = " ε"*`, largest: 0).0
   for typed in ["a b", "(()", "A|b*", "# ε", "[2]", "empty empty", "e\u{301}🇭🇺"] {
-    expect as_word(typed) == as_tree("\"{typed}\"")
+    expect read_object(with_both, typed) == as_tree("\"{typed}\"")
+    expect as_word(typed) == as_tree("\"{typed.replace(" ", "").replace("ε", "")}\"")
   }
 
   expect as_word("e\u{301}🇭🇺") == [(:piece(:letter("é")), 0), (:piece(:letter("🇭🇺")), 0)]

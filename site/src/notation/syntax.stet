@@ -55,6 +55,9 @@ pub fn Notes.quote(self, span: Span) -> Text {
 
 pub fn is_quote_mark(c: Char) -> Bool { c is '"' | '“' | '”' | '„' }
 
+// Books print the empty word in both of these ways.
+pub fn is_epsilon(text: Str) -> Bool { text is "ε" | "ϵ" }
+
 fn without_comment(line: Str) -> Text {
   var kept = "", is_quoted = false
   for c in line.chars {

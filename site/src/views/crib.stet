@@ -32,10 +32,10 @@ const formulas = [
 
 const objects = [
   entry([`"abab"`], "a word"),
-  entry(["abab"], "the same, if the definition has only letters"),
+  entry(["abab", "a b a b"], "the same, if the definition has only letters"),
   entry(["[1] [2 red]"], "a strip of tiles"),
   entry(["node(leaf, empty)"], "a tree, here with one place empty"),
-  entry(["empty"], "nothing at all"),
+  entry(["empty", "ε"], "nothing at all"),
 ]
 
 pub view Crib() {
@@ -69,6 +69,10 @@ pub view Crib() {
       "choices or repeats. It can have size {largest_size} and {most_pieces} pieces at most."
     </p>
     <Entries entries={objects}/>
+    <p>
+      "Among letters without quotes, spaces, ε and ϵ are ignored, each unless the definition uses it "
+      "as a letter."
+    </p>
     <p>
       <b>"Compare with"</b>
       " another definition to find the first size where one builds an object that the other "

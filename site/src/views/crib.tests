@@ -30,5 +30,6 @@ test "the help explains both checks" {
   click(tab, "Checking what it builds")
   help = tab.texts(css(".editor details:last-of-type p"))
   expect help[0].starts_with("Look up an object") and help[0].contains("size 40 and 100 pieces")
-  expect help[1].starts_with("Compare with") and help[1].ends_with("isn’t a proof.")
+  expect help[1].contains("spaces, ε and ϵ are ignored")
+  expect help[2].starts_with("Compare with") and help[2].ends_with("isn’t a proof.")
 }
