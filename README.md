@@ -46,7 +46,7 @@ A size is **skipped** if it has no objects and the guess has no value there, bec
 
 ## The two checks
 
-**A lookup** is typed with quoted letters, tiles, nodes, brackets, commas and `empty`. Names, choices and repeats are refused. If all of the definition's pieces are letters, text with no quotes is read as plain letters. Among those, spaces, `ε` and `ϵ` are ignored, each unless the definition uses it as a letter, so `1 + 1 + 1` is `1+1+1`. The page gives the object's size and exactly how many constructions build it, and draws up to twelve. That works up to size 40 and 100 pieces, whatever “Count up to size” says, though a lookup that would take seconds gives up and says so.
+**A lookup** is typed with quoted letters, tiles, nodes, brackets, commas and `empty`. Names, choices and repeats are refused. If all of the definition's pieces are letters, text with no quotes is read as plain letters. Among those, spaces, `ε` and `ϵ` are ignored, each unless the definition uses it as a letter, so `1 + 1 + 1` is `1+1+1`. The page gives the object's size and exactly how many constructions build it, and draws up to twelve. `node (leaf, leaf)` is a node and then a pair, so if nothing builds an object that has such a space, the answer adds that a node's bracket has to touch its name. A lookup works up to size 40 and 100 pieces, whatever “Count up to size” says, though a lookup that would take seconds gives up and says so.
 
 **A comparison** treats two definitions as sets of objects, and goes size by size from 0. At the first size where they differ, it says how many objects only each one builds, and draws up to twelve a side. Otherwise it says that they're the same up to the last size compared. It stops before the first size that isn't counted or drawn for either one, or that would take either past 6,000 constructions in all.
 

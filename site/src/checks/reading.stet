@@ -25,6 +25,11 @@ pub fn read_object(grammar: Grammar, typed: Str) -> Shape fails Problem {
   word
 }
 
+// Whether the object may have been meant to have children where it's read as having none.
+pub fn has_loose_bracket(grammar: Grammar, typed: Str) -> Bool {
+  not is_plain_letters(grammar, typed) and (parser.has_loose_bracket(typed) catch _ { false })
+}
+
 fn is_plain_letters(grammar: Grammar, typed: Str) -> Bool {
   has_only_letters(grammar) and not typed.chars.any(is_quote_mark)
 }

@@ -93,6 +93,26 @@ test "names, choices, repeats and unreadable text are refused with the reason" {
   expect complaint("# a") == ": There's nothing here but a comment."
 }
 
+test "only a bracket that's apart from a node's name is loose, wherever that is" {
+  trees = exhibit_of("T = leaf", largest: 0).0
+  around = each("_", "n(a, _)", `[1] (_, a) "b"`)
+  for typed in ["node (a, b)", "other \u{a0}\t(a)", "n(a) size (a)", "emptyish (a)"] {
+    expect has_loose_bracket(trees, around.replace("_", typed))
+  }
+
+  for typed in [
+    "node(a, b)", "node( (a, b))", "n(a) (a, b)", "(a) (a, b)", "a [2 red] (a)", "empty (a, b)",
+    "ε (a, b)", `"a" (a)`, `"node (a)"`, "a # node (a)\n",
+  ] {
+    expect not has_loose_bracket(trees, around.replace("_", typed))
+  }
+}
+
+test "plain letters have no nodes, and so no loose brackets" {
+  words = exhibit_of(`W = "a"*`, largest: 0).0
+  expect not has_loose_bracket(words, "a (a)") and has_loose_bracket(words, `a ("a")`)
+}
+
 test "an object can be deeper than a notepad's brackets go" {
   expect as_tree("n(".repeat(99) + "n" + ")".repeat(99)).last() == (:piece(:node("n")), 99)
   expect complaint("n(".repeat(5000)).contains("too large to look up")

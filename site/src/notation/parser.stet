@@ -53,6 +53,21 @@ pub fn parse_object(text: Str) -> Pattern fails Problem {
   pattern
 }
 
+// Whether a bracket comes after a node's name without touching it, as in node (leaf, leaf).
+pub fn has_loose_bracket(text: Str) -> Bool fails Problem {
+  all = tokens.split(text)
+  for i, next in all[1..] {
+    :word(word) = all[i].kind else continue
+    if not means_empty(word) and next.kind is :sign('(') and not all[i].touches(next) {
+      return true
+    }
+  }
+
+  false
+}
+
+fn means_empty(word: Str) -> Bool { word is "empty" | "ε" }
+
 table why_not_in_object(kind: tokens.Kind) -> Str? {
   :name(_)                     => "A name stands for many objects. Write one out in full, with its letters in quotes."
   :sign('|')                   => "A choice gives several objects. Write just one of them."
@@ -155,7 +170,8 @@ fn Parser.term(edit self) -> Pattern {
       @used_names.push((name, span))
       :name(name)
     }
-    :word("empty" | "ε") | :quoted("") => :empty
+    :quoted("") => :empty
+    :word(word) if means_empty(word) => :empty
     :word(name) => @node(name, span)
     :quoted(letters) => @letters(letters, span)
     else => @tile(span)

@@ -14,6 +14,8 @@ pub type Kind =
 
 pub data Token { kind: Kind, span: Span, starts_line: Bool }
 
+pub fn Token.touches(self, next: Token) -> Bool { @span.end == next.span.start }
+
 // The last token is always `:end`.
 pub fn split(text: Str) -> List<Token> {
   var input = scan.new(text), tokens = List<Token>(), starts_line = true

@@ -71,7 +71,7 @@ pub view Crib() {
     <Entries entries={objects}/>
     <p>
       "Among letters without quotes, spaces, ε and ϵ are ignored, each unless the definition uses it "
-      "as a letter."
+      "as a letter. A node’s bracket has to touch its name."
     </p>
     <p>
       <b>"Compare with"</b>
