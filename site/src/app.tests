@@ -30,6 +30,32 @@ test "a mistake is pointed at, and the old preview says that it's old until that
   expect column(tab, 2)[..4].join(" ") == "0 0 1 0"
 }
 
+test "a + that's written for a choice is refused, and one that touches is a repeat" {
+  tab = open_page()
+  for text in [`S = ("a" + "b")*`, "T = leaf + node(T, T)"] {
+    write(tab, text)
+    expect tab.texts(css(".problem"))
+      == ["Line 1. Write a choice with |. A repeat's + has to touch what it repeats, as in A+."]
+    expect marked(tab) == "+" and tab.count(css(".stale-note")) == 1
+  }
+
+  for text in [`S = "a"+ "b"`, `S = "a"+"b"`] {
+    write(tab, text)
+    expect tab.count(css(".problem")) == 0 and column(tab, 2)[..5].join(" ") == "0 0 1 1 1"
+  }
+
+  write(tab, `X = "1" | X " + " X # a + b`)
+  expect column(tab, 2)[..10].join(" ") == "0 1 0 0 0 1 0 0 0 2"
+}
+
+test "ϵ means what ε does, outside quotes" {
+  tab = open_with(`S = ϵ | "a" S "b" S`)
+  expect column(tab, 2)[..5].join(" ") == "1 0 1 0 2"
+  expect look_up(tab, `"a" ϵ "b"`) == "It has size 2, and 1 construction of S builds it."
+  write(tab, `E = "ϵ"`)
+  expect column(tab, 2)[..3].join(" ") == "0 1 0"
+}
+
 test "an empty notepad says what to do" {
   tab = open_with("# Nothing yet")
   expect tab.has_text(css(".blank"), "Write a definition") and column(tab, 2) == []
