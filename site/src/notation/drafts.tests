@@ -170,7 +170,7 @@ fn Pen.term(edit self, term: Term) -> Plan {
     :tile(:square) => @put("[1]", :piece("[1]", 1, :nothing))
     :tile(:domino) => @put("[2]", :piece("[2]", 2, :nothing))
     :tile(:red_domino) => @put("[2 red]", :piece("[2 red]", 2, :nothing))
-    :empty => @put("empty", :step("ε", :nothing))
+    :empty => @put(empty_in(@draft.layout), :step("ε", :nothing))
     :choice(_, _) => @brackets([term])
     :row(left, right) => {
       before = @term(left)
@@ -188,6 +188,12 @@ fn Pen.term(edit self, term: Term) -> Plan {
     :pair(first, second, more) => :piece("•", 0, @brackets([first, second] + more))
     :bracketed(inner) => @brackets([inner])
   }
+}
+
+table empty_in(layout: Layout) -> Str {
+  :spaced or :bars_first => "empty"
+  :tight => "ϵ"
+  :bars_last => "ε"
 }
 
 fn Pen.repeated(edit self, item: Term, repeat: Repeat) -> Plan {

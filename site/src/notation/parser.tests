@@ -1,3 +1,5 @@
+import ./drafts { Draft }
+
 // Each definition's choices, as they were written.
 fn outline(text: Str) -> List<Text> {
   notes = parse(text)
@@ -70,3 +72,27 @@ test "any text is read or gets a problem that points into it" (picks: List<u8>) 
 }
 
 expect complaint("#".repeat(10_000)) == "no problem"
+
+test "a + with space before it is refused wherever it is, as a choice or as a repeat" (seed: u64) {
+  text = Draft { ..Draft.from_seed(seed), layout: :spaced }.written().text
+  expect complaint(text) == "no problem"
+  for at, sign in text.bytes {
+    if sign is not '|' | '+' | '*' | '?' | '^' { continue }
+    for gap in [" ", "\t", "\u{a0}"] {
+      before = text[..at] + gap
+      if sign is '|' | '+' {
+        expect parse("{before}+{text[at + 1..]}") fails Problem { message, span }
+          and span == Span { start: before.size, end: before.size + 1 }
+          and message.contains("|")
+      } else {
+        expect complaint(before + text[at..]) == "no problem"
+      }
+    }
+  }
+}
+
+test "inside brackets, a new line or a comment parts a + from what it repeats too" {
+  for gap in ["\n", "# or\n"] {
+    expect complaint("A = (a{gap}+ b)").starts_with("+: Write a choice with |.")
+  }
+}
