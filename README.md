@@ -31,14 +31,16 @@ It's written in Stet, whose pages are experimental. It has no server, and has on
 | `Name = …` | A definition. Its name begins with a capital, in any alphabet that has them |
 | `A \| B` | A choice. A line that begins or ends with `\|` carries the definition on |
 | `A B` | A pair |
-| `A*`, `A+`, `A?`, `A^3` | Any number, at least one, at most one, exactly three |
+| `A*`, `A+`, `A?`, `A^3` | Any number, at least one, at most one, exactly three. A `+` has to touch what it repeats |
 | `"ab"` | Letters, each of size 1. An emoji is one letter. Words of U, D and F, or of brackets, can be drawn as paths |
 | `[2]`, `[2 red]` | A tile, whose size is its length |
 | `leaf`, `node(A, B)` | A node of size 1. Its bracket has to touch its name |
 | `(A, B)` | A pair that's drawn as a tree, with a joint of size 0 |
-| `empty` | Nothing, of size 0 |
+| `empty`, `ε`, `ϵ` | Nothing, of size 0. In quotes, or as part of a longer name, `ε` and `ϵ` are two ordinary letters |
 | `size leaf = 0` | Another size for a node or a letter, wherever it's used |
 | `# …` | A comment. The first line is the notepad's title |
+
+Many books write a choice as `+`, so a `+` with a space before it is refused. That's as far as the check goes: a `+` that touches is a repeat, even in `"a"+"b"`, which is at least one a and then a b.
 
 A guess can use `n`, `+ - * / ^ !`, raised digits as in `n²`, `mod`, `C(n, k)`, `F(n)`, `floor`, `ceil`, `sum(k = 0..n, …)` and earlier counts such as `a(n-1)`, and can end with `for n >= 1`. It's worked out in exact fractions, so there are no roots or decimals. `1/2n` and `2^2n` are refused, since people read each in two ways.
 

@@ -192,8 +192,8 @@ fn Pen.term(edit self, term: Term) -> Plan {
 
 table empty_in(layout: Layout) -> Str {
   :spaced or :bars_first => "empty"
-  :tight => "ϵ"
-  :bars_last => "ε"
+  :tight                 => "ϵ"
+  :bars_last             => "ε"
 }
 
 fn Pen.repeated(edit self, item: Term, repeat: Repeat) -> Plan {

@@ -1,6 +1,6 @@
 // Reads a notepad. A definition ends with its line, unless a bracket is open or a | carries it on.
 import unicode
-import ./syntax { Color, Definition, Form, Notes, Pattern, Piece, Problem, Span, Times }
+import ./syntax { Color, Definition, Form, Notes, Pattern, Piece, Problem, Span, Times, is_epsilon }
 import ./tokens { Token }
 
 pub const max_text_size = 10_000
@@ -66,7 +66,7 @@ pub fn has_loose_bracket(text: Str) -> Bool fails Problem {
   false
 }
 
-fn means_empty(word: Str) -> Bool { word is "empty" | "ε" }
+fn means_empty(word: Str) -> Bool { word == "empty" or is_epsilon(word) }
 
 table why_not_in_object(kind: tokens.Kind) -> Str? {
   :name(_)                     => "A name stands for many objects. Write one out in full, with its letters in quotes."
@@ -155,6 +155,13 @@ fn Parser.repeated(edit self) -> Pattern {
 
 fn Parser.times(edit self) -> Times? {
   if not @is_on_same_line() { return none }
+
+  // Many books write a choice as a + b.
+  if @next().kind is :sign('+') and not @tokens[@at - 1].touches(@next()) {
+    message = "Write a choice with |. A repeat's + has to touch what it repeats, as in A+."
+    fail Problem { message, span: @next().span }
+  }
+
   if @eat('*') { return :any_number }
   if @eat('+') { return :at_least_one }
   if @eat('?') { return :at_most_one }

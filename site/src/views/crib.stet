@@ -15,7 +15,7 @@ const notation = [
   entry(["[2]", "[2 red]"], "a tile, whose size is its length"),
   entry(["leaf", "node(A, B)"], "a node of size 1, and its children"),
   entry(["(A, B)"], "a pair, joined as a tree"),
-  entry(["empty"], "nothing, of size 0"),
+  entry(["empty", "ε", "ϵ"], "nothing, of size 0"),
   entry(["size leaf = 0"], "another size for a node or a letter"),
 ]
 
@@ -44,6 +44,11 @@ pub view Crib() {
     <summary>"Writing a definition"</summary>
     <p>"Give each kind of object a capitalized name. It may use its own name, or another’s."</p>
     <Entries entries={notation}/>
+    <p>
+      "A choice is written with " <code>"|"</code> " and never " <code>"+"</code>
+      ". A + is a repeat, and has to touch what it repeats, so " <code>`"a"+"b"`</code>
+      " is at least one a, then a b."
+    </p>
     <p>
       "Commas keep a node’s places apart, so " <code>"node(A+, A+)"</code>
       " is a pair of rows. A row of children is written without them, as in "
