@@ -69,6 +69,34 @@ test "any other exponent ends with its digits" {
   }
 }
 
+const strip = "Strip = ([1] | [2])*"
+
+test "a sum's letter that could also be a function gets no verdict" {
+  tab = open_with(strip)
+  for (formula, letter) in [
+    ("sum(a = 1..2, a(n - a))", "a"),
+    ("sum(a = 1..2, a (n - a))", "a"),
+    ("sum(a = 1..1, sum(k = 1..2, a(n - k)))", "a"),
+    ("sum(F = 1..1, F(n + F))", "F"),
+  ] {
+    expect guess(tab, formula)
+      == "“{letter}” is both a sum’s letter and a function here. Choose another letter for the sum."
+    expect column(tab, 3) == []
+  }
+}
+
+test "any other use of a sum's letter is compared" {
+  tab = open_with(strip)
+  expect guess(tab, "sum(a = 0..floor(n/2), C(n-a, a))") == "Agrees up to size 30. {caveat}"
+  for formula in ["sum(a = 1..1, a) * a(n-1) + a(n-2)", "sum(k = 1..2, a(n - k))"] {
+    expect guess(tab, formula) == "Agrees up to size 30, starting from size 2. {caveat}"
+  }
+
+  for formula in ["sum(k = 1..2, k(n - k))", "sum(a = 1..2, a * (n - a))"] {
+    expect guess(tab, formula) == "Differs at size 0, where it gives −5 and the count is 1."
+  }
+}
+
 test "a recurrence that always reaches before size 0 is told so" {
   tab = open_page()
   expect guess(tab, "sum(k = 0..n, a(k-1) a(n-k))")
