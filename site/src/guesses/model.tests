@@ -1,7 +1,8 @@
 // Writes generated formulas as people do, with no brackets to spare, and compares what they come to
 // with a slow model in machine integers. It shares none of the reader's or the calculator's code.
 import big { Nat }
-import ./formulas { Function, Operator, Unreadable }
+import unicode
+import ./formulas { Formula, Function, Operator, Unreadable }
 import ./meaning { Trouble }
 import ./values
 
@@ -215,6 +216,66 @@ test "closing up a power and a factor is refused or changes nothing" (base: Dood
           :combine(:multiply, :combine(:power, base, exponent, is_on_paper), factor, true)
         expect_read_when_closed_up(term)
         expect_read_when_closed_up(:sum(:digit(0), :n, term))
+      }
+    }
+  }
+}
+
+const function_names: List<Text> = ["a", "F", "fib", "floor", "ceil", "C", "binomial", "sum"]
+
+// The text with another word in place of the outermost sum's letter, k.
+fn renamed(typed: Str, letter: Str) -> Text {
+  var text = ""
+  for (at, c) in unicode.char_indices(typed) {
+    is_alone = c == 'k' and typed.bytes.get(at - 1) != 'k' and typed.bytes.get(at + 1) != 'k'
+    if is_alone { text.add(letter) } else { text.push_char(c) }
+  }
+
+  text
+}
+
+// Whether the word is anywhere in the text with a bracket after it.
+fn is_before_bracket(word: Str, typed: Str) -> Bool {
+  parts = typed.split_text(word).list()
+  for i in 1..parts.size {
+    if parts[i].trim().starts_with("(") { return true }
+  }
+
+  false
+}
+
+fn with_letter(formula: Formula, letter: Str) -> Formula {
+  match formula {
+    :number(_) => formula
+    :variable(name) => :variable(renamed(name, letter))
+    :apply(function, x) => :apply(function, with_letter(x, letter))
+    :combine(operator, x, y) => :combine(operator, with_letter(x, letter), with_letter(y, letter))
+    :sum(name, from, to, term) => :sum(
+      renamed(name, letter),
+      with_letter(from, letter),
+      with_letter(to, letter),
+      with_letter(term, letter),
+    )
+  }
+}
+
+test "another letter changes no sum, unless it's refused for looking like a function" (x: Doodle) {
+  around: List<Doodle> = [
+    x,
+    :combine(:multiply, :letter, :combine(:add, x, :n, false), true),
+    :combine(:multiply, :letter, x, false),
+  ]
+
+  for term in around.map(it => written(it, sums: 1)) {
+    for letter in function_names + ["j"] {
+      typed = "sum({letter} = 1..2, {renamed(term, letter)})"
+      if typed.char_count() > 300 { continue }
+      if function_names.has(letter) and is_before_bracket(letter, renamed(term, letter)) {
+        expect formulas.parse(typed) fails Unreadable { message }
+          and message.contains("Choose another letter")
+      } else {
+        plain = formulas.parse("sum(k = 1..2, {term})").formula
+        expect formulas.parse(typed).formula == with_letter(plain, letter)
       }
     }
   }
