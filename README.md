@@ -42,7 +42,7 @@ It's written in Stet, whose pages are experimental. It has no server, and has on
 
 Many books write a choice as `+`, so a `+` with a space before it is refused. That's as far as the check goes: a `+` that touches is a repeat, even in `"a"+"b"`, which is at least one a and then a b.
 
-A guess can use `n`, `+ - * / ^ !`, raised digits as in `n²`, `mod`, `C(n, k)`, `F(n)`, `floor`, `ceil`, `sum(k = 0..n, …)` and earlier counts such as `a(n-1)`, and can end with `for n >= 1`. It's worked out in exact fractions, so there are no roots or decimals. `1/2n` and `2^2n` are refused, since people read each in two ways.
+A guess can use `n`, `+ - * / ^ !`, raised digits as in `n²`, `mod`, `C(n, k)`, `F(n)`, `floor`, `ceil`, `sum(k = 0..n, …)` and earlier counts such as `a(n-1)`, and can end with `for n >= 1`. It's worked out in exact fractions, so there are no roots or decimals. `1/2n` and `2^2n` are refused, since people read each in two ways. So is `sum(a = 1..2, a(n - a))`: in a sum's term, a letter that's also a function's name can't be followed by a bracket. The sum's own limits come before its letter has a value, so `a(…)` is still a count there.
 
 A size is **skipped** if it has no objects and the guess has no value there, because it has a fraction where a whole number is needed, divides by zero, or takes the factorial of a negative number. So `C(n, n/2)/(n/2 + 1)` agrees with `P = empty | "U" P "D" P`, and the verdict adds that sizes were skipped. A size that has objects is never skipped in this way, and nor is one where the guess gives a number. Skipped sizes at either end are left out of the verdict's range, so “Agrees up to size 29” names the last size that was compared. They don't end a recurrence's starting values, and no skipped size holds back the hint to end with `for n >= …`.
 
@@ -58,7 +58,7 @@ An answer is only shown while it's about the text, the object and the choice tha
 
 The proofs are about the work in the middle: counting, listing, searching and comparing. Three gaps apply to every rule below.
 
-- **Reading what you type is only tested.** That goes for a notepad, a guess and an object to look up. If one is misread, the answer is exactly right about something that you didn't mean. [REVIEWS.md](REVIEWS.md) has a guess where that happens.
+- **Reading what you type is only tested.** That goes for a notepad, a guess and an object to look up. If one is misread, the answer is exactly right about something that you didn't mean.
 - **Showing an answer is only tested.** That covers the words and digits, how a picture looks, clicks and highlights, and keeping the page up to date as you type.
 - **It isn't proved that an answer always comes.** The proofs say that it's right when it does.
 

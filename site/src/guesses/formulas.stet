@@ -30,6 +30,19 @@ const plain_signs: List<(Text, Text)> = [
   ("**", "^"), ("−", "-"), ("×", "*"), ("·", "*"), ("÷", "/"), ("≥", ">="),
 ]
 
+type Call = function(Function) | binomial | sum
+
+// The words that take a bracket.
+table call_named(name: Str) -> Call? {
+  "a"               => :function(:earlier_count)
+  "F" or "fib"      => :function(:fibonacci)
+  "floor"           => :function(:floor)
+  "ceil"            => :function(:ceiling)
+  "C" or "binomial" => :binomial
+  "sum"             => :sum
+  else              => none
+}
+
 type Reader { input: scan.Scanner, variables: List<Text> = ["n"] }
 
 pub fn parse(typed: Str) -> Guess fails Unreadable {
@@ -107,7 +120,7 @@ fn Reader.signed(edit self) -> Formula {
 fn Reader.exponent(edit self) -> Formula {
   var ahead = copy @input
   while ahead.eat_token("-") {}
-  if not ahead.eat_word(digits).is_empty() and @variables.has(ahead.eat_while(letters)) {
+  if not ahead.eat_word(digits).is_empty() and @is_variable(ahead.eat_while(letters), ahead) {
     fail Unreadable { message: "That could be read in two ways. Write 2^(2n) or 2^2 * n." }
   }
 
@@ -129,19 +142,29 @@ fn Reader.simple(edit self) -> Formula {
   if @input.skip_to_token() == '(' { return @bracketed() }
   if Nat.parse_decimal(@input.eat_word(digits)) is some(number) { return :number(number) }
   name: Text = @input.eat_word(letters)
-  if @variables.has(name) { return :variable(name) }
-  match name {
-    "" => fail @unexpected("a number, n or a bracket")
-    "a" => :apply(:earlier_count, @bracketed())
-    "F" | "fib" => :apply(:fibonacci, @bracketed())
-    "floor" => :apply(:floor, @bracketed())
-    "ceil" => :apply(:ceiling, @bracketed())
-    "C" | "binomial" => @binomial()
-    "sum" => @sum()
-    else => fail Unreadable {
+  if @is_variable(name, @input) { return :variable(name) }
+  match call_named(name) {
+    some(:function(function)) => :apply(function, @bracketed())
+    some(:binomial) => @binomial()
+    some(:sum) => @sum()
+    none if name.is_empty() => fail @unexpected("a number, n or a bracket")
+    none => fail Unreadable {
       message: "“{name}” isn’t known. A guess can use n, C, F, a, sum, floor, ceil and mod.",
     }
   }
+}
+
+// Inside sum(a = …), a(n - a) could be a count or a product, so that's refused.
+fn Reader.is_variable(self, name: Str, rest: scan.Scanner) -> Bool {
+  if not @variables.has(name) { return false }
+  var ahead = copy rest
+  if call_named(name) is not none and ahead.eat_token("(") {
+    fail Unreadable {
+      message: "“{name}” is both a sum’s letter and a function here. Choose another letter for the sum.",
+    }
+  }
+
+  true
 }
 
 fn Reader.bracketed(edit self) -> Formula {

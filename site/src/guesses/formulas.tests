@@ -67,6 +67,15 @@ test "whatever else touches an exponent is read as coming after the power" {
   expect complaint("sum(k = 0..n, k) + 2^2k").starts_with("“k” isn’t known.")
 }
 
+test "a sum's letter only hides a function in that sum's term" {
+  for term in ["2^2a(n - a)", "sum(k = 0..a(1), k)", "sum(C = 0..n, C(n, C))"] {
+    expect complaint("sum(a = 1..2, {term})").ends_with("Choose another letter for the sum.")
+  }
+
+  expect complaint("sum(a = 1..2, 2^2a)") == two_readings
+  expect parse("sum(a = 1..a(0), a)").formula is :sum("a", _, :apply(:earlier_count, _), _)
+}
+
 test "a guess can begin at a later size" {
   expect ["n", "n for n >= 2", "n for n>2", "n for n ≥ 0"].map(it => parse(it).first_size)
     == [0, 2, 3, 0]

@@ -65,6 +65,10 @@ pub view Crib() {
       ". A size that has objects, or where the guess gives a number, isn’t skipped in this way. "
       "A guess only agrees up to the last size where it was compared with the count."
     </p>
+    <p>
+      "Inside a sum whose letter is a, F or C, that letter can’t be followed by a bracket, which would "
+      "make it look like the function. Choose another letter, such as k."
+    </p>
   </details>
   <details>
     <summary>"Checking what it builds"</summary>

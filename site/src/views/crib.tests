@@ -19,7 +19,7 @@ test "the page says what commas do, and they do that" {
 test "the help for guesses explains skipping, with a guess that does skip" {
   tab = open_with(`D = ("aa" | "bb")*`)
   click(tab, "Writing a guess")
-  help = ".editor details:nth-of-type(2) p"
+  help = ".editor details:nth-of-type(2) p:first-of-type"
   expect tab.has_text(css(help), "A size with no objects is skipped if the guess has no value")
   tab.type("Guess a formula", tab.texts(css("{help} code")).join(""))
   expect tab.has_text(css(".verdict.agrees"), "Some sizes with no objects were skipped.")
