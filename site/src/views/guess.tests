@@ -10,6 +10,13 @@ fn guess(tab: BrowserTab, formula: Str) -> Text {
   verdict(tab)
 }
 
+// Typing a slow formula would work it out again at each key.
+fn pasted(tab: BrowserTab, formula: Str) -> Text {
+  tab.type("Guess a formula", "")
+  tab.paste("Guess a formula", formula)
+  verdict(tab)
+}
+
 const caveat = "That’s as far as it was checked, so it isn’t a proof."
 
 test "a matching guess only agrees up to the size that was checked" {
@@ -95,6 +102,26 @@ test "any other use of a sum's letter is compared" {
   for formula in ["sum(k = 1..2, k(n - k))", "sum(a = 1..2, a * (n - a))"] {
     expect guess(tab, formula) == "Differs at size 0, where it gives −5 and the count is 1."
   }
+}
+
+test "the sizes before a guess begins can't make it too slow" {
+  set_time_limit(120s)
+  tab = open_with(`W = "a"*`)
+  halving = "sum(k = 0..2^(30-n) - 1, 1)"
+  expect pasted(tab, "{halving} for n >= 30")
+    == "Agrees up to size 30, starting from size 30. {caveat}"
+  expect column(tab, 3) == ticks(1, first: 30)
+  expect pasted(tab, "{halving} for n >= 29")
+    == "Differs at size 29, where it gives 2 and the count is 1."
+  expect pasted(tab, halving) == "Can’t be compared at size 0, where it takes too long to work out."
+}
+
+test "a slow formula can be tried on just the last sizes" {
+  set_time_limit(120s)
+  tab = open_with("S = ([1] | [2] | [3])*")
+  click(tab, "Count up to size 100")
+  expect pasted(tab, "sum(i=0..n, sum(j=0..i, C(i,j) C(j,n-i-j))) for n >= 99")
+    == "Agrees up to size 100, starting from size 99. {caveat}"
 }
 
 test "a recurrence that always reaches before size 0 is told so" {
