@@ -149,7 +149,7 @@ fn product(count: Int, factor: fn(Int) -> Small fails Trouble | Unmodeled) -> Sm
 fn expect_modeled(doodle: Doodle) {
   typed = written(doodle)
   if typed.char_count() > 300 { return }
-  found = values.values(formulas.parse(typed).formula, counts.map(count => Nat.from_u64(count)))
+  found = values.values(formulas.parse(typed), counts.map(count => Nat.from_u64(count)))
   for n, value in found {
     exact = modeled(doodle, n, n) catch e {
       match e {

@@ -1,6 +1,6 @@
 // Works out a guess at each size, in exact arithmetic.
 import big { Integer, Nat }
-import ./formulas { Formula, Function, Operator }
+import ./formulas { Formula, Function, Guess, Operator }
 import ./fractions { Fraction }
 import ./meaning { Letter, Trouble }
 import ./ratios { Ratio }
@@ -29,14 +29,18 @@ pub spec fn is_value_at(formula: Formula, counts: [Nat], size: Size, value: Valu
   }
 }
 
-pub fn values(formula: Formula, counts: [Nat]) -> List<Value> {
+pub fn values(guess: Guess, counts: [Nat]) -> List<Value> {
   claim result.size == counts.size
-  claim every size, value in result { is_value_at(formula, counts, size, value) }
+  claim every size, value in result { is_value_at(guess.formula, counts, size, value) }
+
+  // No work is done on a size that the guess isn't about, so none of those can use up the
+  // allowance.
+  claim before Calculator.value(_, _, earlier, _) { earlier.size >= guess.first_size }
 
   var found = List<Value>(), calculator = Calculator { work_left: max_work }
   for size in 0..counts.size {
     letters = [Letter { name: "n", value: size }]
-    found.push(:number(calculator.value(formula, counts[..size], letters)) catch trouble {
+    found.push(:number(calculator.value(guess.formula, counts[..size], letters)) catch trouble {
       :missing(trouble)
     })
   }

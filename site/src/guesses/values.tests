@@ -3,7 +3,7 @@ import ./formulas
 // The guess at sizes 0 to 5, where the counts are 10, 20, 30 and so on.
 fn worked_out(typed: Str) -> Text {
   counts = List.filled_by(6, size => Nat.from_u64(u64(10 * size + 10)))
-  values(formulas.parse(typed).formula, counts).map(written).join(" ")
+  values(formulas.parse(typed), counts).map(written).join(" ")
 }
 
 fn written(value: Value) -> Text {

@@ -125,7 +125,7 @@ pub fn Comparison.of(guess: Guess, counts: [Nat]) -> Comparison {
     }
   }
 
-  found = values.values(guess.formula, counts)
+  found = values.values(guess, counts)
   var first = guess.first_size, has_skipped = false
   while first < counts.size {
     if can_skip(found[first], counts[first]) {

@@ -57,3 +57,28 @@ test "the hint passes over skipped sizes, but has to leave one to check" {
 
 expect compared("1^(n/2)", paths).last_agreement() == 2
 expect compared("2", paths).last_agreement() is none
+
+// All that the page says about a guess.
+fn report(found: Comparison) -> (Verdict, Bool, Size?, Size?, List<Value?>) {
+  column = List<Value?>.filled_by(found.counts.size, size => if found.is_checked(size) {
+    found.values[size]
+  } else {
+    none
+  })
+
+  (found.verdict, found.has_skipped(), found.last_agreement(), found.settles_at(), column)
+}
+
+test "whatever a formula does before its first size, nothing that's said about it changes" {
+  set_time_limit(120s)
+  first = each(1, 2, 11)
+  trouble =
+    each("1", "1/0", "(1/2)!", "(-1)!", "a(n)", "a(-1)", "9^9^9", "sum(j = 0..999, 1/3^4000)")
+
+  // This sum has terms just at the sizes before the first.
+  early = "sum(k = n..{first - 1}, {trouble})"
+  for formula in ["C(n, n/2)/(n/2 + 1)", "C(n, n/2)/(n/2 + 1) + C(2, n)", "(n/2)!", "a(n - 4)"] {
+    expect report(compared("{early} + {formula} for n >= {first}", paths))
+      == report(compared("{formula} for n >= {first}", paths))
+  }
+}
