@@ -72,6 +72,7 @@ A **construction** is one way to build an object, so an ambiguous definition has
 | A definition with infinitely many of one size is refused, with the reason | Whatever is counted has finitely many constructions of every size. Whatever is refused as infinite has infinitely many of the size that's named, and the examples are among them. Both rest on evidence that's checked on every call | That the evidence is always found, the reason that's given, and that a definition is only refused as unfinished or too large when it is |
 | A matching guess only agrees up to the size checked | A guess is worked out exactly. “Agrees up to size N” means that it equals the count at size N, at the first size of its range, and at every one between that isn't skipped. Any size that's counted after N was skipped. “Differs” names the first checked size where it's wrong. The only other sizes left out are a recurrence's starting values and those before `for n >= …`. A reason such as “divides by zero” is true, and so is the reason when nothing was checked | Refusing a formula that has two readings, and when a guess is given up on as too large or too slow |
 | A size that has objects, or where the guess gives a number, is never skipped | A skipped size has no objects, and the guess has no value there, for one of the three reasons above. Such a size never counts against a guess, unless working it out was given up on. The hint to end with `for n >= …` names the size after the last wrong one. Skipped sizes don't hold it back, so long as the guess is right at some later size | That the table and the verdict say so. The table also says “skipped” for starting values and for sizes before `for n >= …`, which may have objects |
+| The sizes before `for n >= …` never change a verdict | The formula isn't worked out at any of them, and the verdict's range never includes one | That the rest of what's said about the guess is the same, whatever the formula would do there |
 | Ambiguity is shown by example | The two constructions are different and build the same object, and nothing smaller is built twice. “No object is built twice up to size 8” is true. The search only stops short at a size that isn't counted or drawn, or that would take it past 6,000 constructions. A gallery's = signs and its “of 31 objects” are right | Which sizes are drawn |
 | A lookup's number is exactly the number of constructions of that object | The number and the size are exact, so “no construction” is true. An object is too large just when it's over size 40 or 100 pieces. The pictures are different constructions of that object, which is checked on every call | That all are drawn, up to twelve, unless they're too intricate, and that it only gives up after seconds of work |
 | An object shown for only one definition is built by it and not by the other | The other doesn't build it at any size, and the two differ at no smaller size. Each side's number of objects is exact, and up to twelve of those are drawn, once each | That the other definition is only called refused when it is, and that different nodes look different |
@@ -122,7 +123,7 @@ Saving and sharing aren't proved either. Page tests read back the counts, galler
 - **A construction that uses over 1,500 rules is too intricate to draw.** If only some of an object's are, the others are drawn.
 - **A comparison draws objects, never paths,** and labels nodes enough to tell apart those of both definitions.
 - **Work that couldn't be saved** stays in its tab, and the browser asks before that's closed or reloaded. If another tab has saved meanwhile, this one can't save again, so use **Copy a link**. A notepad that another tab deletes stays open and says so, and an edit saves it again. Undo doesn't reach back past another tab's edit, or a change between the wide and narrow layouts.
-- **Limits.** Counting goes up to size 100, or until the count of some part of the definition has about 300 digits, and drawing up to size 40. Up to nine of the smallest sizes get complete galleries, of at most 100 each. The search for ambiguity stops before the size that would take it past 6,000 constructions. A notepad has at most 10,000 bytes, and a definition that compiles to over 1,000 rules, or has a part whose smallest construction uses over 1,500, is refused as too large. A guess is given up on if it needs a number of over about 2,400 digits, or one of 2^40 or more as an exponent or inside `C(…)`. The hint to end with `for n >= …` never names a size over 4.
+- **Limits.** Counting goes up to size 100, or until the count of some part of the definition has about 300 digits, and drawing up to size 40. Up to nine of the smallest sizes get complete galleries, of at most 100 each. The search for ambiguity stops before the size that would take it past 6,000 constructions. A notepad has at most 10,000 bytes, and a definition that compiles to over 1,000 rules, or has a part whose smallest construction uses over 1,500, is refused as too large. A guess is given up on if it needs a number of over about 2,400 digits, or one of 2^40 or more as an exponent or inside `C(…)`. It's also given up on after a fixed amount of work. All the sizes from its `for n >= …` on share that one allowance, so the size where it “takes too long” may be quick by itself. The sizes before aren't worked out at all, so a slow formula can be tried on just the last few. The hint to end with `for n >= …` never names a size over 4.
 
 ## The code
 

@@ -7,31 +7,33 @@ import ./ratios { Ratio }
 
 part proofs/values
 
-pub type Value = number(Fraction) | missing(Trouble)
+// A size is unasked if it comes before the guess begins.
+pub type Value = number(Fraction) | missing(Trouble) | unasked
 
 const max_bits = 8000
 
-// The work that all the sizes may take together, in operations on small numbers.
+// The work that all of a guess's sizes may take together, in operations on small numbers.
 const max_work = 1_000_000
 
 type Calculator { work_left: Int }
 
 // The value is what the formula means at this size, or has the true reason that it means nothing
 // there, unless working it out passed one of the limits.
-pub spec fn is_value_at(formula: Formula, counts: [Nat], size: Size, value: Value) -> Bool {
+pub spec fn is_value_at(guess: Guess, counts: [Nat], size: Size, value: Value) -> Bool {
   require size <= counts.size
 
   match value {
     :number(x) =>
-      meaning.meaning_at(formula, counts, size) returns exact and x.ratio().equals(exact)
+      meaning.meaning_at(guess.formula, counts, size) returns exact and x.ratio().equals(exact)
     :missing(trouble) => trouble.is_limit
-      or (meaning.meaning_at(formula, counts, size) fails reason and reason == trouble)
+      or (meaning.meaning_at(guess.formula, counts, size) fails reason and reason == trouble)
+    :unasked => size < guess.first_size
   }
 }
 
 pub fn values(guess: Guess, counts: [Nat]) -> List<Value> {
   claim result.size == counts.size
-  claim every size, value in result { is_value_at(guess.formula, counts, size, value) }
+  claim every size, value in result { is_value_at(guess, counts, size, value) }
 
   // No work is done on a size that the guess isn't about, so none of those can use up the
   // allowance.
@@ -39,6 +41,11 @@ pub fn values(guess: Guess, counts: [Nat]) -> List<Value> {
 
   var found = List<Value>(), calculator = Calculator { work_left: max_work }
   for size in 0..counts.size {
+    if size < guess.first_size {
+      found.push(:unasked)
+      continue
+    }
+
     letters = [Letter { name: "n", value: size }]
     found.push(:number(calculator.value(guess.formula, counts[..size], letters)) catch trouble {
       :missing(trouble)
@@ -55,6 +62,9 @@ fn Calculator.value(edit self, formula: Formula, earlier: [Nat], letters: [Lette
   claim if fails trouble {
     trouble.is_limit or (exact fails reason and reason == trouble)
   }
+
+  // Working out one size never involves working out another.
+  claim before Calculator.value(_, _, seen, _) { seen.size == earlier.size }
 
   @checked(match formula {
     :number(number) => Fraction.whole(number.to_integer())
@@ -94,6 +104,8 @@ fn Calculator.bound(edit self, formula: Formula, earlier: [Nat], letters: [Lette
   claim if fails trouble {
     trouble.is_limit or (exact fails reason and reason == trouble)
   }
+
+  claim before Calculator.value(_, _, seen, _) { seen.size == earlier.size }
 
   x = @value(formula, earlier, letters)
   proof ratios.equals_behave_alike(x.ratio(), meaning.meaning(formula, earlier, letters))
@@ -160,6 +172,8 @@ fn Calculator.sum(
   claim if fails trouble {
     trouble.is_limit or (exact fails reason and reason == trouble)
   }
+
+  claim before Calculator.value(_, _, seen, _) { seen.size == earlier.size }
 
   var total = Fraction.of_int(0)
   for k in first..last + 1 {

@@ -26,7 +26,7 @@ pub type Comparison {
   pub readonly verdict: Verdict,
 }
   claim @values.size == @counts.size
-  claim every size, value in @values { is_value_at(@guess.formula, @counts, size, value) }
+  claim every size, value in @values { is_value_at(@guess, @counts, size, value) }
   claim match @verdict {
     :begins_too_late => @guess.first_size >= @counts.size
     :always_looks_too_far_back => @guess.first_size < @counts.size
@@ -41,6 +41,7 @@ pub type Comparison {
       and (every size in first..last { passes(@values[size], @counts[size]) })
       and every size in last + 1..@counts.size { can_skip(@values[size], @counts[size]) }
     :breaks(first, at) => first <= at < @counts.size
+      and @values[at] is not :unasked
       and not passes(@values[at], @counts[at])
       and every size in first..at { passes(@values[size], @counts[size]) }
   }

@@ -27,7 +27,7 @@ const formulas = [
   entry(["sum(k = 0..n, k)"], "a sum, with both ends included"),
   entry(["floor(n/2)"], "rounded down, or up with ceil"),
   entry(["n mod 3"], "the remainder"),
-  entry(["… for n >= 1"], "leaves out the first sizes"),
+  entry(["… for n >= 1"], "leaves out the first sizes, and spends no time on them"),
 ]
 
 const objects = [

@@ -66,6 +66,8 @@ view Verdict(found: Comparison) {
           <b>"Can’t be compared at size {size}"</b>
           ", where it {trouble.reason}."
         }
+        // It's proved that a guess never breaks before it begins.
+        :unasked => {}
       }
       if found.last_agreement() is some(last) and last > first {
         " It agrees from size {first} to size {last}."
