@@ -70,11 +70,11 @@ A **construction** is one way to build an object, so an ambiguous definition has
 | A complete gallery holds exactly that many constructions | It has every construction of its size once, and nothing else. Every letter, tile and node is in its picture. At bigger sizes, each one shown has the right size and number, and Next skips none | Which sizes get a gallery, that empty places are drawn, the Previous button, and that a random pick is fair |
 | Clicking a part highlights the clause that built it | Each part of a picture belongs to the innermost clause that built it. An empty subtree belongs to the last clause that left it empty | That the clause's own text is what's highlighted, and which other parts light up |
 | A definition with infinitely many of one size is refused, with the reason | Whatever is counted has finitely many constructions of every size. Whatever is refused as infinite has infinitely many of the size that's named, and the examples are among them. Both rest on evidence that's checked on every call | That the evidence is always found, the reason that's given, and that a definition is only refused as unfinished or too large when it is |
-| A matching guess only agrees up to the size checked | A guess is worked out exactly. “Agrees up to size N” means that it equals the count at size N, at the first size of its range, and at every one between that isn't skipped. Any size that's counted after N was skipped. “Differs” names the first checked size where it's wrong. The only other sizes left out are a recurrence's starting values and those before `for n >= …`. A reason such as “divides by zero” is true, and so is the reason when nothing was checked | Refusing a formula that has two readings, and when a guess is given up on as too large or too slow |
+| A matching guess only agrees up to the size checked | A guess is worked out exactly. “Agrees up to size N” means that it equals the count at size N, at the first size of its range, and at every one between that isn't skipped. Any size that's counted after N was skipped. “Differs” names the first checked size where it's wrong. The only other sizes left out are a recurrence's starting values and those before `for n >= …`. A reason such as “divides by zero” is true, and so is the reason when nothing was checked | Refusing a formula that has two readings, or a sum whose letter looks like a function, and when a guess is given up on as too large or too slow |
 | A size that has objects, or where the guess gives a number, is never skipped | A skipped size has no objects, and the guess has no value there, for one of the three reasons above. Such a size never counts against a guess, unless working it out was given up on. The hint to end with `for n >= …` names the size after the last wrong one. Skipped sizes don't hold it back, so long as the guess is right at some later size | That the table and the verdict say so. The table also says “skipped” for starting values and for sizes before `for n >= …`, which may have objects |
 | The sizes before `for n >= …` never change a verdict | The formula isn't worked out at any of them, and the verdict's range never includes one | That the rest of what's said about the guess is the same, whatever the formula would do there |
 | Ambiguity is shown by example | The two constructions are different and build the same object, and nothing smaller is built twice. “No object is built twice up to size 8” is true. The search only stops short at a size that isn't counted or drawn, or that would take it past 6,000 constructions. A gallery's = signs and its “of 31 objects” are right | Which sizes are drawn |
-| A lookup's number is exactly the number of constructions of that object | The number and the size are exact, so “no construction” is true. An object is too large just when it's over size 40 or 100 pieces. The pictures are different constructions of that object, which is checked on every call | That all are drawn, up to twelve, unless they're too intricate, and that it only gives up after seconds of work |
+| A lookup's number is exactly the number of constructions of that object | The number and the size are exact, so “no construction” is true. An object is too large just when it's over size 40 or 100 pieces. The pictures are different constructions of that object, which is checked on every call | That all are drawn, up to twelve, unless they're too intricate, and that it only gives up after seconds of work. That spaces and `ε` among plain letters change nothing unless the definition uses them, and the clue about a node's bracket |
 | An object shown for only one definition is built by it and not by the other | The other doesn't build it at any size, and the two differ at no smaller size. Each side's number of objects is exact, and up to twelve of those are drawn, once each | That the other definition is only called refused when it is, and that different nodes look different |
 | Definitions are only called the same up to a size | Up to that size, each builds all of the other's objects. A comparison that finds no difference only stops at a size that isn't counted or drawn for either one, or that would take either past 6,000 constructions | Which sizes are drawn |
 | A bar can be seen between a node's places just when one of them has several children | The object that's drawn and searched has bars just then, however many places the node has | That each bar is drawn, and can be seen |
@@ -94,7 +94,9 @@ Slow models, which share no code with what they check, cover most of what's only
 - [pictures/model.tests](site/src/pictures/model.tests) lists every small construction of a notepad without the parser or the compiler. It compares the counts, the objects in each gallery as they're drawn, the twins, and what a click on each mark picks. Its nodes have up to six places.
 - [checks/model.tests](site/src/checks/model.tests) uses that list too. It types each listed object and some near misses into a lookup, and compares each notepad with a slightly changed one.
 - [notation/outcomes.tests](site/src/notation/outcomes.tests) decides whether a notepad should be counted, or refused as infinite or unfinished. [notation/model.tests](site/src/notation/model.tests) checks counts and infinite sizes by another method, from the parsed notepad.
-- [guesses/model.tests](site/src/guesses/model.tests) writes formulas with no brackets to spare, and works them out in small numbers.
+- [guesses/model.tests](site/src/guesses/model.tests) writes formulas with no brackets to spare, and works them out in small numbers. It also tries each function's name as a sum's letter.
+
+[checks/reading.tests](site/src/checks/reading.tests) copies words out of galleries into a lookup, and puts spaces and `ε` anywhere in generated words. [notation/parser.tests](site/src/notation/parser.tests) puts a `+` with a space before it in place of each choice in generated notepads.
 
 [pictures/pairs.tests](site/src/pictures/pairs.tests) checks that pairs of different objects are never called the same or drawn alike, and that an object answers clicks in a pair as it does alone.
 
@@ -118,7 +120,7 @@ Saving and sharing aren't proved either. Page tests read back the counts, galler
 - **Skipping alone never agrees.** If it leaves no size to check, the verdict says that nothing was checked, and the hint isn't given if nothing would be checked after it. A size before `for n >= …` doesn't make the verdict mention skipping. Where a wrong guess is told how far it agrees, that range ends at a size that was really compared.
 - **`2^2n` gets no verdict.** That goes for any exponent in ordinary digits after `^` or `**`, with or without minus signs, that's touched by `n` or a sum's letter. In `2^2 n`, `2²n`, `n^2(n+1)` and `2^n(n+1)`, the power is multiplied by what follows it.
 - **A guess stays with its definition's name,** and so do a lookup and a comparison. They don't follow a renaming, and come back with the old name.
-- **In a lookup,** the joint of `(A, B)` is one of the 100 pieces, and an empty place isn't. A piece that the notepad doesn't have has its usual size. Nothing but spaces gets no answer. Among plain letters, `*` and `#` are letters too, and spaces at the ends are dropped even if the definition uses them. If what's left spells `empty`, as `e m p t y` does, it's the empty word, so that word's five letters need quotes. Brackets can go 200 deep, where a notepad's go 30.
+- **In a lookup,** the joint of `(A, B)` is one of the 100 pieces, and an empty place isn't. A piece that the notepad doesn't have has its usual size. Nothing but spaces gets no answer. Among plain letters, `*` and `#` are letters too, and spaces at the ends are dropped even if the definition uses them. A space that's a letter is drawn as ␣, but typed as a space. If what's left spells `empty`, as `e m p t y` does, it's the empty word, so that word's five letters need quotes. Brackets can go 200 deep, where a notepad's go 30.
 - **A lookup gives up after a fixed number of steps,** which is about two seconds' work, so it gives up on the same objects on any device.
 - **A construction that uses over 1,500 rules is too intricate to draw.** If only some of an object's are, the others are drawn.
 - **A comparison draws objects, never paths,** and labels nodes enough to tell apart those of both definitions.
