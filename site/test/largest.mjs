@@ -22,8 +22,8 @@ const lookups = [
   [`S = A0\n${chain(400)}`, "a".repeat(40), "1 construction of S builds it. It’s too intricate to draw.", 0],
   ["S = a", "(".repeat(200) + "a" + ")".repeat(200), "1 construction", 1],
   ['S = "a"*', "a".repeat(100_000), "Too large to look up", 0],
-  ['S = "a"*', ("a" + " εϵ".repeat(830)).repeat(40), "size 40, and 1 construction", 1],
-  ["S = a", "a (".repeat(99) + "a" + ")".repeat(99), "no construction of S builds it. A node’s bracket has to touch", 0],
+  ['S = "a"+', ("a" + " εϵ".repeat(830)).repeat(40), "size 40, and 1 construction", 1],
+  ["S = a\nsize a = 0", "a (".repeat(99) + "a" + ")".repeat(99), "no construction of S builds it. A node’s bracket has to touch", 0],
   [`S = T | ${choices("S S", 300)}\n${padded}`, hundredLetters, "It has size 40. The lookup gave up", 0],
 ]
 
