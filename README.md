@@ -44,7 +44,7 @@ Many books write a choice as `+`, so a `+` with a space before it is refused. Th
 
 A guess can use `n`, `+ - * / ^ !`, raised digits as in `n²`, `mod`, `C(n, k)`, `F(n)`, `floor`, `ceil`, `sum(k = 0..n, …)` and earlier counts such as `a(n-1)`, and can end with `for n >= 1`. It's worked out in exact fractions, so there are no roots or decimals. `1/2n` and `2^2n` are refused, since people read each in two ways. So is `sum(a = 1..2, a(n - a))`: in a sum's term, a letter that's also a function's name can't be followed by a bracket. The sum's own limits come before its letter has a value, so `a(…)` is still a count there.
 
-A size is **skipped** if it has no objects and the guess has no value there, because it has a fraction where a whole number is needed, divides by zero, or takes the factorial of a negative number. So `C(n, n/2)/(n/2 + 1)` agrees with `P = empty | "U" P "D" P`, and the verdict adds that sizes were skipped. A size that has objects is never skipped in this way, and nor is one where the guess gives a number. Skipped sizes at either end are left out of the verdict's range, so “Agrees up to size 29” names the last size that was compared. They don't end a recurrence's starting values, and no skipped size holds back the hint to end with `for n >= …`.
+A size is **skipped** if it has no objects and the guess has no value there, because it has a fraction where a whole number is needed, divides by zero, or takes the factorial of a negative number. So `C(n, n/2)/(n/2 + 1)` agrees with `P = empty | "U" P "D" P`, and the verdict adds that sizes were skipped. A size that has objects is never skipped in this way, and nor is one where the guess gives a number. Skipped sizes at either end are left out of the verdict's range, so “Agrees up to size 29” names the last size that was compared. Skipped sizes don't end a recurrence's starting values, or hold back the hint to end with `for n >= …`.
 
 ## The two checks
 
@@ -120,7 +120,7 @@ Saving and sharing aren't proved either. Page tests read back the counts, galler
 - **Skipping alone never agrees.** If it leaves no size to check, the verdict says that nothing was checked, and the hint isn't given if nothing would be checked after it. A size before `for n >= …` doesn't make the verdict mention skipping. Where a wrong guess is told how far it agrees, that range ends at a size that was really compared.
 - **`2^2n` gets no verdict.** That goes for any exponent in ordinary digits after `^` or `**`, with or without minus signs, that's touched by `n` or a sum's letter. In `2^2 n`, `2²n`, `n^2(n+1)` and `2^n(n+1)`, the power is multiplied by what follows it.
 - **A guess stays with its definition's name,** and so do a lookup and a comparison. They don't follow a renaming, and come back with the old name.
-- **In a lookup,** the joint of `(A, B)` is one of the 100 pieces, and an empty place isn't. A piece that the notepad doesn't have has its usual size. Nothing but spaces gets no answer. Among plain letters, `*` and `#` are letters too, and spaces at the ends are dropped even if the definition uses them. A space that's a letter is drawn as ␣, but typed as a space. If what's left spells `empty`, as `e m p t y` does, it's the empty word, so that word's five letters need quotes. Brackets can go 200 deep, where a notepad's go 30.
+- **In a lookup,** the joint of `(A, B)` is one of the 100 pieces, and an empty place isn't. A piece that the notepad doesn't have has its usual size. Nothing but spaces gets no answer. Among plain letters, `*` and `#` are letters too, and spaces at the ends are dropped even if the definition uses them. If what's left spells `empty`, as `e m p t y` does, it's the empty word, so those five letters need quotes. A space that's a letter is drawn as ␣, but typed as a space. Brackets can go 200 deep, where a notepad's go 30.
 - **A lookup gives up after a fixed number of steps,** which is about two seconds' work, so it gives up on the same objects on any device.
 - **A construction that uses over 1,500 rules is too intricate to draw.** If only some of an object's are, the others are drawn.
 - **A comparison draws objects, never paths,** and labels nodes enough to tell apart those of both definitions.
