@@ -56,6 +56,29 @@ test "ϵ means what ε does, outside quotes" {
   expect column(tab, 2)[..3].join(" ") == "0 1 0"
 }
 
+fn bracketed(depth: Size) -> Text { "(".repeat(depth) + "a" + ")".repeat(depth) }
+
+test "brackets go 30 deep in a notepad, and 200 deep in a lookup" {
+  set_time_limit(120s)
+  tab = open_with("A = {bracketed(30)}")
+  expect column(tab, 2)[..3].join(" ") == "0 1 0"
+  write(tab, "A = {bracketed(31)}")
+  expect tab.texts(css(".problem")) == ["Line 1. These brackets are too deep."]
+
+  write(tab, "A = a")
+  expect look_up(tab, bracketed(200)) == "It has size 1, and 1 construction of A builds it."
+  expect look_up(tab, bracketed(201))
+    == "Can’t be looked up because of (. These brackets are too deep, so this is too large to look up."
+}
+
+test "a node can be called size, even at the start of a line" {
+  tab = open_with("T = leaf |\nsize(T, T)\nsize size = 2")
+  expect column(tab, 2)[..8].join(" ") == "0 1 0 0 1 0 0 2"
+  expect look_up(tab, "size(leaf, leaf)") == "It has size 4, and 1 construction of T builds it."
+  expect look_up(tab, "size (leaf, leaf)")
+    == "It has size 4, and no construction of T builds it. A node’s bracket has to touch its name."
+}
+
 test "an empty notepad says what to do" {
   tab = open_with("# Nothing yet")
   expect tab.has_text(css(".blank"), "Write a definition") and column(tab, 2) == []

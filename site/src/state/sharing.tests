@@ -68,3 +68,25 @@ test "a notepad or a link from before the checks opens with neither filled in" {
   expect checks_in(tab) == ["", "", "", ""]
   expect tab.value("Definitions") == "A = a*\nB = a+" and tab.value("Guess a formula") == "1"
 }
+
+// Expects this JSON after the text, in the saved notepad and in its link.
+fn expect_entries(tab: BrowserTab, entries: Str) {
+  sheet = `{"text":"A = a*\nB = a+",` + entries + "}"
+  click(tab, "Copy a link")
+  expect tab.copied() is some(link) and link.cut('#').1 == codec.base64_url(sheet)
+  expect tab.stored(:local, "notepads") is some(library) and library.contains(sheet)
+}
+
+test "a guess, a lookup and a rival are saved by their definition's name, until they're cleared" {
+  tab = open_page()
+  tab.click("My notepads")
+  click(tab, "New notepad")
+  write(tab, "A = a*\nB = a+")
+  tab.type("Guess a formula", "1")
+  _ = (look_up(tab, "a a"), compare(tab, "B"))
+  expect_entries(tab, `"guesses":{"A":"1"},"lookups":{"A":"a a"},"rivals":{"A":"B"}`)
+
+  tab.type("Guess a formula", "")
+  _ = (look_up(tab, ""), compare(tab, "none"))
+  expect_entries(tab, `"guesses":{},"lookups":{},"rivals":{}`)
+}

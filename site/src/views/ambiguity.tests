@@ -34,3 +34,20 @@ test "three children are the same with commas as without" {
   expect pictures(tab, ".twins .cards") == List.filled(2, "node(leaf, leaf, leaf)")
   expect tab.has_text(css(".twins"), "It has size 4,")
 }
+
+test "ε and ϵ are the same alone, and differ inside a longer name" {
+  tab = open_with("A = ε | ϵ")
+  expect column(tab, 2)[..3].join(" ") == "2 0 0" and tab.has_text(css(".twins"), "It has size 0,")
+  write(tab, "A = aε | aϵ")
+  expect column(tab, 2)[..3].join(" ") == "0 2 0"
+  expect tab.texts(css(".no-twins"))
+    == ["No object is built twice up to size 30. Larger sizes weren’t searched."]
+}
+
+test "a lone definition with too much of size 0 is neither searched nor compared" {
+  tab = open_with("A = (empty | empty)^13")
+  expect column(tab, 2)[0] == "8192"
+  expect tab.texts(css(".no-twins"))
+    == ["There’s too much of size 0 to search for an object that’s built twice."]
+  expect tab.texts(css("#comparison option")) == ["none (write another first)"]
+}

@@ -19,6 +19,14 @@ fn pasted(tab: BrowserTab, formula: Str) -> Text {
 
 const caveat = "That’s as far as it was checked, so it isn’t a proof."
 
+fn hint(start: Size) -> Text {
+  "To check only the later sizes, make it end with for n >= {start}."
+}
+
+fn one_too_many(size: Size) -> Text {
+  "Differs at size {size}, where it gives 2 and the count is 1."
+}
+
 test "a matching guess only agrees up to the size that was checked" {
   tab = open_page()
   expect guess(tab, "C(2n, n)/(n + 1)") == "Agrees up to size 30. {caveat}"
@@ -258,4 +266,30 @@ test "a guess that's skipped at every size is told that nothing was checked" {
     == "Nothing was checked, since the guess has no value at any size from 2 to 30."
   expect tab.count(css(".verdict.agrees")) == 0 and column(tab, 3) == List.filled(31, "skipped")
   expect guess(tab, "1/0") == "Can’t be compared at size 1, where it divides by zero."
+}
+
+test "the hint to start later never names a size over 4" {
+  tab = open_with(`W = "a"*`)
+  expect guess(tab, "1 + C(3, n)") == "{one_too_many(0)} {hint(4)}"
+  expect guess(tab, "1 + C(4, n)") == one_too_many(0)
+}
+
+test "the hint to start later leaves out fewer sizes when few are counted" {
+  tab = open_with("A = (a (B^30)^4)*\nB = empty | empty")
+  expect guess(tab, "2^(120n)") == "Agrees up to size 8. {caveat}" and column(tab, 1).last() == "8"
+  expect guess(tab, "2^(120n) + C(2, n)") == "{one_too_many(0)} {hint(3)}"
+  expect guess(tab, "2^(120n) + C(3, n)") == one_too_many(0)
+}
+
+test "a wrong guess is only told how far it agrees if that's more than one size" {
+  tab = open_with(`W = "a"*`)
+  expect guess(tab, "1 + C(n, 2)") == "{one_too_many(2)} It agrees from size 0 to size 1."
+  expect guess(tab, "1 + C(n, 1)") == one_too_many(1)
+}
+
+test "F and C can be written as fib and binomial" {
+  tab = open_with(strip)
+  for formula in ["fib(n + 1)", "sum(k = 0..n, binomial(n - k, k))"] {
+    expect guess(tab, formula) == "Agrees up to size 30. {caveat}"
+  }
 }

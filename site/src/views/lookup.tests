@@ -39,6 +39,15 @@ test "an object can be looked up as the page draws it" {
   expect look_up(tab, "ε") == "It has size 0, and 1 construction of S builds it."
 }
 
+test "a space that's a letter is typed as a space, and needs quotes at either end" {
+  tab = open_with(`G = ("a" | " ")*`)
+  for (typed, size) in [("ε a ε", 1), ("a ε a", 4), (`" a "`, 3)] {
+    expect look_up(tab, typed) == "It has size {size}, and 1 construction of G builds it."
+  }
+
+  expect look_up(tab, "a␣a") == "It has size 3, and no construction of G builds it."
+}
+
 test "when nothing builds an object, a bracket that's apart from a node's name is mentioned" {
   tab = open_with("T = leaf | node(T, T)")
   expect look_up(tab, "node (leaf, leaf)")
