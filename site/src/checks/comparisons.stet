@@ -21,10 +21,10 @@ const most_to_compare = 6000
 pub data Surplus { count: Size, drawn: List<Construction> }
 
 // Every size below `equal_sizes` has the same objects. If there's a difference, it's at that size.
-pub data Verdict { equal_sizes: Size, difference: (Surplus, Surplus)? }
+pub data Likeness { equal_sizes: Size, difference: (Surplus, Surplus)? }
 
 // What became of the other definition. If it was compared, this has its grammar.
-pub type Comparison = missing | refused | compared(Grammar, Verdict)
+pub type Comparison = missing | refused | compared(Grammar, Likeness)
 
 // The other definition is counted just as far as the exhibit's own was asked to be.
 pub fn compare_with(
@@ -36,10 +36,10 @@ pub fn compare_with(
 ) -> Comparison {
   require exhibit.counts.finite.rules == grammar.rules
   claim (result is :missing) == (notes.find(other) is none)
-  claim if result is :compared(theirs, verdict) {
+  claim if result is :compared(theirs, likeness) {
     notes.find(other) is some(definition)
       and identical(theirs, compiler.compile(notes, definition))
-      and is_true(grammar, theirs, verdict)
+      and is_true(grammar, theirs, likeness)
   }
 
   definition = notes.find(other) else return :missing
@@ -50,12 +50,12 @@ pub fn compare_with(
   :compared(found.grammar, compare(ours, theirs))
 }
 
-pub spec fn is_true(ours: Grammar, theirs: Grammar, verdict: Verdict) -> Bool {
-  (every size in 0..verdict.equal_sizes { have_same_objects(ours, theirs, size) })
-    and if verdict.difference is some((here, there)) {
+pub spec fn is_true(ours: Grammar, theirs: Grammar, likeness: Likeness) -> Bool {
+  (every size in 0..likeness.equal_sizes { have_same_objects(ours, theirs, size) })
+    and if likeness.difference is some((here, there)) {
       here.count + there.count > 0
-        and is_surplus(ours, theirs, verdict.equal_sizes, here)
-        and is_surplus(theirs, ours, verdict.equal_sizes, there)
+        and is_surplus(ours, theirs, likeness.equal_sizes, here)
+        and is_surplus(theirs, ours, likeness.equal_sizes, there)
     }
 }
 
@@ -75,7 +75,7 @@ spec fn Side.reaches(self, sizes: Int) -> Bool {
   sizes <= @exhibit.drawn_sizes and count_below(@exhibit, sizes) <= 6000
 }
 
-fn compare(ours: Side, theirs: Side) -> Verdict {
+fn compare(ours: Side, theirs: Side) -> Likeness {
   proved require identical(ours.form.notes, theirs.form.notes)
   claim is_true(ours.form.grammar, theirs.form.grammar, result)
 
@@ -93,21 +93,21 @@ fn compare(ours: Side, theirs: Side) -> Verdict {
     (some(our_all), some(their_all)) = (
       galleries.complete(ours.exhibit.counts, root, size, our_budget),
       galleries.complete(theirs.exhibit.counts, root, size, their_budget),
-    ) else return Verdict { equal_sizes: size, difference: none }
+    ) else return Likeness { equal_sizes: size, difference: none }
 
     our_objects = by_object(ours.form, size, our_all)
     their_objects = by_object(theirs.form, size, their_all)
     here = surplus(ours.form, theirs.form, size, our_objects, their_objects)
     there = surplus(theirs.form, ours.form, size, their_objects, our_objects)
     if here.count + there.count > 0 {
-      return Verdict { equal_sizes: size, difference: (here, there) }
+      return Likeness { equal_sizes: size, difference: (here, there) }
     }
 
     our_budget -= our_all.size
     their_budget -= their_all.size
   }
 
-  Verdict { equal_sizes: sizes, difference: none }
+  Likeness { equal_sizes: sizes, difference: none }
 }
 
 // The first construction of each object.

@@ -19,9 +19,9 @@ fn said(text: Str, name: Str, other: Str, largest: Size = 30) -> Text {
   match comparison {
     :missing => "missing"
     :refused => "refused"
-    :compared(grammar, verdict) => {
-      (ours, theirs) = verdict.difference else return "same below {verdict.equal_sizes}"
-      "at {verdict.equal_sizes}: {listing(preview.grammar, ours)}, {listing(grammar, theirs)}"
+    :compared(grammar, likeness) => {
+      (ours, theirs) = likeness.difference else return "same below {likeness.equal_sizes}"
+      "at {likeness.equal_sizes}: {listing(preview.grammar, ours)}, {listing(grammar, theirs)}"
     }
   }
 }
@@ -45,7 +45,7 @@ test "equal counts can hide different objects, and different counts the same one
 
 test "objects are counted once each, and twelve different ones are drawn" {
   (preview, comparison) = compared("X = (\"a\" | \"a\" | \"b\")^5\nY = \"aaaaa\"", "X", "Y", 30)
-  :compared(_, Verdict { equal_sizes: 5, difference: some((ours, theirs)) }) =
+  :compared(_, Likeness { equal_sizes: 5, difference: some((ours, theirs)) }) =
     comparison else panic("they differ at size 5")
   drawn = Set.of(ours.drawn.map(one => Figure.of(preview.grammar, one).spelled()))
   expect (ours.count, ours.drawn.size, drawn.size, theirs.count) == (31, 12, 12, 0)

@@ -130,19 +130,19 @@ fn expect_comparison(draft: Draft, seed: u64) -> Int? {
   renamed = variant.written().text.cut_text("Spare").0.replace("A", "X").replace("Bé", "Y")
   (preview, comparison) =
     compared(renamed.replace("C", "Z") + draft.written().text, "A", "X", largest)
-  :compared(grammar, verdict) = comparison else panic("both are counted")
+  :compared(grammar, likeness) = comparison else panic("both are counted")
 
   surpluses =
     List.filled_by(largest + 1, size => (only_in(ours, theirs, size), only_in(theirs, ours, size)))
   first = surpluses.find_where(it => it.0.size + it.1.size > 0)
-  expect verdict.equal_sizes == (first else largest + 1)
-  expect (verdict.difference is none) == (first is none)
-  if verdict.difference is some((here, there)) {
-    expect_surplus(preview.grammar, here, surpluses[verdict.equal_sizes].0)
-    expect_surplus(grammar, there, surpluses[verdict.equal_sizes].1)
+  expect likeness.equal_sizes == (first else largest + 1)
+  expect (likeness.difference is none) == (first is none)
+  if likeness.difference is some((here, there)) {
+    expect_surplus(preview.grammar, here, surpluses[likeness.equal_sizes].0)
+    expect_surplus(grammar, there, surpluses[likeness.equal_sizes].1)
   }
 
-  verdict.equal_sizes
+  likeness.equal_sizes
 }
 
 test "a comparison finds the first difference between the model's lists" (draft: Draft, seed: u64) {

@@ -17,9 +17,9 @@ pub type Verdict =
   // It agrees from `first` until just before `size`, and not there.
   | breaks(first: Size, size: Size)
 
-pub type Attempt = blank | unreadable(Text) | compared(Comparison)
+pub type Attempt = blank | unreadable(Text) | tried(Trial)
 
-pub type Comparison {
+pub type Trial {
   pub readonly guess: Guess,
   pub readonly counts: List<Nat>,
   pub readonly values: List<Value>,
@@ -62,7 +62,7 @@ pub spec fn is_left_out(guess: Guess, size: Size, value: Value, count: Nat) -> B
 }
 
 // The rule for skipping, in terms of what the formula means and not of what was worked out.
-pub spec fn is_excused(found: Comparison, size: Size) -> Bool {
+pub spec fn is_excused(found: Trial, size: Size) -> Bool {
   require size < found.counts.size
 
   found.counts[size].value() == 0
@@ -71,7 +71,7 @@ pub spec fn is_excused(found: Comparison, size: Size) -> Bool {
 }
 
 // What must never happen: a right guess is told that it differs, or a wrong one that it agrees.
-pub proof fn verdict_is_fair(found: Comparison, size: Size) {
+pub proof fn verdict_is_fair(found: Trial, size: Size) {
   require size < found.counts.size
 
   spec is_right = meaning_at(found.guess.formula, found.counts, size) returns exact
@@ -89,7 +89,7 @@ pub proof fn verdict_is_fair(found: Comparison, size: Size) {
 }
 
 // Nor must skipping ever hide a size that has objects, or a number that the guess gives.
-pub proof fn skipping_hides_nothing(found: Comparison, size: Size) {
+pub proof fn skipping_hides_nothing(found: Trial, size: Size) {
   require size < found.counts.size
 
   spec could_be_compared =
@@ -104,19 +104,19 @@ pub proof fn skipping_hides_nothing(found: Comparison, size: Size) {
 pub fn try_guess(typed: Str, counts: [Nat]) -> Attempt {
   claim (result is :blank) == typed.is_blank()
   claim if not typed.is_blank() and formulas.parse(typed) returns guess {
-    result is :compared(found) and found.guess == guess and found.counts == counts
+    result is :tried(found) and found.guess == guess and found.counts == counts
   }
 
-  claim if result is :compared(_) { formulas.parse(typed) succeeds }
+  claim if result is :tried(_) { formulas.parse(typed) succeeds }
 
   if typed.is_blank() { return :blank }
   guess = formulas.parse(typed) catch problem { return :unreadable(problem.message) }
-  :compared(Comparison.of(guess, counts))
+  :tried(Trial.of(guess, counts))
 }
 
 // The only sizes that aren't checked are those that the guess leaves out, a recurrence's starting
 // values, and those that are skipped.
-pub fn Comparison.of(guess: Guess, counts: [Nat]) -> Comparison {
+pub fn Trial.of(guess: Guess, counts: [Nat]) -> Trial {
   claim result.guess == guess and result.counts == counts
   claim every size in 0..counts.size {
     if not result.is_checked(size) {
@@ -147,7 +147,7 @@ pub fn Comparison.of(guess: Guess, counts: [Nat]) -> Comparison {
       :always_looks_too_far_back
     }
 
-    return Comparison { guess, counts, values: found, verdict }
+    return Trial { guess, counts, values: found, verdict }
   }
 
   var last = first
@@ -159,26 +159,26 @@ pub fn Comparison.of(guess: Guess, counts: [Nat]) -> Comparison {
     if is_match(found[size], counts[size]) {
       last = size
     } else if not can_skip(found[size], counts[size]) {
-      return Comparison { guess, counts, values: found, verdict: :breaks(first, size) }
+      return Trial { guess, counts, values: found, verdict: :breaks(first, size) }
     }
   }
 
-  Comparison { guess, counts, values: found, verdict: :agrees(first, last) }
+  Trial { guess, counts, values: found, verdict: :agrees(first, last) }
 }
 
-pub fn Comparison.is_checked(self, size: Size) -> Bool {
+pub fn Trial.is_checked(self, size: Size) -> Bool {
   @verdict is :agrees(first, _) | :breaks(first, _) and size >= first and not @skips(size)
 }
 
 // A size before the guess begins isn't skipped in this way, since the guess isn't about it.
-pub fn Comparison.skips(self, size: Size) -> Bool {
+pub fn Trial.skips(self, size: Size) -> Bool {
   require size < @counts.size
   claim if result { is_excused(self, size) }
 
   size >= @guess.first_size and can_skip(@values[size], @counts[size])
 }
 
-pub fn Comparison.has_skipped(self) -> Bool {
+pub fn Trial.has_skipped(self) -> Bool {
   claim result == any size in 0..@counts.size { @skips(size) }
 
   for size in 0..@counts.size {
@@ -189,7 +189,7 @@ pub fn Comparison.has_skipped(self) -> Bool {
 }
 
 // The last size where a wrong guess equals the count, before it goes wrong.
-pub fn Comparison.last_agreement(self) -> Size? {
+pub fn Trial.last_agreement(self) -> Size? {
   claim if @verdict is :breaks(first, at) {
     match result {
       some(last) => first <= last < at
@@ -209,7 +209,7 @@ pub fn Comparison.last_agreement(self) -> Size? {
 
 // If the guess is only wrong at a few of the first sizes, this is the size after those. It has to
 // be right at some later one, or starting there would check nothing.
-pub fn Comparison.settles_at(self) -> Size? {
+pub fn Trial.settles_at(self) -> Size? {
   claim if result is some(start) { is_right_from(self, start) }
   claim every start in 1..min(5, @counts.size / 2) {
     if @verdict is :breaks(_, _) and is_right_from(self, start) { result == start }
@@ -229,7 +229,7 @@ pub fn Comparison.settles_at(self) -> Size? {
 }
 
 // The guess is wrong just before `start` and never again, and isn't skipped at all the later sizes.
-pub spec fn is_right_from(found: Comparison, start: Int) -> Bool {
+pub spec fn is_right_from(found: Trial, start: Int) -> Bool {
   0 < start < found.counts.size
     and not passes(found.values[start - 1], found.counts[start - 1])
     and (every size in start..found.counts.size { passes(found.values[size], found.counts[size]) })

@@ -1,5 +1,5 @@
 import ../guesses/formulas
-import ../guesses/verdicts { Comparison }
+import ../guesses/verdicts { Trial }
 import ../notation/parser
 import ../pictures/previews { Preview }
 
@@ -10,7 +10,7 @@ fn summary(sheet: Sheet) -> Text {
   var text = exhibit.sequence().map(count => count.decimal()).join(" ")
   if search.twins is some(twins) { text.add(", twins at {twins.size}") }
   guess = sheet.guesses.get(preview.name) else return text
-  match Comparison.of(formulas.parse(guess), exhibit.sequence()).verdict {
+  match Trial.of(formulas.parse(guess), exhibit.sequence()).verdict {
     :agrees(_, _) => "{text}, agrees"
     :breaks(_, size) => "{text}, breaks at {size}"
     :begins_too_late | :always_looks_too_far_back | :skips_all_it_could_check => "{text}, unchecked"

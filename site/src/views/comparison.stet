@@ -35,8 +35,8 @@ pub view Compare(shown: Preview) {
         <p class="muted">"Comparing…"</p>
       }
     </div>
-    if checks.comparison is some(:compared(grammar, verdict))
-        and verdict.difference is some((ours, theirs)) {
+    if checks.comparison is some(:compared(grammar, likeness))
+        and likeness.difference is some((ours, theirs)) {
       <div class="surpluses">
         <Only grammar={shown.grammar} rival={grammar} only={ours} listed={shown.grammar.clauses}/>
         <Only grammar={grammar} rival={shown.grammar} only={theirs} listed={shown.grammar.clauses}/>
@@ -54,13 +54,14 @@ view Sentence(name: Str, other: Str, comparison: Comparison) {
       :refused => {
         <b class="danger">"{other} is refused"</b> ", so there’s no verdict. Its own tab says why."
       }
-      :compared(_, verdict) => if verdict.difference is not none {
-        "{name} and {other} " <b class="danger">"first differ at size {verdict.equal_sizes}"</b> "."
-      } else if verdict.equal_sizes == 0 {
+      :compared(_, likeness) => if likeness.difference is not none {
+        "{name} and {other} "
+        <b class="danger">"first differ at size {likeness.equal_sizes}"</b> "."
+      } else if likeness.equal_sizes == 0 {
         <b>"Nothing was compared"</b> ", since there’s too much of size 0."
       } else {
         "{name} and {other} build "
-        <b class="success">"the same objects up to size {verdict.equal_sizes - 1}"</b>
+        <b class="success">"the same objects up to size {likeness.equal_sizes - 1}"</b>
         ". Larger sizes weren’t compared."
       }
     }

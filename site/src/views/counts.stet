@@ -2,7 +2,7 @@
 import big { Nat }
 import fields
 import extra/data_table
-import ../guesses/verdicts { Comparison, is_match }
+import ../guesses/verdicts { Trial, is_match }
 import ../state/browsing
 import ../state/preview
 import ./numerals { grouped, written }
@@ -12,9 +12,9 @@ const size_limits: List<Size> = [10, 30, 60, 100]
 pub data Row { size: Size, count: Text, guess: Text = "", is_match: Bool? = none }
 pub Row is fields.Fields
 
-pub view CountTable(name: Str, counts: [Nat], asked: Size, comparison: Comparison?) {
-  live rows = List.filled_by(counts.size, size => row_for(size, counts[size], comparison))
-  live table = data_table.table(@rows, row => "{row.size}", columns(comparison), is_paged: false)
+pub view CountTable(name: Str, counts: [Nat], asked: Size, trial: Trial?) {
+  live rows = List.filled_by(counts.size, size => row_for(size, counts[size], trial))
+  live table = data_table.table(@rows, row => "{row.size}", columns(trial), is_paged: false)
 
   <div class="reach">
     <span id="reach-label">"Count up to size"</span>
@@ -61,22 +61,22 @@ view SizeLink(size: Size) {
   }
 }
 
-fn columns(comparison: Comparison?) -> List<data_table.Column> {
+fn columns(trial: Trial?) -> List<data_table.Column> {
   always = [
     data_table.column("size", "n", sortable: false, width: 48, numeric: true),
     data_table.column("count", "Count", sortable: false, numeric: true),
   ]
 
-  found = comparison else return always
+  found = trial else return always
 
   // A column of ticks leaves more room for the counts.
   width: data_table.Width? = if found.verdict is :breaks(_, _) { none } else { 68 }
   always + [data_table.column("guess", "Guess", sortable: false, width: width, numeric: true)]
 }
 
-fn row_for(size: Size, count: Nat, comparison: Comparison?) -> Row {
+fn row_for(size: Size, count: Nat, trial: Trial?) -> Row {
   row = Row { size, count: grouped(count) }
-  found = comparison else return row
+  found = trial else return row
   if not found.is_checked(size) { return row }
   value = found.values[size]
   guess = if value is :number(x) { written(x) } else { "?" }

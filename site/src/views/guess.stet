@@ -1,6 +1,6 @@
 // A guessed formula, and how it compares with the counts.
 import big { Nat }
-import ../guesses/verdicts { Comparison, try_guess }
+import ../guesses/verdicts { Trial, try_guess }
 import ../state/notebook
 import ./counts { CountTable }
 import ./numerals { grouped, written }
@@ -8,7 +8,7 @@ import ./numerals { grouped, written }
 pub view CountsAndGuess(name: Str, counts: List<Nat>, asked: Size) {
   live typed = notebook.guess_for(name)
   live attempt = try_guess(@typed, counts)
-  live comparison: Comparison? = if @attempt is :compared(it) { it } else { none }
+  live trial: Trial? = if @attempt is :tried(it) { it } else { none }
 
   <h2><label for="guess">"Guess a formula"</label></h2>
   <div class="input">
@@ -31,13 +31,13 @@ pub view CountsAndGuess(name: Str, counts: List<Nat>, asked: Size) {
         <code>"a(n-1) + a(n-2)"</code> "."
       </p>
       :unreadable(message) => <p class="verdict">{message}</p>
-      :compared(found) => <Verdict found={found}/>
+      :tried(found) => <Verdict found={found}/>
     }
   </div>
-  <CountTable name={name} counts={counts} asked={asked} comparison={@comparison}/>
+  <CountTable name={name} counts={counts} asked={asked} trial={@trial}/>
 }
 
-view Verdict(found: Comparison) {
+view Verdict(found: Trial) {
   match found.verdict {
     :begins_too_late => <p class="verdict">
       "Nothing was checked, since the guess only begins after size {found.counts.size - 1}."
