@@ -7,8 +7,7 @@ import ./ratios { Ratio }
 
 part proofs/values
 
-// A size is unasked if it comes before the guess begins.
-pub type Value = number(Fraction) | missing(Trouble) | unasked
+pub type Value = number(Fraction) | missing(Trouble)
 
 const max_bits = 8000
 
@@ -27,25 +26,20 @@ pub spec fn is_value_at(guess: Guess, counts: [Nat], size: Size, value: Value) -
       meaning.meaning_at(guess.formula, counts, size) returns exact and x.ratio().equals(exact)
     :missing(trouble) => trouble.is_limit
       or (meaning.meaning_at(guess.formula, counts, size) fails reason and reason == trouble)
-    :unasked => size < guess.first_size
   }
 }
 
+// There's a value for each size from the guess's first one on.
 pub fn values(guess: Guess, counts: [Nat]) -> List<Value> {
-  claim result.size == counts.size
-  claim every size, value in result { is_value_at(guess, counts, size, value) }
+  claim result.size == max(counts.size - guess.first_size, 0)
+  claim every i, value in result { is_value_at(guess, counts, guess.first_size + i, value) }
 
   // No work is done on a size that the guess isn't about, so none of those can use up the
   // allowance.
   claim before Calculator.value(_, _, earlier, _) { earlier.size >= guess.first_size }
 
   var found = List<Value>(), calculator = Calculator { work_left: max_work }
-  for size in 0..counts.size {
-    if size < guess.first_size {
-      found.push(:unasked)
-      continue
-    }
-
+  for size in guess.first_size..counts.size {
     letters = [Letter { name: "n", value: size }]
     found.push(:number(calculator.value(guess.formula, counts[..size], letters)) catch trouble {
       :missing(trouble)

@@ -10,7 +10,6 @@ fn written(value: Value) -> Text {
   match value {
     :number(x) => if x.is_whole() { "{x.top}" } else { "{x.top}/{x.bottom}" }
     :missing(trouble) => trouble.name
-    :unasked => "unasked"
   }
 }
 
@@ -35,7 +34,8 @@ test "a recurrence reads only earlier counts" {
   expect worked_out("a(n)") == List.filled(6, "looks_ahead").join(" ")
 }
 
-expect worked_out("n for n >= 4") == "unasked unasked unasked unasked 4 5"
+expect worked_out("n for n >= 4") == "4 5"
+expect worked_out("n for n >= 9") == ""
 
 test "a guess that can't be worked out says why, and doesn't hang" {
   set_time_limit(120s)

@@ -11,8 +11,8 @@ fn summary(sheet: Sheet) -> Text {
   if search.twins is some(twins) { text.add(", twins at {twins.size}") }
   guess = sheet.guesses.get(preview.name) else return text
   match Trial.of(formulas.parse(guess), exhibit.sequence()).verdict {
-    :agrees(_, _) => "{text}, agrees"
-    :breaks(_, size) => "{text}, breaks at {size}"
+    :agrees(_) => "{text}, agrees"
+    :breaks(size, _, _) => "{text}, breaks at {size}"
     :begins_too_late | :always_looks_too_far_back | :skips_all_it_could_check => "{text}, unchecked"
   }
 }

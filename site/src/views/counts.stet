@@ -2,7 +2,7 @@
 import big { Nat }
 import fields
 import extra/data_table
-import ../guesses/verdicts { Trial, is_match }
+import ../guesses/verdicts { Trial }
 import ../state/browsing
 import ../state/preview
 import ./numerals { grouped, written }
@@ -70,15 +70,17 @@ fn columns(trial: Trial?) -> List<data_table.Column> {
   found = trial else return always
 
   // A column of ticks leaves more room for the counts.
-  width: data_table.Width? = if found.verdict is :breaks(_, _) { none } else { 68 }
+  width: data_table.Width? = if found.verdict is :breaks(_, _, _) { none } else { 68 }
   always + [data_table.column("guess", "Guess", sortable: false, width: width, numeric: true)]
 }
 
 fn row_for(size: Size, count: Nat, trial: Trial?) -> Row {
   row = Row { size, count: grouped(count) }
   found = trial else return row
-  if not found.is_checked(size) { return row }
-  value = found.values[size]
-  guess = if value is :number(x) { written(x) } else { "?" }
-  Row { ..row, guess, is_match: is_match(value, count) }
+  match found.standings[size] {
+    :too_early | :starting_value | :skipped => row
+    :right => Row { ..row, is_match: true }
+    :wrong(:number(x)) => Row { ..row, guess: written(x), is_match: false }
+    :wrong(:missing(_)) => Row { ..row, guess: "?", is_match: false }
+  }
 }

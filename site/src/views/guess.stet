@@ -50,14 +50,14 @@ view Verdict(found: Trial) {
       "Nothing was checked, since the guess has no value at any size from "
       "{found.guess.first_size} to {found.counts.size - 1}."
     </p>
-    :agrees(first, last) => <p class="verdict agrees">
-      <b>"Agrees up to size {last}"</b>
-      if first > 0 { ", starting from size {first}" }
+    :agrees(agreed) => <p class="verdict agrees">
+      <b>"Agrees up to size {agreed.last}"</b>
+      if agreed.first > 0 { ", starting from size {agreed.first}" }
       ". That’s as far as it was checked, so it isn’t a proof."
       if found.has_skipped() { " Some sizes with no objects were skipped." }
     </p>
-    :breaks(first, size) => <p class="verdict breaks">
-      match found.values[size] {
+    :breaks(size, value, before) => <p class="verdict breaks">
+      match value {
         :number(x) => {
           <b>"Differs at size {size}"</b>
           ", where it gives {written(x)} and the count is {grouped(found.counts[size])}."
@@ -66,11 +66,9 @@ view Verdict(found: Trial) {
           <b>"Can’t be compared at size {size}"</b>
           ", where it {trouble.reason}."
         }
-        // It's proved that a guess never breaks before it begins.
-        :unasked => {}
       }
-      if found.last_agreement() is some(last) and last > first {
-        " It agrees from size {first} to size {last}."
+      if before is some(agreed) and agreed.last > agreed.first {
+        " It agrees from size {agreed.first} to size {agreed.last}."
       }
       if found.settles_at() is some(start) {
         " To check only the later sizes, make it end with " <code>"for n >= {start}"</code> "."
