@@ -4,15 +4,18 @@ import ./syntax { Color, Definition, Form, Notes, Pattern, Piece, Problem, Span,
 import ./tokens { Token }
 
 pub const max_text_size = 10_000
-const max_nesting = 30
 const max_number = 30
 
-// An object has no names to stand for its parts, so each of its pieces may be inside the last.
-const max_object_nesting = 200
+// What's being read. An object has no names to stand for its parts, so each of its pieces may be
+// inside the last.
+table Dialect | usual_term: Str | max_nesting: Size | too_deep: Str {
+  notepad     | "a name"        | 30                | "These brackets are too deep."
+  object      | "a node"        | 200               | "These brackets are too deep, so this is too large to look up."
+}
 
 type Parser {
   tokens: List<Token>,
-  is_object: Bool = false,
+  dialect: Dialect,
   at: Size = 0,
   open_brackets: Size = 0,
   // These are checked at the end, since a name may be used before it's defined.
@@ -26,7 +29,7 @@ pub fn parse(text: Str) -> Notes fails Problem {
     fail Problem { message: "This notepad is too long to read.", span: Span { start: 0, end: 0 } }
   }
 
-  var parser = Parser { tokens: tokens.split(text) }, notes = Notes { text }
+  var parser = Parser { tokens: tokens.split(text), dialect: :notepad }, notes = Notes { text }
   while parser.next().kind is not :end {
     match parser.next().kind {
       :word("size") => parser.size_line(edit notes)
@@ -42,7 +45,7 @@ pub fn parse(text: Str) -> Notes fails Problem {
 
 // Reads one object that's written out in full, so the pattern has no names, choices or repeats.
 pub fn parse_object(text: Str) -> Pattern fails Problem {
-  var parser = Parser { tokens: tokens.split(text), is_object: true }
+  var parser = Parser { tokens: tokens.split(text), dialect: :object }
   for token in parser.tokens {
     if why_not_in_object(token.kind) is some(message) { fail Problem { message, span: token.span } }
   }
@@ -125,7 +128,7 @@ fn Parser.choice(edit self) -> Pattern {
 
 fn Parser.row(edit self) -> Pattern {
   if not @has_term() {
-    first = if @is_object { "a node" } else { "a name" }
+    first = @dialect.usual_term
     message =
       "Something has to follow this, such as {first}, \"letters\", a tile like [2], or empty."
     fail if @next().kind is :sign(')' | '|' | ',') or @next().starts_line {
@@ -206,14 +209,7 @@ fn Parser.node(edit self, name: Str, span: Span) -> Form {
 
 fn Parser.slots(edit self) -> List<Pattern> {
   span = @advance().span
-  if @is_object and @open_brackets == max_object_nesting {
-    fail Problem { message: "These brackets are too deep, so this is too large to look up.", span }
-  }
-
-  if not @is_object and @open_brackets == max_nesting {
-    fail Problem { message: "These brackets are too deep.", span }
-  }
-
+  if @open_brackets == @dialect.max_nesting { fail Problem { message: @dialect.too_deep, span } }
   @open_brackets += 1
   var slots: List<Pattern> = [@choice()]
   while @eat(',') { slots.push(@choice()) }
@@ -291,15 +287,19 @@ fn Parser.stray_token(self) -> Problem {
   Problem { message, span: @next().span }
 }
 
-// Whether a term comes next, and not the start of the next line's definition or size.
 fn Parser.has_term(self) -> Bool {
-  is_equals_at = @tokens[@at..min(@at + 3, @tokens.size)].map(token => token.kind is :sign('='))
   match @next().kind {
-    :word("size") => not (@next().starts_line and is_equals_at.get(2) == true)
-    :name(_) | :word(_) => not (@next().starts_line and is_equals_at.get(1) == true)
+    :name(_) | :word(_) => not @is_at_definition_or_size_line()
     :quoted(_) | :sign('(' | '[') => true
     else => false
   }
+}
+
+// Those are told from a term by their =, as in Tree = … or size leaf = …, since a node may be
+// called size too.
+fn Parser.is_at_definition_or_size_line(self) -> Bool {
+  tokens_before_equals = if @next().kind is :word("size") { 2 } else { 1 }
+  @next().starts_line and @tokens.get(@at + tokens_before_equals)?.kind is some(:sign('='))
 }
 
 fn Parser.is_on_same_line(self) -> Bool { @open_brackets > 0 or not @next().starts_line }
