@@ -54,7 +54,7 @@ test "objects are counted once each, and twelve different ones are drawn" {
 
 test "a difference is found beyond the galleries, and a lookup agrees" {
   expect said(balanced, "S", "M") == "at 8: 2 (aabbbbaa bbaaaabb), 0 ()"
-  expect answer_in(balanced, "aabbbbaa", name: "M") is :counted(8, count, []) and count.is_zero()
+  expect answer_in(balanced, "aabbbbaa", name: "M") is :counted(8, count, [], _) and count.is_zero()
 }
 
 test "it compares exactly 6,000 constructions, and no more" {

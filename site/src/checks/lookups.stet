@@ -9,7 +9,7 @@ import ../pictures/twins { shape_of }
 import ./charts { Chart }
 import ./goals { Target }
 import ./meaning { has_exactly, is_construction_of, size_by }
-import ./reading { read_object }
+import ./reading { TypedObject, read_object }
 import ./wellformed { WellFormed }
 
 pub const largest_size = 40
@@ -24,7 +24,7 @@ pub type Answer =
   | refused(culprit: Text, reason: Text)
   | too_large(size: Int, pieces: Int)
   | given_up(size: Int)
-  | counted(size: Int, count: Nat, drawn: List<Construction>)
+  | counted(size: Int, count: Nat, drawn: List<Construction>, has_loose_bracket: Bool)
 
 pub fn look_up(
   notes: Notes,
@@ -35,16 +35,18 @@ pub fn look_up(
 ) -> Answer {
   require finite.rules == grammar.rules
   claim (result is :refused(_, _)) == (read_object(grammar, typed) fails _)
-  claim if read_object(grammar, typed) returns object { is_answer(notes, grammar, object, result) }
-
-  // "None" is only said when it's true.
-  claim if result is :counted(_, count, _)
-      and count.is_zero()
-      and read_object(grammar, typed) returns object {
-    every one: Construction { not is_construction_of(grammar, object, one) }
+  claim if read_object(grammar, typed) returns object {
+    is_answer(notes, grammar, object.shape, result)
   }
 
-  object = read_object(grammar, typed) catch problem {
+  // "None" is only said when it's true.
+  claim if result is :counted(_, count, _, _)
+      and count.is_zero()
+      and read_object(grammar, typed) returns object {
+    every one: Construction { not is_construction_of(grammar, object.shape, one) }
+  }
+
+  TypedObject { shape: object, has_loose_bracket } = read_object(grammar, typed) catch problem {
     return :refused(typed[problem.span.start..problem.span.end], problem.message)
   }
 
@@ -55,7 +57,7 @@ pub fn look_up(
   chart = Chart.of(target, steps) else return :given_up(size)
   drawn = chart.drawable(most_drawn)
   if not are_its_own(grammar, object, drawn) { panic("a chart gives the object's own, once each") }
-  :counted(size, chart.count(), drawn)
+  :counted(size, chart.count(), drawn, has_loose_bracket)
 }
 
 pub spec fn is_answer(notes: Notes, grammar: Grammar, object: Shape, answer: Answer) -> Bool {
@@ -65,7 +67,7 @@ pub spec fn is_answer(notes: Notes, grammar: Grammar, object: Shape, answer: Ans
     :refused(_, _) => false
     :too_large(size, pieces) => not is_small and size == true_size and pieces == true_pieces
     :given_up(size) => is_small and size == true_size
-    :counted(size, count, drawn) => is_small
+    :counted(size, count, drawn, _) => is_small
       and size == true_size
       and has_exactly(grammar, object, count.value())
       and are_different_constructions(grammar, object, drawn)

@@ -15,7 +15,7 @@ fn said(text: Str, typed: Str, name: Str = "") -> Text {
     :refused(_, _) => "refused"
     :too_large(size, pieces) => "too large: size {size}, {pieces} pieces"
     :given_up(_) => "given up"
-    :counted(size, count, _) => "size {size}: {count}"
+    :counted(size, count, _, _) => "size {size}: {count}"
   }
 }
 
@@ -94,7 +94,7 @@ test "a lookup that runs out of steps gives no number" {
 }
 
 fn number_drawn(text: Str, typed: Str) -> Int {
-  :counted(_, _, drawn) = answer_in(text, typed) else panic("it's counted")
+  :counted(_, _, drawn, _) = answer_in(text, typed) else panic("it's counted")
   drawn.size
 }
 

@@ -74,7 +74,7 @@ fn expect_lookups(draft: Draft, seed: u64) -> List<Int> {
     // Without any quotes, a definition that has only letters would take a node's name for a word.
     text = typed(example.spots.filter(it => it.is_in_object), " ") + ` ""`
     answer = look_up(preview.notes, preview.grammar, exhibit.counts.finite, text)
-    :counted(size, count, drawn) = answer else panic("{text} gets no number")
+    :counted(size, count, drawn, _) = answer else panic("{text} gets no number")
 
     var stories = all.filter(it => object_in(it.spots) == object).map(it => story(object, it.spots))
     modeled = stories.size

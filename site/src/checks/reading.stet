@@ -5,14 +5,25 @@ import ../notation/parser
 import ../notation/syntax { Pattern, Problem, is_epsilon, is_quote_mark }
 import ../pictures/figures { Shape }
 
+// With a loose bracket, as in node (leaf, leaf), a node that's read as having no children may have
+// been meant to have some.
+pub data TypedObject { shape: Shape, has_loose_bracket: Bool }
+
 pub fn has_only_letters(grammar: Grammar) -> Bool {
   grammar.pieces.all((piece, _) => piece is :letter(_))
 }
 
 // The grammar only decides whether letters can go without their quotes, and which are then ignored.
-pub fn read_object(grammar: Grammar, typed: Str) -> Shape fails Problem {
-  if not is_plain_letters(grammar, typed) { return shape_at(parser.parse_object(typed), 0) }
+pub fn read_object(grammar: Grammar, typed: Str) -> TypedObject fails Problem {
+  if has_only_letters(grammar) and not typed.chars.any(is_quote_mark) {
+    return TypedObject { shape: plain_word(grammar, typed), has_loose_bracket: false }
+  }
 
+  (pattern, has_loose_bracket) = parser.parse_object(typed)
+  TypedObject { shape: shape_at(pattern, 0), has_loose_bracket }
+}
+
+fn plain_word(grammar: Grammar, typed: Str) -> Shape {
   // Fillers go first, so that they can't change what's trimmed, or whether this is `empty`.
   var kept = "", word = Shape()
   for letter in unicode.graphemes(unicode.nfc(typed)) {
@@ -23,15 +34,6 @@ pub fn read_object(grammar: Grammar, typed: Str) -> Shape fails Problem {
   if text == "empty" { return [] }
   for letter in unicode.graphemes(unicode.nfc(text)) { word.push((:piece(:letter(letter)), 0)) }
   word
-}
-
-// Whether the object may have been meant to have children where it's read as having none.
-pub fn has_loose_bracket(grammar: Grammar, typed: Str) -> Bool {
-  not is_plain_letters(grammar, typed) and (parser.has_loose_bracket(typed) catch _ { false })
-}
-
-fn is_plain_letters(grammar: Grammar, typed: Str) -> Bool {
-  has_only_letters(grammar) and not typed.chars.any(is_quote_mark)
 }
 
 // The page draws gaps between a word's letters, and draws the empty word as ε.

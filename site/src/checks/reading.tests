@@ -4,9 +4,13 @@ import ../pictures/figures { Figure }
 import ../pictures/samples { exhibit_of }
 import ../pictures/twins { shape_of }
 
-fn as_word(typed: Str) -> Shape { read_object(exhibit_of(`W = "a"*`, largest: 0).0, typed) }
+fn as_word(typed: Str) -> Shape {
+  read_object(exhibit_of(`W = "a"*`, largest: 0).0, typed).shape
+}
 
-fn as_tree(typed: Str) -> Shape { read_object(exhibit_of(`T = "a" leaf`, largest: 0).0, typed) }
+fn as_tree(typed: Str) -> Shape {
+  read_object(exhibit_of(`T = "a" leaf`, largest: 0).0, typed).shape
+}
 
 // The text that a problem points at, and then its message.
 fn complaint(typed: Str) -> Text {
@@ -28,7 +32,7 @@ test "letters can go without quotes, if the definition has nothing else" {
 test "anything but a quote, the word empty, or a space or ε that it doesn't use is then a letter" {
   with_both = exhibit_of(`W = " ε"*`, largest: 0).0
   for typed in ["a b", "(()", "A|b*", "# ε", "[2]", "empty empty", "e\u{301}🇭🇺"] {
-    expect read_object(with_both, typed) == as_tree("\"{typed}\"")
+    expect read_object(with_both, typed).shape == as_tree("\"{typed}\"")
     expect as_word(typed) == as_tree("\"{typed.replace(" ", "").replace("ε", "")}\"")
   }
 
@@ -48,7 +52,7 @@ test "a word that's copied from a gallery is read as that word" {
   for built in exhibit.galleries.flat_map(gallery => gallery.constructions) {
     marks = draw(grammar, Figure.of(grammar, built), :object).marks.map(it => it.glyph.text)
     for gap in ["", " ", "\n"] {
-      expect read_object(grammar, marks.join(gap)) == shape_of(grammar, built)
+      expect read_object(grammar, marks.join(gap)).shape == shape_of(grammar, built)
     }
   }
 }
@@ -64,7 +68,7 @@ test "spaces and ε that aren't the definition's letters change nothing, whereve
   grammar = exhibit_of(words_of(letters), largest: 0).0
 
   word = picks.map(it => letters[it % letters.size])
-  expect read_object(grammar, word.join("")) == as_tree("\"{unicode.trim(word.join(""))}\"")
+  expect read_object(grammar, word.join("")).shape == as_tree("\"{unicode.trim(word.join(""))}\"")
   if unused.is_empty() { return }
   for bare in [word, ["e", "m", "p", "t", "y"]] {
     var padded = copy bare
@@ -97,20 +101,21 @@ test "only a bracket that's apart from a node's name is loose, wherever that is"
   trees = exhibit_of("T = leaf", largest: 0).0
   around = each("_", "n(a, _)", `[1] (_, a) "b"`)
   for typed in ["node (a, b)", "other \u{a0}\t(a)", "n(a) size (a)", "emptyish (a)"] {
-    expect has_loose_bracket(trees, around.replace("_", typed))
+    expect read_object(trees, around.replace("_", typed)).has_loose_bracket
   }
 
   for typed in [
     "node(a, b)", "node( (a, b))", "n(a) (a, b)", "(a) (a, b)", "a [2 red] (a)", "empty (a, b)",
     "ε (a, b)", `"a" (a)`, `"node (a)"`, "a # node (a)\n",
   ] {
-    expect not has_loose_bracket(trees, around.replace("_", typed))
+    expect not read_object(trees, around.replace("_", typed)).has_loose_bracket
   }
 }
 
 test "plain letters have no nodes, and so no loose brackets" {
   words = exhibit_of(`W = "a"*`, largest: 0).0
-  expect not has_loose_bracket(words, "a (a)") and has_loose_bracket(words, `a ("a")`)
+  expect not read_object(words, "a (a)").has_loose_bracket
+  expect read_object(words, `a ("a")`).has_loose_bracket
 }
 
 test "an object can be deeper than a notepad's brackets go" {

@@ -18,6 +18,8 @@ type Parser {
   dialect: Dialect,
   at: Size = 0,
   open_brackets: Size = 0,
+  // Whether a bracket has come after a node's name without touching it, as in node (leaf, leaf).
+  has_loose_bracket: Bool = false,
   // These are checked at the end, since a name may be used before it's defined.
   used_names: List<(Text, Span)> = [],
   used_pieces: Set<Piece> = Set(),
@@ -44,7 +46,8 @@ pub fn parse(text: Str) -> Notes fails Problem {
 }
 
 // Reads one object that's written out in full, so the pattern has no names, choices or repeats.
-pub fn parse_object(text: Str) -> Pattern fails Problem {
+// Also returns whether it has a loose bracket.
+pub fn parse_object(text: Str) -> (Pattern, Bool) fails Problem {
   var parser = Parser { tokens: tokens.split(text), dialect: :object }
   for token in parser.tokens {
     if why_not_in_object(token.kind) is some(message) { fail Problem { message, span: token.span } }
@@ -53,20 +56,7 @@ pub fn parse_object(text: Str) -> Pattern fails Problem {
   if not parser.has_term() { fail parser.stray_token() }
   pattern = parser.row()
   if parser.next().kind is not :end { fail parser.stray_token() }
-  pattern
-}
-
-// Whether a bracket comes after a node's name without touching it, as in node (leaf, leaf).
-pub fn has_loose_bracket(text: Str) -> Bool fails Problem {
-  all = tokens.split(text)
-  for i, next in all[1..] {
-    :word(word) = all[i].kind else continue
-    if not means_empty(word) and next.kind is :sign('(') and not all[i].touches(next) {
-      return true
-    }
-  }
-
-  false
+  (pattern, parser.has_loose_bracket)
 }
 
 fn means_empty(word: Str) -> Bool { word == "empty" or is_epsilon(word) }
@@ -160,7 +150,7 @@ fn Parser.times(edit self) -> Times? {
   if not @is_on_same_line() { return none }
 
   // Many books write a choice as a + b.
-  if @next().kind is :sign('+') and not @tokens[@at - 1].touches(@next()) {
+  if @next().kind is :sign('+') and not @is_next_touching() {
     message = "Write a choice with |. A repeat's + has to touch what it repeats, as in A+."
     fail Problem { message, span: @next().span }
   }
@@ -182,7 +172,7 @@ fn Parser.term(edit self) -> Pattern {
     }
     :quoted("") => :empty
     :word(word) if means_empty(word) => :empty
-    :word(name) => @node(name, span)
+    :word(name) => @node(name)
     :quoted(letters) => @letters(letters, span)
     else => @tile(span)
   }
@@ -198,10 +188,11 @@ fn Parser.group(edit self) -> Pattern {
 }
 
 // Only a bracket that touches the name holds its children, so that a (b | c)* begins with one a.
-fn Parser.node(edit self, name: Str, span: Span) -> Form {
+fn Parser.node(edit self, name: Str) -> Form {
   _ = @used_pieces.add(:node(name))
-  if @next().kind is :sign('(') and @next().span.start == span.end {
-    return :branch(name, @slots())
+  if @next().kind is :sign('(') {
+    if @is_next_touching() { return :branch(name, @slots()) }
+    @has_loose_bracket = true
   }
 
   :piece(:node(name))
@@ -303,6 +294,8 @@ fn Parser.is_at_definition_or_size_line(self) -> Bool {
 }
 
 fn Parser.is_on_same_line(self) -> Bool { @open_brackets > 0 or not @next().starts_line }
+
+fn Parser.is_next_touching(self) -> Bool { @tokens[@at - 1].touches(@next()) }
 
 fn Parser.next(self) -> read Token { @tokens[@at] }
 

@@ -2,7 +2,7 @@
 import big { Nat }
 import unicode
 import ../checks/lookups { Answer, largest_size, most_drawn, most_pieces }
-import ../checks/reading { has_loose_bracket, has_only_letters }
+import ../checks/reading { has_only_letters }
 import ../notation/compiler { Grammar }
 import ../state/checks
 import ../state/notebook
@@ -29,12 +29,12 @@ pub view Lookup(name: Str, grammar: Grammar) {
     </label>
     <div id="lookup-answer" role="status">
       if checks.lookup is some(answer) {
-        <Sentence name={name} grammar={grammar} typed={@typed} answer={answer}/>
+        <Sentence name={name} answer={answer}/>
       } else if not checks.is_blank(@typed) and preview.reading is :read(_) {
         <p class="muted">"Looking…"</p>
       }
     </div>
-    if checks.lookup is some(:counted(_, _, drawn)) and not drawn.is_empty() {
+    if checks.lookup is some(:counted(_, _, drawn, _)) and not drawn.is_empty() {
       <ol class="cards">
         for i, construction in drawn key i {
           <li><Picture grammar={grammar} construction={construction} style={:steps}/></li>
@@ -44,7 +44,7 @@ pub view Lookup(name: Str, grammar: Grammar) {
   </div>
 }
 
-view Sentence(name: Str, grammar: Grammar, typed: Str, answer: Answer) {
+view Sentence(name: Str, answer: Answer) {
   <p>
     match answer {
       :refused(culprit, reason) => {
@@ -62,11 +62,11 @@ view Sentence(name: Str, grammar: Grammar, typed: Str, answer: Answer) {
         "It has size {size}. " <b class="danger">"The lookup gave up"</b>
         ", since counting its constructions would take too long."
       }
-      :counted(size, count, drawn) => {
+      :counted(size, count, drawn, has_loose_bracket) => {
         "It has size {size}, and "
         if count.is_zero() {
           <b class="danger">"no construction"</b> " of {name} builds it."
-          if has_loose_bracket(grammar, typed) { " A node’s bracket has to touch its name." }
+          if has_loose_bracket { " A node’s bracket has to touch its name." }
         } else if count == Nat.from_u64(1) {
           <b>"1 construction"</b> " of {name} builds it."
         } else {
