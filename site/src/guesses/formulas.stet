@@ -61,9 +61,9 @@ fn Reader.first_size(edit self) -> Size {
   if not @input.eat_keyword("for", letters) { return 0 }
   usage = Unreadable { message: "To skip the first sizes, end with something like “for n >= 1”." }
   if not @input.eat_token("n") or not @input.eat_token(">") { fail usage }
-  skipped = if @input.eat("=") { 0 } else { 1 }
+  includes_bound = @input.eat("=")
   bound = @input.eat_word(digits).to_int().map(n => u16.of(n)) else fail usage
-  Size(bound else fail usage) + skipped
+  Size(bound else fail usage) + if includes_bound { 0 } else { 1 }
 }
 
 fn Reader.terms(edit self) -> Formula {
@@ -120,7 +120,10 @@ fn Reader.signed(edit self) -> Formula {
 fn Reader.exponent(edit self) -> Formula {
   var ahead = copy @input
   while ahead.eat_token("-") {}
-  if not ahead.eat_word(digits).is_empty() and @is_variable(ahead.eat_while(letters), ahead) {
+  if ahead.eat_word(digits).is_empty() { return @signed() }
+  touching = ahead.eat_while(letters)
+  if @variables.has(touching) {
+    refuse_if_also_call(touching, ahead)
     fail Unreadable { message: "That could be read in two ways. Write 2^(2n) or 2^2 * n." }
   }
 
@@ -142,7 +145,11 @@ fn Reader.simple(edit self) -> Formula {
   if @input.skip_to_token() == '(' { return @bracketed() }
   if Nat.parse_decimal(@input.eat_word(digits)) is some(number) { return :number(number) }
   name: Text = @input.eat_word(letters)
-  if @is_variable(name, @input) { return :variable(name) }
+  if @variables.has(name) {
+    refuse_if_also_call(name, @input)
+    return :variable(name)
+  }
+
   match call_named(name) {
     some(:function(function)) => :apply(function, @bracketed())
     some(:binomial) => @binomial()
@@ -154,17 +161,14 @@ fn Reader.simple(edit self) -> Formula {
   }
 }
 
-// Inside sum(a = …), a(n - a) could be a count or a product, so that's refused.
-fn Reader.is_variable(self, name: Str, rest: scan.Scanner) -> Bool {
-  if not @variables.has(name) { return false }
+// Inside sum(a = …), a(n - a) could be a count or a product.
+fn refuse_if_also_call(name: Str, rest: scan.Scanner) {
   var ahead = copy rest
   if call_named(name) is not none and ahead.eat_token("(") {
     fail Unreadable {
       message: "“{name}” is both a sum’s letter and a function here. Choose another letter for the sum.",
     }
   }
-
-  true
 }
 
 fn Reader.bracketed(edit self) -> Formula {
