@@ -14,6 +14,25 @@ pub data Sheet {
 
 pub Sheet is Json
 
+// What a sheet keeps for each definition.
+pub type Field = guess | lookup | rival
+
+pub fn Sheet.entry(self, field: Field, name: Str) -> Text { @entries(field).get(name) else "" }
+
+// A field that's cleared leaves nothing behind to be saved.
+pub fn Sheet.set_entry(edit self, field: Field, name: Str, entry: Str) {
+  edit entries = @entries(field)
+  if entry.is_empty() { _ = entries.swap_remove(name) } else { entries[name] = entry }
+}
+
+fn Sheet.entries(self, field: Field) -> edit Map<Text, Text> {
+  match field {
+    :guess => @guesses
+    :lookup => @lookups
+    :rival => @rivals
+  }
+}
+
 // A sheet is called after its first line that says anything, which is usually a comment.
 pub fn Sheet.title(self) -> Text {
   for line in @text.lines() {

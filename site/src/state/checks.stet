@@ -12,7 +12,7 @@ import ./selection
 // `asked` is what was typed or chosen, for this definition in this text.
 data Question { text: Text, name: Text, asked: Text }
 
-live lookup_question = about_shown(notebook.lookup_for(preview.shown?.name else ""))
+live lookup_question = about_shown(notebook.entry(:lookup, preview.shown?.name else ""))
 var looked_up: (Question, Answer)? = none
 
 pub live lookup: Answer? = match @looked_up {
@@ -35,7 +35,7 @@ task answer_lookup {
 
 // Unlike a lookup, a comparison also depends on how far the counts go.
 live comparison_question: (Question, Size)? = about_shown(
-  notebook.rival_for(preview.shown?.name else "")
+  notebook.entry(:rival, preview.shown?.name else "")
 ).map(question => (question, preview.largest_size))
 
 var compared: ((Question, Size), Comparison)? = none

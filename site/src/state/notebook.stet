@@ -7,7 +7,7 @@ import storage
 import extra/code_view { CodeField, Mark }
 import widgets/toasts
 import ../sheets/examples
-import ../sheets/sheets { Sheet }
+import ../sheets/sheets { Field, Sheet }
 
 pub data Saved { key id: Text, sheet: Sheet }
 pub Saved is Json
@@ -23,11 +23,8 @@ pub live saved = @library.value.sheets
 pub live has_failed = @library.has_failed
 
 pub var open_id = ""
-pub var text = ""
-var guesses = Map<Text, Text>()
-var lookups = Map<Text, Text>()
-var rivals = Map<Text, Text>()
-pub live sheet = Sheet { text: @text, guesses: @guesses, lookups: @lookups, rivals: @rivals }
+pub var sheet = Sheet { text: "" }
+pub live text = @sheet.text
 pub live is_example = examples.find(@open_id) is not none
 
 // Another tab may have deleted the sheet that's open here.
@@ -43,12 +40,12 @@ var unedited = Sheet { text: "" }
 // How many times a sheet has been opened, so that what's about one sheet can start over.
 pub var openings = 0
 
-// How many times another tab has changed the text. Its field is replaced each time, or Undo would
-// replay old steps on the new text.
-var outside_edits = 0
-
-// The same, for the lookups.
-pub var outside_lookups = 0
+// How many times another tab has changed the text, and the lookups. Their fields are replaced each
+// time, or Undo and Redo would replay old steps on what's there now. A rival is chosen from a list,
+// which has no Undo. A guess's field isn't replaced. Its old steps do no harm unless they began in
+// an empty field, which is a gap that README.md lists.
+var outside_text_edits = 0
+pub var outside_lookup_edits = 0
 
 task reopen_last { show(@library.value.last_open) }
 
@@ -99,33 +96,19 @@ pub action delete_open() {
   if await toasts.show_with_button("Deleted “{deleted.title()}”", "Undo") { add(deleted) }
 }
 
-pub fn guess_for(name: Str) -> Text { @guesses.get(name) else "" }
+pub fn entry(field: Field, name: Str) -> Text { @sheet.entry(field, name) }
 
-pub fn set_guess(name: Str, typed: Str) {
-  if typed.is_empty() { _ = @guesses.swap_remove(name) } else { @guesses[name] = typed }
-}
-
-pub fn lookup_for(name: Str) -> Text { @lookups.get(name) else "" }
-
-pub fn set_lookup(name: Str, typed: Str) {
-  if typed.is_empty() { _ = @lookups.swap_remove(name) } else { @lookups[name] = typed }
-}
-
-pub fn rival_for(name: Str) -> Text { @rivals.get(name) else "" }
-
-pub fn set_rival(name: Str, other: Str) {
-  if other.is_empty() { _ = @rivals.swap_remove(name) } else { @rivals[name] = other }
-}
+pub fn set_entry(field: Field, name: Str, typed: Str) { @sheet.set_entry(field, name, typed) }
 
 // This is here because only a var's own file can tie it to a field. Python's colors suit the
 // notation, which has the same comments and strings.
 pub view TextField(marks: [Mark]) {
   <CodeField
     id="notepad"
-    key={(@openings, @outside_edits)}
+    key={(@openings, @outside_text_edits)}
     aria-label="Definitions"
     language="python"
-    value={edit @text}
+    value={edit @sheet.text}
     marks={marks}
   />
 }
@@ -145,16 +128,13 @@ fn load(id: Str, sheet: Sheet) {
   @openings += 1
 }
 
-fn fill_in(sheet: Sheet) {
-  (@text, @guesses, @lookups, @rivals) = (sheet.text, sheet.guesses, sheet.lookups, sheet.rivals)
-  @unedited = sheet
-}
+fn fill_in(sheet: Sheet) { (@sheet, @unedited) = (sheet, sheet) }
 
-fn store(entry: Saved) {
+fn store(latest: Saved) {
   @library.change(it => {
-    it.sheets.retain(other => other.id != entry.id)
-    it.sheets.insert(0, entry)
-    it.last_open = entry.id
+    it.sheets.retain(other => other.id != latest.id)
+    it.sheets.insert(0, latest)
+    it.last_open = latest.id
   })
 
   @was_turned_away = @library.has_failed
@@ -163,7 +143,7 @@ fn store(entry: Saved) {
 // Another tab may be editing the same sheet, and the next edit here mustn't undo its work.
 fn take_in_edits() {
   newest = @saved.first_where(it => it.id == @open_id)?.sheet else return
-  if newest.text != @text { @outside_edits += 1 }
-  if newest.lookups != @lookups { @outside_lookups += 1 }
+  if newest.text != @sheet.text { @outside_text_edits += 1 }
+  if newest.lookups != @sheet.lookups { @outside_lookup_edits += 1 }
   fill_in(newest)
 }

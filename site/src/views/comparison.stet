@@ -8,7 +8,7 @@ import ../state/preview
 import ./picture { Picture }
 
 pub view Compare(shown: Preview) {
-  live other = notebook.rival_for(shown.name)
+  live other = notebook.entry(:rival, shown.name)
   live names = shown.notes.definitions.map(it => it.name).filter(name => name != shown.name)
 
   // A choice stays in the list when its definition goes, since that may come back.
@@ -20,7 +20,7 @@ pub view Compare(shown: Preview) {
       <select
         aria-describedby="comparison-answer"
         value={@other}
-        on.change={notebook.set_rival(shown.name, value)}
+        on.change={notebook.set_entry(:rival, shown.name, value)}
       >
         <option value="">
           if @choices.is_empty() { "none (write another first)" } else { "none" }

@@ -6,7 +6,7 @@ import ./counts { CountTable }
 import ./numerals { grouped, written }
 
 pub view CountsAndGuess(name: Str, counts: List<Nat>, asked: Size) {
-  live typed = notebook.guess_for(name)
+  live typed = notebook.entry(:guess, name)
   live attempt = try_guess(@typed, counts)
   live trial: Trial? = if @attempt is :tried(it) { it } else { none }
 
@@ -21,7 +21,7 @@ pub view CountsAndGuess(name: Str, counts: List<Nat>, asked: Size) {
       spellcheck="false"
       aria-describedby="verdict"
       value={@typed}
-      on.input={notebook.set_guess(name, value)}
+      on.input={notebook.set_entry(:guess, name, value)}
     />
   </div>
   <div id="verdict" role="status">

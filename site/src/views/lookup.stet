@@ -11,20 +11,20 @@ import ./numerals { grouped }
 import ./picture { Picture }
 
 pub view Lookup(name: Str, grammar: Grammar) {
-  live typed = notebook.lookup_for(name)
+  live typed = notebook.entry(:lookup, name)
 
   <div class="check" id="lookup">
     <label>
       <span>"Look up an object"</span>
       <input
-        key={notebook.outside_lookups}
+        key={notebook.outside_lookup_edits}
         autocomplete="off"
         autocapitalize="off"
         spellcheck="false"
         aria-describedby="lookup-answer"
         placeholder={sample(grammar)}
         value={@typed}
-        on.input={notebook.set_lookup(name, value)}
+        on.input={notebook.set_entry(:lookup, name, value)}
       />
     </label>
     <div id="lookup-answer" role="status">
