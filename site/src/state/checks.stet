@@ -1,24 +1,21 @@
-// The answers to the shown definition's checks. Each is worked out in a worker and kept with its
-// question, so that it's gone as soon as the question changes.
+// The answers to the shown definition's checks. Each is worked out in a worker.
 import browser
 import unicode
 import worker
 import ../checks/comparisons { Comparison, compare_with }
 import ../checks/lookups { Answer, look_up }
+import ../sheets/sheets { Field }
+import ./kept { Kept }
 import ./notebook
-import ./preview
+import ./preview { Subject }
 import ./selection
 
-// `asked` is what was typed or chosen, for this definition in this text.
-data Question { text: Text, name: Text, asked: Text }
+// `asked` is what was typed or chosen.
+data Question { subject: Subject, asked: Text }
 
-live lookup_question = about_shown(notebook.entry(:lookup, preview.shown?.name else ""))
-var looked_up: (Question, Answer)? = none
-
-pub live lookup: Answer? = match @looked_up {
-  some((question, answer)) if question == @lookup_question => answer
-  else => none
-}
+live lookup_question = question_in(:lookup)
+var looked_up: Kept<Question, Answer>? = none
+pub live lookup: Answer? = @looked_up?.answer_to(@lookup_question)
 
 task answer_lookup {
   restart on @lookup_question
@@ -30,20 +27,16 @@ task answer_lookup {
   (notes, grammar, finite) = (copy shown.notes, copy shown.grammar, copy exhibit.counts.finite)
   answer = await worker.run(() => look_up(notes, grammar, finite, question.asked))
     else look_up(notes, grammar, finite, question.asked)
-  @looked_up = (question, answer)
+  @looked_up = Kept { question, answer }
 }
 
 // Unlike a lookup, a comparison also depends on how far the counts go.
-live comparison_question: (Question, Size)? = about_shown(
-  notebook.entry(:rival, preview.shown?.name else "")
-).map(question => (question, preview.largest_size))
+data ComparisonQuestion { choice: Question, largest_size: Size }
 
-var compared: ((Question, Size), Comparison)? = none
-
-pub live comparison: Comparison? = match @compared {
-  some((question, answer)) if question == @comparison_question => answer
-  else => none
-}
+live comparison_question =
+  question_in(:rival).map(choice => ComparisonQuestion { choice, largest_size: preview.largest_size })
+var compared: Kept<ComparisonQuestion, Comparison>? = none
+pub live comparison: Comparison? = @compared?.answer_to(@comparison_question)
 
 live is_counted_as_asked = preview.shown?.largest_size == preview.largest_size
 
@@ -51,13 +44,14 @@ task answer_comparison {
   run while @is_counted_as_asked
   restart on @comparison_question
 
-  (question, largest) = copy @comparison_question else return
+  question = copy @comparison_question else return
+  (rival, largest) = (copy question.choice.asked, question.largest_size)
   shown = preview.shown else return
   :counted(counted, _) = shown.finding else return
   (notes, grammar, exhibit) = (copy shown.notes, copy shown.grammar, copy counted)
-  answer = await worker.run(() => compare_with(notes, grammar, exhibit, question.asked, largest))
-    else compare_with(notes, grammar, exhibit, question.asked, largest)
-  @compared = ((question, largest), answer)
+  answer = await worker.run(() => compare_with(notes, grammar, exhibit, rival, largest))
+    else compare_with(notes, grammar, exhibit, rival, largest)
+  @compared = Kept { question, answer }
 }
 
 // The arrow keys may go to a part of a wide picture that's scrolled out of its card.
@@ -72,11 +66,12 @@ task show_picked_part {
 pub fn is_blank(asked: Str) -> Bool { unicode.trim(asked).is_empty() }
 
 // There's no question while the preview is behind the notepad.
-fn about_shown(asked: Str) -> Question? {
+fn question_in(field: Field) -> Question? {
   shown = try preview.shown
+  asked = notebook.entry(field, shown.name)
   if not preview.is_current or shown.finding is not :counted(_, _) or is_blank(asked) {
     return none
   }
 
-  Question { text: shown.notes.text, name: shown.name, asked }
+  Question { subject: try preview.subject, asked }
 }

@@ -8,6 +8,9 @@ import ./notebook
 
 pub type Reading = read(Notes) | faulty(Problem)
 
+// A definition, in one version of the notepad's text.
+pub data Subject { text: Text, name: Text }
+
 pub const pause_in_typing = 150ms
 
 pub live reading = read_notes(notebook.text)
@@ -16,6 +19,8 @@ pub var largest_size: Size = 30
 // The latest preview that could be made. Its notes may have been edited since.
 pub var shown: Preview? = none
 var wanted_name = ""
+
+pub live subject: Subject? = @shown.map(it => Subject { text: it.notes.text, name: it.name })
 
 // Whether the preview is of the text that's in the editor now.
 pub live is_current = @shown is some(it) and it.notes.text == notebook.text

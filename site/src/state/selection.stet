@@ -1,7 +1,8 @@
 // The clause that's highlighted, and the part of a picture that was clicked to find it.
 import ../core/grammar { Construction }
 import ../notation/compiler { Clause }
-import ./preview
+import ./kept { Kept }
+import ./preview { Subject }
 
 // A comparison also has pictures of another definition, whose constructions mean something else.
 pub data Spot { definition: Text, construction: Construction, part: Size }
@@ -10,14 +11,9 @@ pub data Spot { definition: Text, construction: Construction, part: Size }
 pub data Pick { clause: Clause, spot: Spot? }
 
 // A pick only means something for the text and the definition that it was made in.
-var made: (Text, Text, Pick)? = none
+var made: Kept<Subject, Pick>? = none
 
-pub live pick: Pick? = match (@made, preview.shown) {
-  (some((text, name, found)), some(shown))
-    if preview.is_current and text == shown.notes.text and name == shown.name => found
-  else => none
-}
-
+pub live pick: Pick? = if preview.is_current { @made?.answer_to(preview.subject) } else { none }
 pub live clause: Clause? = @pick?.clause
 
 // Picking the same thing again lets go of it.
@@ -26,8 +22,7 @@ pub fn toggle(next: Pick) {
 }
 
 pub fn select(next: Pick) {
-  shown = preview.shown else return
-  @made = (shown.notes.text, shown.name, next)
+  @made = Kept { question: preview.subject else return, answer: next }
 }
 
 pub fn clear() { @made = none }
