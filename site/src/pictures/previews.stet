@@ -68,6 +68,10 @@ pub fn Preview.of(notes: Notes, wanted: Str, largest_size: Size) -> Preview? {
   Preview { notes, name, largest_size, grammar: found.grammar, finding }
 }
 
+pub fn Preview.exhibit(self) -> read Exhibit? {
+  if @finding is :counted(exhibit, _) { exhibit } else { none }
+}
+
 fn examples(grammar: Grammar, evidence: Endless) -> List<Construction> {
   claim every one in result {
     builds(evidence.rules, evidence.root, one) and size_of(one) == evidence.size()

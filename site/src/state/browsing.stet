@@ -33,17 +33,8 @@ pub live style: Style = match @wanted_style {
 data Place { size: Size, total: Nat, choice: Choice }
 var place: Place? = none
 
-live counts: List<Nat> = if preview.shown?.finding is some(:counted(exhibit, _)) {
-  exhibit.sequence()
-} else {
-  []
-}
-
-pub live sizes: List<Size> = if preview.shown?.finding is some(:counted(exhibit, _)) {
-  handfuls.sizes(exhibit)
-} else {
-  []
-}
+live counts: List<Nat> = preview.shown?.exhibit()?.sequence() else []
+pub live sizes: List<Size> = if preview.shown?.exhibit() is some(it) { handfuls.sizes(it) } else { [] }
 
 pub live size: Size? = if @place is some(it) and @sizes.has(it.size) {
   it.size
@@ -72,7 +63,7 @@ pub fn show_size(chosen: Size) {
 pub fn show(chosen: Choice) { go_to(@size else return, chosen) }
 
 pub fn has_gallery(wanted: Size) -> Bool {
-  some(:counted(exhibit, _)) = preview.shown?.finding else return false
+  exhibit = preview.shown?.exhibit() else return false
   exhibit.galleries.get(wanted) is some(gallery) and not gallery.constructions.is_empty()
 }
 

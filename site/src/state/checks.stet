@@ -23,7 +23,7 @@ task answer_lookup {
   question = copy @lookup_question else return
   await sleep(preview.pause_in_typing)
   shown = preview.shown else return
-  :counted(exhibit, _) = shown.finding else return
+  exhibit = shown.exhibit() else return
   (notes, grammar, finite) = (copy shown.notes, copy shown.grammar, copy exhibit.counts.finite)
   answer = await worker.run(() => look_up(notes, grammar, finite, question.asked))
     else look_up(notes, grammar, finite, question.asked)
@@ -47,7 +47,7 @@ task answer_comparison {
   question = copy @comparison_question else return
   (rival, largest) = (copy question.choice.asked, question.largest_size)
   shown = preview.shown else return
-  :counted(counted, _) = shown.finding else return
+  counted = shown.exhibit() else return
   (notes, grammar, exhibit) = (copy shown.notes, copy shown.grammar, copy counted)
   answer = await worker.run(() => compare_with(notes, grammar, exhibit, rival, largest))
     else compare_with(notes, grammar, exhibit, rival, largest)
@@ -69,7 +69,7 @@ pub fn is_blank(asked: Str) -> Bool { unicode.trim(asked).is_empty() }
 fn question_in(field: Field) -> Question? {
   shown = try preview.shown
   asked = notebook.entry(field, shown.name)
-  if not preview.is_current or shown.finding is not :counted(_, _) or is_blank(asked) {
+  if not preview.is_current or shown.exhibit() is none or is_blank(asked) {
     return none
   }
 
