@@ -1,5 +1,4 @@
 // The answers to the shown definition's checks. Each is worked out in a worker.
-import browser
 import unicode
 import worker
 import ../checks/comparisons { Comparison, compare_with }
@@ -8,7 +7,6 @@ import ../sheets/sheets { Field }
 import ./kept { Kept }
 import ./notebook
 import ./preview { Subject }
-import ./selection
 
 // `asked` is what was typed or chosen.
 data Question { subject: Subject, asked: Text }
@@ -52,15 +50,6 @@ task answer_comparison {
   answer = await worker.run(() => compare_with(notes, grammar, exhibit, rival, largest))
     else compare_with(notes, grammar, exhibit, rival, largest)
   @compared = Kept { question, answer }
-}
-
-// The arrow keys may go to a part of a wide picture that's scrolled out of its card.
-task show_picked_part {
-  run while selection.pick is not none
-  restart on selection.pick
-
-  await next_draw()
-  document.query_selector(".check :focus .clicked")?.scroll_into_view(block: :nearest)
 }
 
 pub fn is_blank(asked: Str) -> Bool { unicode.trim(asked).is_empty() }

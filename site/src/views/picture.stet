@@ -1,4 +1,5 @@
 // One construction, drawn. Clicking a part of it picks the clause that built that part.
+import browser
 import ../core/grammar { Construction }
 import ../notation/compiler { Clause, Grammar }
 import ../pictures/drawings { Mark, Style }
@@ -8,6 +9,15 @@ import ../state/selection { Pick, Spot }
 
 // The clauses take turns through this many colors.
 pub const inks = 8
+
+// The arrow keys may go to a part of a check's wide picture that's scrolled out of its card.
+task show_picked_part {
+  run while selection.pick is not none
+  restart on selection.pick
+
+  await next_draw()
+  document.query_selector(".check :focus .clicked")?.scroll_into_view(block: :nearest)
+}
 
 // A picture of another definition is given the clauses that are `listed`, and keeps to their inks.
 pub view Picture(
