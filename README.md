@@ -77,7 +77,7 @@ A **construction** is one way to build an object, so an ambiguous definition has
 | A lookup's number is exactly the number of constructions of that object | The number and the size are exact, so “no construction” is true. An object is too large just when it's over size 40 or 100 pieces. The pictures are different constructions of that object, which is checked on every call | That all are drawn, up to twelve, unless they're too intricate, and that it only gives up after seconds of work. That spaces and `ε` among plain letters change nothing unless the definition uses them, and the clue about a node's bracket |
 | An object shown for only one definition is built by it and not by the other | The other doesn't build it at any size, and the two differ at no smaller size. Each side's number of objects is exact, and up to twelve of those are drawn, once each | That the other definition is only called refused when it is, and that different nodes look different |
 | Definitions are only called the same up to a size | Up to that size, each builds all of the other's objects. A comparison that finds no difference only stops at a size that isn't counted or drawn for either one, or that would take either past 6,000 constructions | Which sizes are drawn |
-| A bar can be seen between a node's places just when one of them has several children | The object that's drawn and searched has bars just then, however many places the node has | That each bar is drawn, and can be seen |
+| A divider can be seen between a node's places just when one of them has several children | The object that's drawn and searched has dividers just then, however many places the node has | That each divider is drawn, and can be seen |
 | A node such as `aSb` gets a note | Of the nodes without brackets that were found in a definition, the note is about the first whose name contains a definition's name. If none does, there's no note | Finding those nodes, and that the note changes no count, gallery or warning of ambiguity |
 
 The proofs for a lookup and a comparison also need the compiled notepad to be well formed, which is checked on every call.
@@ -85,7 +85,7 @@ The proofs for a lookup and a comparison also need the compiled notepad to be we
 The claims are stated with four short sets of definitions, which a reader has to take on trust:
 
 - [core/grammar.stet](site/src/core/grammar.stet): the four kinds of rule that a notepad is compiled to, what they build, and its size.
-- [pictures/objects.stet](site/src/pictures/objects.stet): which object a construction is of, when a node gets bars, and which clause built each part.
+- [pictures/objects.stet](site/src/pictures/objects.stet): which object a construction is of, when a node gets dividers, and which clause built each part.
 - [checks/meaning.stet](site/src/checks/meaning.stet): an object's size, what it means to have exactly so many constructions, and to be built by only one definition.
 - [guesses/meaning.stet](site/src/guesses/meaning.stet), with [ratios.stet](site/src/guesses/ratios.stet): what a formula means.
 
@@ -102,7 +102,7 @@ Slow models, which share no code with what they check, cover most of what's only
 
 [pictures/edges.tests](site/src/pictures/edges.tests) checks, in pictures of how things are built, that each edge keeps clear of the marks that it doesn't join, and of the edges that it shares no mark with.
 
-[test/pixels.mjs](site/test/pixels.mjs) takes screenshots of a few notepads in the built page: light, dark and at a phone's width. It reads each picture's letters and bars by their contrast with what's behind them, and checks that nodes, labels, edges, tiles and slopes can be seen, that edges over a row of letters or tiles are unbroken, that none passes behind a box in one lookup and its twins, and that no two tile colors look alike. It doesn't try a picture that has a highlight, or one so wide that it's shrunk to fit its card.
+[test/pixels.mjs](site/test/pixels.mjs) takes screenshots of a few notepads in the built page: light, dark and at a phone's width. It reads each picture's letters and dividers by their contrast with what's behind them, and checks that nodes, labels, edges, tiles and slopes can be seen, that edges over a row of letters or tiles are unbroken, that none passes behind a box in one lookup and its twins, and that no two tile colors look alike. It doesn't try a picture that has a highlight, or one so wide that it's shrunk to fit its card.
 
 [test/largest.mjs](site/test/largest.mjs) runs the largest lookups and a slow comparison through the built page.
 
@@ -112,7 +112,7 @@ Saving and sharing aren't proved either. Page tests read back the counts, galler
 
 - **It counts constructions.** An ambiguous definition is still counted, with a warning, and one that builds a single object in infinitely many ways is refused.
 - **Two objects are the same** if they have the same pieces in the same arrangement. A tile's own color matters, and the ink of the clause that built a piece doesn't. In `node(T?, T?)`, a left child differs from a right one.
-- **Commas matter.** Bars are drawn between a node's places just when one of them has several children, however many places it has, so `(W, W)` keeps (a, aa) apart from (aa, a). `node(T+, T+)` is a pair of rows and isn't ambiguous. A row of children is written without commas, and `node(T+ T+)` is ambiguous.
+- **Commas matter.** Dividers are drawn between a node's places just when one of them has several children, however many places it has, so `(W, W)` keeps (a, aa) apart from (aa, a). `node(T+, T+)` is a pair of rows and isn't ambiguous. A row of children is written without commas, and `node(T+ T+)` is ambiguous.
 - **In a picture of how something is built, no edge passes behind a box** or any other mark that it doesn't join. Edges there go across between two rows and then straight down, for trees and strips as well as words.
 - **`aSb` is one node, and gets a note.** A counted definition has the note if it uses, directly or through others, a node without brackets whose name contains that of any definition in the notepad, with the same capitals. Of several, it names the one that's written first in the definitions that it uses. The note changes no count or gallery, nor what's said about ambiguity, and letters in quotes never get it.
 - **A definition that can never be finished,** such as `T = node(T, T)`, is refused rather than counted as zeros. A refusal only affects the definitions that use the faulty one, but a line that can't be read stops them all, and dims the last preview.

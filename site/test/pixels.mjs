@@ -11,11 +11,11 @@ const strong = { contrast: 3, pixels: 10 }
 const thin = { contrast: 2, pixels: 5 }
 const faint = { contrast: 1.3, pixels: 3 }
 
-const bar = ".is-divider .body", letter = ".is-letter text"
+const divider = ".is-divider .body", letter = ".is-letter text"
 const words = '\nW = "a"+'
 const inEachInk = [..."bcdefghi"].map(name => `${name}(W, W)`).join(" | ")
 
-// A notepad, a size, and the letters and bars that each of its pictures shows from left to right.
+// A notepad, a size, and the letters and dividers that each of its pictures shows from left to right.
 const readings = [
   [`P = (W, W)${words}`, 2, ["aa"]],
   [`P = (W, W)${words}`, 3, ["a|aa", "aa|a"]],
@@ -135,15 +135,15 @@ async function look(tab, size, kinds) {
   }, size, selector, kinds)
 }
 
-async function checkBars(tab, where) {
+async function checkDividers(tab, where) {
   for (const [text, size, expected] of readings) {
     await open(tab, text)
     for (const style of ["Objects", "How they’re built"]) {
       await drawAs(tab, style)
-      const pictures = await look(tab, size, { [bar]: strong, [letter]: thin })
+      const pictures = await look(tab, size, { [divider]: strong, [letter]: thin })
       const read = pictures.map(marks => {
         const seen = marks.filter(it => it.isSeen).sort((a, b) => a.x - b.x)
-        return seen.map(it => it.kind == bar ? "|" : it.text).join("")
+        return seen.map(it => it.kind == divider ? "|" : it.text).join("")
       })
 
       assert.deepEqual(read.sort(), expected.toSorted(), `${where}, ${style}: size ${size} of\n${text}\nreads as ${read}`)
@@ -236,6 +236,6 @@ await withTab(async tab => {
   for (const [scheme, width] of [["light", 1280], ["dark", 1280], ["light", 390]]) {
     await tab.send("Emulation.setEmulatedMedia", { features: [{ name: "prefers-color-scheme", value: scheme }] })
     await tab.send("Emulation.setDeviceMetricsOverride", { width, height: 1200, deviceScaleFactor: 1, mobile: false })
-    for (const check of [checkBars, checkOthers, checkEdges, checkBoxes, checkColors]) await check(tab, `${scheme}, ${width} wide`)
+    for (const check of [checkDividers, checkOthers, checkEdges, checkBoxes, checkColors]) await check(tab, `${scheme}, ${width} wide`)
   }
 })

@@ -12,7 +12,7 @@ import ./meaning { has_exactly, is_construction_of, size_by }
 import ./reading { TypedObject, read_object }
 import ./wellformed { WellFormed }
 
-pub const largest_size = 40
+pub const largest_object_size = 40
 pub const most_pieces = 100
 pub const most_drawn = 12
 
@@ -51,7 +51,7 @@ pub fn look_up(
   }
 
   (size, pieces) = (measure(notes, object), object.count(it => it.0 is :piece(_)))
-  if size > largest_size or pieces > most_pieces { return :too_large(size, pieces) }
+  if size > largest_object_size or pieces > most_pieces { return :too_large(size, pieces) }
 
   target = Target(WellFormed.of(notes, grammar), finite, object)
   chart = Chart.of(target, steps) else return :given_up(size)

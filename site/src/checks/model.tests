@@ -47,7 +47,7 @@ fn typed(spots: [Spot], between: Str) -> Text {
   while spots.get(at) is some(spot) {
     count = spots[at + 1..].find_where(it => it.depth <= spot.depth) else spots.size - at - 1
     inside = spots[at + 1..at + 1 + count]
-    has_bars = inside.any(it => it.depth == spot.depth + 1 and it.label == "|")
+    has_dividers = inside.any(it => it.depth == spot.depth + 1 and it.label == "|")
     word = match spot.label {
       "_" => "empty"
       "|" => ","
@@ -56,7 +56,11 @@ fn typed(spots: [Spot], between: Str) -> Text {
     }
 
     words.push(
-      if count == 0 { word } else { "{word}({typed(inside, if has_bars { " " } else { ", " })})" }
+      if count == 0 {
+        word
+      } else {
+        "{word}({typed(inside, if has_dividers { " " } else { ", " })})"
+      }
     )
     at += count + 1
   }

@@ -1,6 +1,6 @@
 // A notepad as it was written, before it's compiled to rules.
 
-// A stretch of the notepad's text, in bytes.
+// A range of the notepad's text, in bytes.
 pub data Span { start: Size, end: Size }
 
 // Something that's wrong with the notepad, in words for the person who wrote it.

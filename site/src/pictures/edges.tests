@@ -22,8 +22,8 @@ fn area_of(mark: Mark) -> Area {
   Area { left: mark.x - across, top: mark.y - down, right: mark.x + across, bottom: mark.y + down }
 }
 
-// The area round each straight stretch of a mark's edge.
-fn stretches(mark: Mark) -> List<Area> {
+// The area round each straight leg of a mark's edge.
+fn legs(mark: Mark) -> List<Area> {
   corners = mark.bent_edge()
   List.filled_by(max(corners.size - 1, 0), i => {
     ((x1, y1), (x2, y2)) = (corners[i], corners[i + 1])
@@ -33,7 +33,7 @@ fn stretches(mark: Mark) -> List<Area> {
 
 fn expect_clear(grammar: Grammar, figure: Figure) {
   marks = drawings.draw(grammar, figure, :steps).marks
-  edges = marks.map(stretches)
+  edges = marks.map(legs)
   for i, mark in marks {
     parent = mark.above else continue
     corners = mark.bent_edge()

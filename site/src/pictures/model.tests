@@ -43,7 +43,7 @@ fn joined(lefts: [Built], rights: [Built], largest: Int) -> List<Built> {
   all
 }
 
-// Each way to fill a node's places, with bars between them if one has several children.
+// Each way to fill a node's places, with dividers between them if one has several children.
 fn placed(choices: [List<Built>], largest: Int) -> List<Built> {
   var ways: List<List<Built>> = [[]]
   for options in choices {
@@ -266,8 +266,8 @@ test "a node with any mix of empty, single and crowded places is drawn as the mo
 
 test "the model gets to compare nodes with three, four and five places" {
   set_time_limit(120s)
-  bars = List
+  dividers = List
     .filled_by(200, seed => expect_modeled(Draft.from_seed(u64(seed)), 6))
     .flat_map(all => all.map(it => it.spots.count(spot => spot.label == "|" and spot.depth == 1)))
-  expect [2, 3, 4].all(count => bars.has(count))
+  expect [2, 3, 4].all(count => dividers.has(count))
 }

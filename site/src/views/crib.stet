@@ -1,5 +1,5 @@
 // The whole notation and the two checks, in three short lists.
-import ../checks/lookups { largest_size, most_pieces }
+import ../checks/lookups { largest_object_size, most_pieces }
 import ../state/screen
 
 data Entry { codes: List<Text>, key meaning: Text }
@@ -75,7 +75,7 @@ pub view Crib() {
     <p>
       <b>"Look up an object"</b>
       " to see how many constructions build it, and how. Write it out in full, with no names, "
-      "choices or repeats. It can have size {largest_size} and {most_pieces} pieces at most."
+      "choices or repeats. It can have size {largest_object_size} and {most_pieces} pieces at most."
     </p>
     <Entries entries={objects}/>
     <p>

@@ -18,7 +18,7 @@ live marked: List<Span> = match (preview.problem, selection.clause, preview.show
 }
 
 live marks = @marked
-  .flat_map(span => lines.stretches(notebook.text, span))
+  .flat_map(span => lines.segments(notebook.text, span))
   .map(it => Mark { line: it.line, start: it.start, end: it.end })
 
 // On a narrow screen, scrolling to the clause would take the picture out of sight.

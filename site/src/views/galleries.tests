@@ -47,19 +47,19 @@ test "words of U and D are paths, which go back to being words when a letter isn
   expect tab.texts(css("#size-2 text")) == ["U", "x"] and not tab.is_visible("Paths")
 }
 
-test "a bar shows where the first word of a pair ends" {
+test "a divider shows where the first word of a pair ends" {
   tab = open_with("P = (W, W)\nW = \"a\"+")
   expect pictures(tab, "#size-3") == ["•(a; a, a)", "•(a, a; a)"]
   expect tab.count(css("#size-3 .is-divider")) == 2 and tab.count(css(".twins, .twin")) == 0
 }
 
-test "a ternary tree has no bars" {
+test "a ternary tree has no dividers" {
   tab = open_with("T = leaf | node(T, T, T)")
   expect [1, 4, 7, 10].map(size => column(tab, 2)[size]) == ["1", "1", "3", "12"]
   expect pictures(tab, "#size-10").size == 12 and tab.count(css(".is-divider")) == 0
 }
 
-test "a triple of words has two bars, unless each word is one letter" {
+test "a triple of words has two dividers, unless each word is one letter" {
   tab = open_with("P = (W, W, W)\nW = \"a\"+")
   expect pictures(tab, "#size-3") == ["•(a, a, a)"] and tab.count(css("#size-3 .is-divider")) == 0
   expect pictures(tab, "#size-4").sorted() == ["•(a, a; a; a)", "•(a; a, a; a)", "•(a; a; a, a)"]

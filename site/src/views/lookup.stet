@@ -1,7 +1,7 @@
 // An object to look up, and the constructions that build it.
 import big { Nat }
 import unicode
-import ../checks/lookups { Answer, largest_size, most_drawn, most_pieces }
+import ../checks/lookups { Answer, largest_object_size, most_drawn, most_pieces }
 import ../checks/reading { has_only_letters }
 import ../notation/compiler { Grammar }
 import ../state/checks
@@ -56,7 +56,7 @@ view Sentence(name: Str, answer: Answer) {
       }
       :too_large(size, pieces) => {
         <b class="danger">"Too large to look up"</b>
-        ", with size {size} and {pieces} pieces. The most is size {largest_size} and {most_pieces} pieces."
+        ", with size {size} and {pieces} pieces. The most is size {largest_object_size} and {most_pieces} pieces."
       }
       :given_up(size) => {
         "It has size {size}. " <b class="danger">"The lookup gave up"</b>
