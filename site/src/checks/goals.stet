@@ -2,8 +2,8 @@
 import ../core/finite { Finite, empty_is_noticed }
 import ../core/grammar { Construction, RuleId, builds }
 import ../notation/syntax { Piece }
-import ../pictures/figures { Kind, Shape }
-import ../pictures/objects { is_crowded }
+import ../pictures/figures { Shape }
+import ../pictures/objects { Kind, is_crowded }
 import ./stretches { filling_of, labeled, stretch_of }
 import ./wellformed { WellFormed, is_own_size }
 

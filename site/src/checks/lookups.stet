@@ -4,8 +4,7 @@ import ../core/finite { Finite }
 import ../core/grammar { Construction, builds }
 import ../notation/compiler { Grammar, root }
 import ../notation/syntax { Notes }
-import ../pictures/figures { Shape }
-import ../pictures/twins { shape_of }
+import ../pictures/figures { Shape, shape_of }
 import ./charts { Chart }
 import ./goals { Target }
 import ./meaning { has_exactly, is_construction_of, size_by }

@@ -2,8 +2,7 @@
 import ../core/grammar { Construction, builds, size_of }
 import ../notation/compiler { Grammar, root }
 import ../notation/syntax { Notes }
-import ../pictures/figures { Kind }
-import ../pictures/objects { object_of }
+import ../pictures/objects { Kind, object_of }
 
 // An object's size is the sum of the sizes that the notepad gives its pieces.
 pub spec fn size_by(notes: Notes, object: [(Kind, Int)]) -> Int {

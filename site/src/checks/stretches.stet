@@ -3,8 +3,9 @@
 // clauses.
 import ../core/grammar { Construction, RuleId, builds, size_of }
 import ../notation/compiler { Grammar, Label, root }
-import ../pictures/figures { Kind }
-import ../pictures/objects { bits, children, children_by_place, is_crowded, object_in, object_of }
+import ../pictures/objects {
+  Kind, bits, children, children_by_place, is_crowded, object_in, object_of,
+}
 import ./meaning { size_by }
 import ./wellformed { WellFormed, is_own_size }
 

@@ -1,6 +1,6 @@
 // Turns a figure into marks at places, which a view can draw one by one.
 import ../notation/compiler { Grammar }
-import ./figures { Figure }
+import ./figures { Figure, is_in_object }
 import ./glyphs { Glyph, climb_of, empty_glyph, glyph_for, slope_glyph, stride }
 import ./layout { Item }
 
@@ -121,7 +121,7 @@ fn choose_parts(grammar: Grammar, figure: Figure, style: Style) -> List<Shown> {
   var shown = List<Shown>(), hosts = List<Size?>()
   for i, part in figure.parts {
     parent = if part.parent is some(around) { hosts[around] } else { none }
-    if style == :steps or part.kind.is_in_object() {
+    if style == :steps or is_in_object(part.kind) {
       level: Size = if parent is some(host) { shown[host].level + 1 } else { 0 }
       hosts.push(shown.size)
       shown.push(Shown { part: i, glyph: glyph_for(grammar, part), parent, level })

@@ -2,20 +2,7 @@
 import ../core/grammar { Construction, RuleId }
 import ../notation/compiler { Grammar, Label, root }
 import ../notation/syntax { Piece }
-import ./objects { Bit }
-
-pub type Kind =
-  // These three are the object itself. A gap is a place for a child that has been left empty, and
-  // dividers go between a node's places if one of them has several children.
-  | piece(Piece)
-  | gap
-  | divider
-  // These three only say how it was built.
-  | clause
-  | repeat(Text)
-  | empty
-
-pub fn Kind.is_in_object(self) -> Bool { self is :piece(_) | :gap | :divider }
+import ./objects { Bit, Kind }
 
 pub data Part {
   kind: Kind,
@@ -28,6 +15,8 @@ pub data Part {
   // The parts inside this one come straight after it, and stop before `end`.
   end: Size,
 }
+
+pub fn is_in_object(kind: Kind) -> Bool { kind is :piece(_) | :gap | :divider }
 
 // The first part is the use of a clause that built all the rest.
 pub data Figure { parts: List<Part> = [] }
@@ -52,10 +41,16 @@ pub fn Figure.shape(self) -> Shape {
 
   var shape = Shape()
   for part in @parts {
-    if part.kind.is_in_object() { shape.push((part.kind, part.depth)) }
+    if is_in_object(part.kind) { shape.push((part.kind, part.depth)) }
   }
 
   shape
+}
+
+pub fn shape_of(grammar: Grammar, construction: Construction) -> Shape {
+  claim result == objects.object_of(grammar, construction)
+
+  Figure.of(grammar, construction).shape()
 }
 
 // All that was built by the one use of a clause that built this part.
@@ -98,7 +93,7 @@ pub fn Figure.spelled(self) -> Text {
     (open, is_after_node, is_after_divider) = (depth, is_node, kind == :divider)
   }
 
-  if @parts.any(part => part.kind.is_in_object()) { text + ")".repeat(open) } else { "ε" }
+  if @parts.any(part => is_in_object(part.kind)) { text + ")".repeat(open) } else { "ε" }
 }
 
 pub fn spell(piece: Piece) -> Text {
@@ -133,7 +128,7 @@ fn Figure.follow(edit self, grammar: Grammar, id: RuleId, built: Construction, a
   if kind_of(grammar.labels[id]) is some(kind) {
     @add(kind, place)
     place.parent = start
-    if kind.is_in_object() { place.depth += 1 }
+    if is_in_object(kind) { place.depth += 1 }
   }
 
   match (grammar.rules[id], built) {
@@ -233,5 +228,5 @@ fn Figure.has_object_from(self, start: Size) -> Bool {
   require start <= @parts.size
   claim result == @bits()[start..].any(bit => bit.is_of_object())
 
-  @parts[start..].any(part => part.kind.is_in_object())
+  @parts[start..].any(part => is_in_object(part.kind))
 }

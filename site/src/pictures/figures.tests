@@ -38,7 +38,7 @@ test "a node with many places gets dividers just when one is crowded, whichever 
 test "each piece knows the innermost clause that built it" {
   text = "W = \"<\" (\"a\" | B) \">\"\nB = \"bb\""
   (grammar, _) = exhibit_of(text)
-  pieces = figures_of(text, 4)[0].parts.filter(part => part.kind.is_in_object())
+  pieces = figures_of(text, 4)[0].parts.filter(part => is_in_object(part.kind))
   expect pieces.map(part => grammar.clauses[part.clause].text)
     == [`"<" ("a" | B) ">"`, `"bb"`, `"bb"`, `"<" ("a" | B) ">"`]
 }

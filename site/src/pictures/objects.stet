@@ -2,7 +2,18 @@
 // proved to agree with this, and the claims about ambiguity and about clicking are stated with it.
 import ../core/grammar { Construction, RuleId }
 import ../notation/compiler { Grammar, Label, root }
-import ./figures { Kind }
+import ../notation/syntax { Piece }
+
+pub type Kind =
+  // These three are the object itself. A gap is a place for a child that has been left empty, and
+  // dividers go between a node's places if one of them has several children.
+  | piece(Piece)
+  | gap
+  | divider
+  // These three only say how it was built.
+  | clause
+  | repeat(Text)
+  | empty
 
 // `depth` is the number of nodes that it's inside, and `clause` is the innermost clause round it.
 // A gap has the clause of the last step that left its place empty.

@@ -1,9 +1,8 @@
 // A gallery as it's set out, with the constructions of each object next to each other.
 import ../core/grammar { Construction }
 import ../notation/compiler { Grammar }
-import ./figures { Shape }
+import ./figures { Shape, shape_of }
 import ./objects { object_of }
-import ./twins { shape_of }
 
 // A construction, with the number of its object among the different ones on its shelf.
 pub data Card { construction: Construction, object: Size }

@@ -5,7 +5,7 @@ import ../core/galleries
 import ../core/grammar { Construction, builds, size_of }
 import ../notation/compiler { Grammar, root }
 import ./exhibits { Exhibit }
-import ./figures { Figure, Shape }
+import ./figures { Shape, shape_of }
 import ./objects { object_of }
 
 // A size that would take the search past this many constructions isn't searched.
@@ -70,12 +70,6 @@ pub spec fn has_no_twins(grammar: Grammar, size: Size) -> Bool {
 
 spec fn is_of_size(grammar: Grammar, size: Size, one: Construction) -> Bool {
   builds(grammar.rules, root, one) and size_of(one) == size
-}
-
-pub fn shape_of(grammar: Grammar, construction: Construction) -> Shape {
-  claim result == object_of(grammar, construction)
-
-  Figure.of(grammar, construction).shape()
 }
 
 // The positions of the first two constructions that have the same shape.

@@ -1,3 +1,4 @@
+import ./figures { Figure }
 import ./samples { exhibit_of }
 
 fn outcome(text: Str) -> Text {

@@ -34,7 +34,12 @@ data Place { size: Size, total: Nat, choice: Choice }
 var place: Place? = none
 
 live counts: List<Nat> = preview.shown?.exhibit()?.sequence() else []
-pub live sizes: List<Size> = if preview.shown?.exhibit() is some(it) { handfuls.sizes(it) } else { [] }
+
+pub live sizes: List<Size> = if preview.shown?.exhibit() is some(it) {
+  handfuls.sizes(it)
+} else {
+  []
+}
 
 pub live size: Size? = if @place is some(it) and @sizes.has(it.size) {
   it.size

@@ -31,8 +31,9 @@ task answer_lookup {
 // Unlike a lookup, a comparison also depends on how far the counts go.
 data ComparisonQuestion { choice: Question, largest_size: Size }
 
-live comparison_question =
-  question_in(:rival).map(choice => ComparisonQuestion { choice, largest_size: preview.largest_size })
+live comparison_question = question_in(:rival)
+  .map(choice => ComparisonQuestion { choice, largest_size: preview.largest_size })
+
 var compared: Kept<ComparisonQuestion, Comparison>? = none
 pub live comparison: Comparison? = @compared?.answer_to(@comparison_question)
 
@@ -58,9 +59,7 @@ pub fn is_blank(asked: Str) -> Bool { unicode.trim(asked).is_empty() }
 fn question_in(field: Field) -> Question? {
   shown = try preview.shown
   asked = notebook.entry(field, shown.name)
-  if not preview.is_current or shown.exhibit() is none or is_blank(asked) {
-    return none
-  }
+  if not preview.is_current or shown.exhibit() is none or is_blank(asked) { return none }
 
   Question { subject: try preview.subject, asked }
 }
