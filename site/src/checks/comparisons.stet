@@ -9,7 +9,7 @@ import ../pictures/exhibits { Exhibit }
 import ../pictures/figures { Shape, shape_of }
 import ../pictures/objects { object_of }
 import ../pictures/twins { count_below }
-import ./lookups { most_drawn }
+import ./limits { most_drawn }
 import ./meaning { Listing, have_same_objects, is_construction_of, is_only_ours, lists_only_ours }
 import ./stretches { size_is_in_object }
 import ./wellformed { WellFormed }

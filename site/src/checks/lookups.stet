@@ -7,13 +7,13 @@ import ../notation/syntax { Notes }
 import ../pictures/figures { Shape, shape_of }
 import ./charts { Chart }
 import ./goals { Target }
+import ./limits { most_drawn }
 import ./meaning { has_exactly, is_construction_of, size_by }
 import ./reading { TypedObject, read_object }
 import ./wellformed { WellFormed }
 
 pub const largest_object_size = 40
 pub const most_pieces = 100
-pub const most_drawn = 12
 
 // This many take a browser two or three seconds.
 const most_steps = 24_000_000

@@ -1,5 +1,6 @@
 // Another definition to compare with, and the objects that only one of the two builds.
 import ../checks/comparisons { Comparison, Surplus }
+import ../checks/limits { most_drawn_in_words }
 import ../notation/compiler { Clause, Grammar }
 import ../pictures/previews { Preview }
 import ../state/checks
@@ -77,7 +78,7 @@ view Only(grammar: Grammar, rival: Grammar, only: Surplus, listed: [Clause]) {
         "{grammar.name()} has nothing of its own at that size."
       } else {
         "Only {grammar.name()} builds {only.count.with_noun("object", "objects")} of that size."
-        if only.count > only.drawn.size { " Twelve are drawn, and there are more." }
+        if only.count > only.drawn.size { " {most_drawn_in_words} are drawn, and there are more." }
       }
     </p>
     if not only.drawn.is_empty() {

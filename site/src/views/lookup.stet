@@ -1,7 +1,8 @@
 // An object to look up, and the constructions that build it.
 import big { Nat }
 import unicode
-import ../checks/lookups { Answer, largest_object_size, most_drawn, most_pieces }
+import ../checks/limits { most_drawn, most_drawn_in_words }
+import ../checks/lookups { Answer, largest_object_size, most_pieces }
 import ../checks/reading { has_only_letters }
 import ../notation/compiler { Grammar }
 import ../state/checks
@@ -80,7 +81,7 @@ view Sentence(name: Str, answer: Answer) {
 
 fn what_is_drawn(count: Nat, drawn: Size) -> Text {
   if count == Nat.from_u64(u64(drawn)) { return "" }
-  if drawn == most_drawn { return " Twelve different ones are drawn." }
+  if drawn == most_drawn { return " {most_drawn_in_words} different ones are drawn." }
   if drawn > 0 { return " All but {drawn} are too intricate to draw." }
   if count == Nat.from_u64(1) {
     " It’s too intricate to draw."
