@@ -1,27 +1,18 @@
-import ../notation/parser
 import ../pictures/figures { Figure }
-import ../pictures/previews { Preview }
-import ./lookups { answer_in }
-import ./samples { balanced, sums, words }
-
-pub fn compared(text: Str, name: Str, other: Str, largest: Size) -> (Preview, Comparison) {
-  preview = Preview.of(parser.parse(text), name, largest) else panic("it has a definition")
-  :counted(exhibit, _) = preview.finding else panic("the sample is counted")
-  (preview, compare_with(preview.notes, preview.grammar, exhibit, other, largest))
-}
+import ./samples { answer_in, balanced, compared, sums, words }
 
 fn listing(grammar: Grammar, only: Surplus) -> Text {
   "{only.count} ({only.drawn.map(one => Figure.of(grammar, one).spelled()).sorted().join(" ")})"
 }
 
 fn said(text: Str, name: Str, other: Str, largest: Size = 30) -> Text {
-  (preview, comparison) = compared(text, name, other, largest)
+  (our_grammar, comparison) = compared(text, name, other, largest)
   match comparison {
     :missing => "missing"
     :refused => "refused"
-    :compared(grammar, likeness) => {
+    :compared(their_grammar, likeness) => {
       (ours, theirs) = likeness.difference else return "same below {likeness.equal_sizes}"
-      "at {likeness.equal_sizes}: {listing(preview.grammar, ours)}, {listing(grammar, theirs)}"
+      "at {likeness.equal_sizes}: {listing(our_grammar, ours)}, {listing(their_grammar, theirs)}"
     }
   }
 }
@@ -44,10 +35,10 @@ test "equal counts can hide different objects, and different counts the same one
 }
 
 test "objects are counted once each, and twelve different ones are drawn" {
-  (preview, comparison) = compared("X = (\"a\" | \"a\" | \"b\")^5\nY = \"aaaaa\"", "X", "Y", 30)
+  (our_grammar, comparison) = compared("X = (\"a\" | \"a\" | \"b\")^5\nY = \"aaaaa\"", "X", "Y", 30)
   :compared(_, Likeness { equal_sizes: 5, difference: some((ours, theirs)) }) =
     comparison else panic("they differ at size 5")
-  drawn = Set.of(ours.drawn.map(one => Figure.of(preview.grammar, one).spelled()))
+  drawn = Set.of(ours.drawn.map(one => Figure.of(our_grammar, one).spelled()))
   expect (ours.count, ours.drawn.size, drawn.size, theirs.count) == (31, 12, 12, 0)
   expect not drawn.has("aaaaa")
 }

@@ -1,14 +1,5 @@
-import ../notation/parser
-import ../notation/study { Study }
-import ./samples { brackets, sums, words }
-
-// Looks in the notepad's first definition, unless another is named.
-pub fn answer_in(text: Str, typed: Str, name: Str = "", steps: Int = most_steps) -> Answer {
-  notes = parser.parse(text)
-  found = Study.of(notes, notes.find(name) else notes.definitions[0], 0)
-  :counted(counts) = found.outcome else panic("the sample is finite")
-  look_up(notes, found.grammar, counts.finite, typed, steps: steps)
-}
+import ../pictures/helpers { Counted, counted }
+import ./samples { answer_in, brackets, sums, words }
 
 fn said(text: Str, typed: Str, name: Str = "") -> Text {
   match answer_in(text, typed, name: name) {
@@ -90,7 +81,8 @@ test "a long chain of definitions is no obstacle" {
 }
 
 test "a lookup that runs out of steps gives no number" {
-  expect answer_in(sums, "1+1+1+1", steps: 100) == :given_up(7)
+  Counted { notes, grammar, exhibit, .. } = counted(sums, largest: 0)
+  expect look_up(notes, grammar, exhibit.counts.finite, "1+1+1+1", steps: 100) == :given_up(7)
 }
 
 fn number_drawn(text: Str, typed: Str) -> Int {

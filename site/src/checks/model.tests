@@ -2,11 +2,11 @@
 import ../notation/compiler { Grammar }
 import ../notation/drafts { Draft, Term }
 import ../notation/outcomes { fate_of }
-import ../notation/parser
+import ../pictures/helpers { Counted, counted }
 import ../pictures/model { Built, Spot, object_in, pictured, story }
-import ../pictures/previews { Preview }
-import ./comparisons { Surplus, compared }
+import ./comparisons { Surplus }
 import ./lookups { look_up }
+import ./samples { compared }
 
 const largest: Size = 5
 
@@ -71,22 +71,19 @@ fn typed(spots: [Spot], between: Str) -> Text {
 // Looks up the objects of a draft and of its variant, and returns the count of each.
 fn expect_lookups(draft: Draft, seed: u64) -> List<Int> {
   all = listed(draft) else return []
-  preview = Preview.of(parser.parse(draft.written().text), "A", 0) else panic("A is defined")
-  :counted(exhibit, _) = preview.finding else panic("A is counted")
+  Counted { notes, grammar, exhibit, .. } = counted(draft.written().text, name: "A", largest: 0)
   objects = Map.of(all + (listed(variant_of(draft, seed)) else []), it => (object_in(it.spots), it))
   objects.map((object, example) => {
     // Without any quotes, a definition that has only letters would take a node's name for a word.
     text = typed(example.spots.filter(it => it.is_in_object), " ") + ` ""`
-    answer = look_up(preview.notes, preview.grammar, exhibit.counts.finite, text)
+    answer = look_up(notes, grammar, exhibit.counts.finite, text)
     :counted(size, count, drawn, _) = answer else panic("{text} gets no number")
 
     var stories = all.filter(it => object_in(it.spots) == object).map(it => story(object, it.spots))
     modeled = stories.size
     expect (size, count.decimal(), drawn.size) == (example.size, "{modeled}", min(modeled, 12))
     for one in drawn {
-      _ = stories.remove(
-        stories.find(pictured(preview.grammar, one).1) else panic("{text} is misdrawn")
-      )
+      _ = stories.remove(stories.find(pictured(grammar, one).1) else panic("{text} is misdrawn"))
     }
 
     modeled
@@ -132,9 +129,9 @@ fn expect_comparison(draft: Draft, seed: u64) -> Int? {
 
   // The variant's definitions are called X, Y and Z, and share the draft's size lines.
   renamed = variant.written().text.cut_text("Spare").0.replace("A", "X").replace("Bé", "Y")
-  (preview, comparison) =
+  (our_grammar, comparison) =
     compared(renamed.replace("C", "Z") + draft.written().text, "A", "X", largest)
-  :compared(grammar, likeness) = comparison else panic("both are counted")
+  :compared(their_grammar, likeness) = comparison else panic("both are counted")
 
   surpluses =
     List.filled_by(largest + 1, size => (only_in(ours, theirs, size), only_in(theirs, ours, size)))
@@ -142,8 +139,8 @@ fn expect_comparison(draft: Draft, seed: u64) -> Int? {
   expect likeness.equal_sizes == (first else largest + 1)
   expect (likeness.difference is none) == (first is none)
   if likeness.difference is some((here, there)) {
-    expect_surplus(preview.grammar, here, surpluses[likeness.equal_sizes].0)
-    expect_surplus(grammar, there, surpluses[likeness.equal_sizes].1)
+    expect_surplus(our_grammar, here, surpluses[likeness.equal_sizes].0)
+    expect_surplus(their_grammar, there, surpluses[likeness.equal_sizes].1)
   }
 
   likeness.equal_sizes

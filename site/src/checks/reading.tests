@@ -1,7 +1,7 @@
 import ../notation/drafts { Draft, Term }
 import ../pictures/drawings { draw }
 import ../pictures/figures { Figure, shape_of }
-import ../pictures/samples { exhibit_of }
+import ../pictures/helpers { exhibit_of }
 
 fn as_word(typed: Str) -> Shape {
   read_object(exhibit_of(`W = "a"*`, largest: 0).0, typed).shape

@@ -133,6 +133,9 @@ pub fn Draft.written(self) -> Written {
   Written { text: pen.text, plans }
 }
 
+// Gives two of a draft's three nodes a name that has a definition's in it.
+pub fn disguised(text: Str) -> Text { text.replace("leaf", "zCz").replace("node", "aBé") }
+
 type Pen { draft: read Draft, text: Text }
 
 fn Pen.clauses(edit self, term: Term) -> Plan {

@@ -1,6 +1,6 @@
 import ../sheets/examples
 import ./compiler
-import ./drafts { Draft, Name, Plan }
+import ./drafts { Draft, Name, Plan, disguised }
 import ./outcomes { used_by_a, within }
 import ./parser
 
@@ -48,9 +48,6 @@ test "no example gets a note" {
   expect examples.all.size == 13
   for example in examples.all { expect named(example.sheet.text).all(it => it is none) }
 }
-
-// Gives two of a draft's three nodes a name that has a definition's in it.
-pub fn disguised(text: Str) -> Text { text.replace("leaf", "zCz").replace("node", "aBé") }
 
 test "a generated notepad's note names the node that its plans have first" (seed: u64) {
   written = Draft.from_seed(seed).written()

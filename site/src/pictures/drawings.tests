@@ -1,4 +1,4 @@
-import ./samples { exhibit_of, figures_of }
+import ./helpers { exhibit_of, figures_of }
 
 fn drawn(text: Str, size: Size, number: Size, style: Style = :object) -> List<Mark> {
   draw(exhibit_of(text).0, figures_of(text, size)[number], style).marks

@@ -5,7 +5,7 @@ import ../notation/drafts { Draft }
 import ../notation/outcomes { fate_of }
 import ./drawings { Mark }
 import ./figures { Figure }
-import ./samples { exhibit_of, figures_of }
+import ./helpers { exhibit_of, figures_of }
 
 // A highlight reaches 3.5 from its mark, and an edge's ink 0.65 from its middle.
 const clearance = 4.5

@@ -1,6 +1,6 @@
 import ../notation/drafts { Draft }
 import ../notation/outcomes { fate_of }
-import ./samples { exhibit_of }
+import ./helpers { exhibit_of }
 
 fn gallery_sizes(text: Str) -> List<Int> {
   exhibit_of(text).1.galleries.map(gallery => gallery.constructions.size)

@@ -1,4 +1,4 @@
-import ./samples { exhibit_of, figures_of }
+import ./helpers { exhibit_of, figures_of }
 
 fn objects(text: Str, size: Size) -> List<Text> { figures_of(text, size).map(it => it.spelled()) }
 

@@ -1,6 +1,6 @@
 // A letter is whatever a reader takes for one, however many characters Unicode writes it with.
 import ./drawings
-import ./samples { exhibit_of, figures_of }
+import ./helpers { exhibit_of, figures_of }
 
 table Letter   | typed: Str                   | drawn: Str {
   plain        | "a"                          | "a"

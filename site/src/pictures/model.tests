@@ -5,12 +5,11 @@ import ../core/grammar { Construction }
 import ../notation/compiler { Grammar }
 import ../notation/drafts { Draft, Name, Plan, Term, Written }
 import ../notation/outcomes { fate_of, used_by_a }
-import ../notation/parser
 import ../notation/syntax { Span }
 import ./drawings { Drawing, Mark }
 import ./exhibits { Gallery }
 import ./figures { Figure }
-import ./previews { Preview }
+import ./helpers { Counted, counted }
 import ./shelves
 
 // Something that's drawn. `level` counts all that it's inside, and `depth` only the pieces. A click
@@ -192,9 +191,9 @@ pub fn pictured(grammar: Grammar, construction: Construction) -> (Text, Text) {
   (object, story(object, spots_in(grammar, figure, drawings.draw(grammar, figure, :steps))))
 }
 
-fn expect_gallery(preview: Preview, gallery: Gallery, modeled: [Built]) {
-  shelf = shelves.side_by_side(preview.grammar, gallery.constructions)
-  shown = shelf.cards.map(card => pictured(preview.grammar, card.construction))
+fn expect_gallery(grammar: Grammar, gallery: Gallery, modeled: [Built]) {
+  shelf = shelves.side_by_side(grammar, gallery.constructions)
+  shown = shelf.cards.map(card => pictured(grammar, card.construction))
   expect shown.map(it => it.1).sorted()
     == modeled.map(it => story(object_in(it.spots), it.spots)).sorted()
 
@@ -212,18 +211,17 @@ fn expect_modeled(draft: Draft, largest: Size) -> List<Built> {
   if fate_of(written) != :counted { return [] }
   all = constructions(written, largest) catch TooMany(_) { return [] }
   by_size = List.filled_by(largest + 1, size => all.filter(it => it.size == size))
-  preview = Preview.of(parser.parse(written.text), "A", largest) else panic("A is defined")
-  :counted(exhibit, search) = preview.finding else panic("it's refused:\n{written.text}")
+  Counted { grammar, exhibit, search, .. } = counted(written.text, name: "A", largest: largest)
 
   expect exhibit.sequence().map(count => count.decimal()) == by_size.map(list => "{list.size}")
   expect exhibit.galleries.size == (by_size.find_where(list => list.size > 100) else by_size.size)
-  for gallery in exhibit.galleries { expect_gallery(preview, gallery, by_size[gallery.size]) }
+  for gallery in exhibit.galleries { expect_gallery(grammar, gallery, by_size[gallery.size]) }
 
   ambiguous_at =
     by_size.find_where(list => Set.of(list.map(it => object_in(it.spots))).size < list.size)
   expect (search.twins?.size, search.clear_sizes) == (ambiguous_at, ambiguous_at else by_size.size)
   if search.twins is some(twins) {
-    (one, other) = (pictured(preview.grammar, twins.one), pictured(preview.grammar, twins.other))
+    (one, other) = (pictured(grammar, twins.one), pictured(grammar, twins.other))
     expect one.0 == other.0
   }
 

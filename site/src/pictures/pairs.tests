@@ -1,12 +1,12 @@
 // Putting an object in a pair changes neither which object it is nor what built it.
 import ../core/grammar { Construction }
+import ../notation/compiler { Grammar }
 import ../notation/drafts { Draft }
 import ../notation/outcomes { fate_of }
-import ../notation/parser
 import ../notation/syntax { Span }
 import ./drawings
 import ./figures { Figure }
-import ./previews { Preview }
+import ./helpers { Counted, counted }
 
 const largest = 5
 
@@ -14,19 +14,16 @@ const largest = 5
 fn expect_told_apart(draft: Draft) -> Bool {
   written = draft.written()
   if fate_of(written) != :counted { return false }
-  notes = parser.parse("{written.text}\nTuple = (A, A) | (A, A, A) | fork(A, A)")
-  (half, whole) = (Preview.of(notes, "A", largest), Preview.of(notes, "Tuple", largest))
-  some(:counted(_, alone)) = half?.finding else panic("A is counted")
-  if alone.clear_sizes <= largest { return false }
+  text = "{written.text}\nTuple = (A, A) | (A, A, A) | fork(A, A)"
+  if counted(text, name: "A", largest: largest).search.clear_sizes <= largest { return false }
 
-  preview = whole else panic("Tuple is defined")
-  :counted(exhibit, search) = preview.finding else panic("tuples of A are counted too")
+  Counted { grammar, exhibit, search, .. } = counted(text, name: "Tuple", largest: largest)
   expect search.twins is none
 
   // They have to look different, whatever their inks.
   for gallery in exhibit.galleries {
     looks = gallery.constructions.map(one => {
-      marks = drawings.draw(preview.grammar, Figure.of(preview.grammar, one), :object).marks
+      marks = drawings.draw(grammar, Figure.of(grammar, one), :object).marks
       marks.map(mark => (mark.glyph, mark.x, mark.y))
     })
 
@@ -48,29 +45,28 @@ test "plenty of notepads have such an A" {
 }
 
 // For each mark but the dividers, the clause that a click highlights and how many marks light up.
-fn clicks(preview: Preview, construction: Construction) -> List<(Span, Int)> {
-  figure = Figure.of(preview.grammar, construction)
-  marks = drawings.draw(preview.grammar, figure, :object).marks
+fn clicks(grammar: Grammar, construction: Construction) -> List<(Span, Int)> {
+  figure = Figure.of(grammar, construction)
+  marks = drawings.draw(grammar, figure, :object).marks
   marks.filter(mark => mark.glyph.form != :divider).map(mark => {
     lit = figure.built_with(mark.part)
-    (preview.grammar.clauses[mark.clause].span, marks.count(other => lit.has(other.part)))
+    (grammar.clauses[mark.clause].span, marks.count(other => lit.has(other.part)))
   })
 }
 
 fn expect_same_clicks(draft: Draft) {
   written = draft.written()
   if fate_of(written) != :counted { return }
-  notes = parser.parse("{written.text}\nPair = (A, end)\nsize end = 0")
-  half = Preview.of(notes, "A", 3) else panic("A is defined")
-  whole = Preview.of(notes, "Pair", 3) else panic("so is Pair")
-  (:counted(halves, _), :counted(pairs, _)) =
-    (half.finding, whole.finding) else panic("A is counted")
-  for gallery in pairs.galleries {
+  text = "{written.text}\nPair = (A, end)\nsize end = 0"
+  halves = counted(text, name: "A", largest: 3)
+  pairs = counted(text, name: "Pair", largest: 3)
+  for gallery in pairs.exhibit.galleries {
     for i, pair in gallery.constructions {
-      all = clicks(whole, pair)
+      all = clicks(pairs.grammar, pair)
 
       // The first mark is the joint, and the last is the end.
-      expect all[1..all.size - 1] == clicks(half, halves.galleries[gallery.size].constructions[i])
+      expect all[1..all.size - 1]
+        == clicks(halves.grammar, halves.exhibit.galleries[gallery.size].constructions[i])
     }
   }
 }

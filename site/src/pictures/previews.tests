@@ -1,5 +1,4 @@
-import ../notation/drafts { Draft }
-import ../notation/lookalikes { disguised }
+import ../notation/drafts { Draft, disguised }
 import ../notation/model { Sketch, notepad }
 import ../notation/parser
 import ./drawings

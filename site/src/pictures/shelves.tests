@@ -1,5 +1,5 @@
 import ./figures { Figure }
-import ./samples { exhibit_of }
+import ./helpers { exhibit_of }
 
 test "the constructions of one object are put side by side" {
   (grammar, exhibit) = exhibit_of(`W = ("a" | "b")* "a"*`)

@@ -1,9 +1,8 @@
 import ./figures { Figure }
-import ./samples { exhibit_of }
+import ./helpers { Counted, counted }
 
 fn outcome(text: Str) -> Text {
-  (grammar, exhibit) = exhibit_of(text)
-  found = search(grammar, exhibit)
+  Counted { grammar, search: found, .. } = counted(text)
   twins = found.twins else return "none below {found.clear_sizes}"
   "{Figure.of(grammar, twins.one).spelled()} at {twins.size}"
 }

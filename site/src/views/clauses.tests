@@ -1,9 +1,8 @@
 import test_tabs { BrowserTab, css, role }
 import ../notation/drafts { Draft }
 import ../notation/outcomes { fate_of }
-import ../notation/parser
+import ../pictures/helpers { Counted, counted }
 import ../pictures/model { Built }
-import ../pictures/previews { Preview }
 import ../pictures/shelves
 import ../steps { click, marked, open_page, open_with, write }
 
@@ -96,9 +95,8 @@ test "a click works in a path, in a bigger one and in a refusal's example" {
 type Twin = one | other | neither
 
 fn twins_on_shelf(text: Str, size: Size) -> List<Twin> {
-  preview = Preview.of(parser.parse(text), "A", size) else panic("A is defined")
-  :counted(exhibit, search) = preview.finding else panic("A is counted")
-  shelf = shelves.side_by_side(preview.grammar, exhibit.galleries[size].constructions)
+  Counted { grammar, exhibit, search, .. } = counted(text, name: "A", largest: size)
+  shelf = shelves.side_by_side(grammar, exhibit.galleries[size].constructions)
   shelf.cards.map(card => match search.twins {
     some(twins) if twins.one == card.construction => Twin.one
     some(twins) if twins.other == card.construction => Twin.other
