@@ -3,6 +3,12 @@ import ../steps { click, column, open_page, open_with, write }
 
 with test_tabs
 
+const strip = "Strip = ([1] | [2])*"
+const paths = `P = empty | "U" P "D" P`
+
+const caveat = "That’s as far as it was checked, so it isn’t a proof."
+const skipping = "{caveat} Some sizes with no objects were skipped."
+
 fn verdict(tab: BrowserTab) -> Text { tab.texts(css("#verdict")).join("") }
 
 fn guess(tab: BrowserTab, formula: Str) -> Text {
@@ -17,8 +23,6 @@ fn pasted(tab: BrowserTab, formula: Str) -> Text {
   verdict(tab)
 }
 
-const caveat = "That’s as far as it was checked, so it isn’t a proof."
-
 fn hint(start: Size) -> Text {
   "To check only the later sizes, make it end with for n >= {start}."
 }
@@ -26,6 +30,13 @@ fn hint(start: Size) -> Text {
 fn one_too_many(size: Size) -> Text {
   "Differs at size {size}, where it gives 2 and the count is 1."
 }
+
+// The Guess column of a guess that's right at every `step` sizes from `first`.
+fn ticks(step: Size, first: Size = 0) -> List<Text> {
+  List.filled_by(31, size => if size >= first and size % step == 0 { "✓" } else { "skipped" })
+}
+
+// Agreeing, differing, and checking nothing.
 
 test "a matching guess only agrees up to the size that was checked" {
   tab = open_page()
@@ -44,13 +55,10 @@ test "a guess that agrees at first is caught by counting further" {
   expect column(tab, 3)[9..13] == ["✓", "✓", "2", "13"]
 }
 
-test "a guess that's only wrong at the start can be told to skip it" {
-  tab = open_with("Sum = Part*\nPart = x+")
-  expect guess(tab, "2^(n-1)")
-    == "Differs at size 0, where it gives 1/2 and the count is 1. "
-      + "To check only the later sizes, make it end with for n >= 1."
-  expect guess(tab, "2^(n-1) for n >= 1") == "Agrees up to size 30, starting from size 1. {caveat}"
-  expect column(tab, 3)[..2] == ["skipped", "✓"]
+test "a wrong guess is only told how far it agrees if that's more than one size" {
+  tab = open_with(`W = "a"*`)
+  expect guess(tab, "1 + C(n, 2)") == "{one_too_many(2)} It agrees from size 0 to size 1."
+  expect guess(tab, "1 + C(n, 1)") == one_too_many(1)
 }
 
 test "a guess that's unfinished, undefined or about no size never agrees" {
@@ -62,6 +70,21 @@ test "a guess that's unfinished, undefined or about no size never agrees" {
   expect guess(tab, "1 for n > 30")
     == "Nothing was checked, since the guess only begins after size 30."
   expect guess(tab, " ").starts_with("Try")
+}
+
+test "a recurrence that always reaches before size 0 is told so" {
+  tab = open_page()
+  expect guess(tab, "sum(k = 0..n, a(k-1) a(n-k))")
+    == "Nothing was checked, since the guess needs a count from before size 0 at every size from 0 to 30."
+}
+
+// Reading a formula.
+
+test "F and C can be written as fib and binomial" {
+  tab = open_with(strip)
+  for formula in ["fib(n + 1)", "sum(k = 0..n, binomial(n - k, k))"] {
+    expect guess(tab, formula) == "Agrees up to size 30. {caveat}"
+  }
 }
 
 test "an exponent that could be read in two ways gets no verdict, until it's written in one" {
@@ -83,8 +106,6 @@ test "any other exponent ends with its digits" {
     expect guess(tab, formula) == "Agrees up to size 30. {caveat}"
   }
 }
-
-const strip = "Strip = ([1] | [2])*"
 
 test "a sum's letter that could also be a function gets no verdict" {
   tab = open_with(strip)
@@ -112,66 +133,7 @@ test "any other use of a sum's letter is compared" {
   }
 }
 
-test "the sizes before a guess begins can't make it too slow" {
-  set_time_limit(120s)
-  tab = open_with(`W = "a"*`)
-  halving = "sum(k = 0..2^(30-n) - 1, 1)"
-  expect pasted(tab, "{halving} for n >= 30")
-    == "Agrees up to size 30, starting from size 30. {caveat}"
-  expect column(tab, 3) == ticks(1, first: 30)
-  expect pasted(tab, "{halving} for n >= 29")
-    == "Differs at size 29, where it gives 2 and the count is 1."
-  expect pasted(tab, halving) == "Can’t be compared at size 0, where it takes too long to work out."
-}
-
-test "a slow formula can be tried on just the last sizes" {
-  set_time_limit(120s)
-  tab = open_with("S = ([1] | [2] | [3])*")
-  click(tab, "Count up to size 100")
-  expect pasted(tab, "sum(i=0..n, sum(j=0..i, C(i,j) C(j,n-i-j))) for n >= 99")
-    == "Agrees up to size 100, starting from size 99. {caveat}"
-}
-
-test "a recurrence that always reaches before size 0 is told so" {
-  tab = open_page()
-  expect guess(tab, "sum(k = 0..n, a(k-1) a(n-k))")
-    == "Nothing was checked, since the guess needs a count from before size 0 at every size from 0 to 30."
-}
-
-test "each definition keeps its own guess, which is checked again after an edit" {
-  tab = open_with("S = T*\nT = [1] | [2]")
-  expect guess(tab, "a(n-1) + a(n-2)") == "Agrees up to size 30, starting from size 2. {caveat}"
-  click(tab, role(:tab, "T"))
-  expect tab.value("Guess a formula") == ""
-  click(tab, role(:tab, "S"))
-  write(tab, "S = T*\nT = [1] | [2] | [3]")
-  expect verdict(tab).starts_with("Differs at size 3, where it gives 3 and the count is 4.")
-}
-
-test "a guess stays with its definition's name, and doesn't follow a renaming" {
-  tab = open_with("A = a*")
-  expect guess(tab, "1") == "Agrees up to size 30. {caveat}"
-  write(tab, "B = a*")
-  expect tab.value("Guess a formula") == "" and verdict(tab).starts_with("Try")
-  write(tab, "A = a*")
-  expect tab.value("Guess a formula") == "1" and verdict(tab) == "Agrees up to size 30. {caveat}"
-}
-
-test "no digit of a wrong guess is cut off" {
-  tab = open_page()
-  tab.resize(1200, 700)
-  _ = guess(tab, "9^n")
-  (aside, cells) = (tab.bounding_box(css("aside")), tab.bounding_box(css(".count-table table")))
-  expect cells.x + cells.width <= aside.x + aside.width - 8.0
-}
-
-const paths = `P = empty | "U" P "D" P`
-const skipping = "{caveat} Some sizes with no objects were skipped."
-
-// The Guess column of a guess that's right at every `step` sizes from `first`.
-fn ticks(step: Size, first: Size = 0) -> List<Text> {
-  List.filled_by(31, size => if size >= first and size % step == 0 { "✓" } else { "skipped" })
-}
+// Skipped sizes.
 
 test "a size with no objects is skipped if the guess has no value there" {
   tab = open_with(paths)
@@ -185,6 +147,31 @@ test "a size with no objects is skipped if the guess has no value there" {
   tab.scroll_by(css(".count-table tbody"), 0.0, 99999.0)
   wait(1s)
   expect column(tab, 1).last() == "100" and column(tab, 3).reversed()[..9] == ticks(2)[..9]
+}
+
+test "a size isn't skipped if the guess gives a number, or has none for another reason" {
+  tab = open_with(`E = "aa"*`)
+  expect guess(tab, "1") == "Differs at size 1, where it gives 1 and the count is 0."
+  expect guess(tab, "(n + 1) mod 2") == "Agrees up to size 30. {caveat}"
+  expect column(tab, 3) == ticks(1)
+  expect guess(tab, "a(n) for n >= 1")
+    == "Can’t be compared at size 1, where it uses the count at its own size or a later one."
+}
+
+test "a size that has objects isn't skipped" {
+  tab = open_with(`W = ("a" | "b")*`)
+  expect guess(tab, "2^(n/2) * 2^(n/2)")
+    == "Can’t be compared at size 1, where it has a fraction where a whole number is needed."
+  expect column(tab, 2)[1] == "2" and column(tab, 3)[..3] == ["✓", "?", "✓"]
+}
+
+test "skipped sizes at the start are left out of the verdict's range" {
+  tab = open_with(`A = "a"+`)
+  expect guess(tab, "n/n") == "Agrees up to size 30, starting from size 1. {skipping}"
+  expect guess(tab, "n/n for n >= 1") == "Agrees up to size 30, starting from size 1. {caveat}"
+  write(tab, `Two = "a"* "b" "a"* "b" "a"*`)
+  expect guess(tab, "n!/(2 * (n-2)!)") == "Agrees up to size 30, starting from size 2. {skipping}"
+  expect column(tab, 3) == ticks(1, first: 2)
 }
 
 test "a guess only agrees up to the last size that was compared" {
@@ -218,41 +205,6 @@ test "a wrong guess that skips sizes is told where it first goes wrong" {
     == "Differs at size 6, where it gives 6 and the count is 5. It agrees from size 0 to size 4."
 }
 
-test "a size isn't skipped if the guess gives a number, or has none for another reason" {
-  tab = open_with(`E = "aa"*`)
-  expect guess(tab, "1") == "Differs at size 1, where it gives 1 and the count is 0."
-  expect guess(tab, "(n + 1) mod 2") == "Agrees up to size 30. {caveat}"
-  expect column(tab, 3) == ticks(1)
-  expect guess(tab, "a(n) for n >= 1")
-    == "Can’t be compared at size 1, where it uses the count at its own size or a later one."
-}
-
-test "a size that has objects isn't skipped" {
-  tab = open_with(`W = ("a" | "b")*`)
-  expect guess(tab, "2^(n/2) * 2^(n/2)")
-    == "Can’t be compared at size 1, where it has a fraction where a whole number is needed."
-  expect column(tab, 2)[1] == "2" and column(tab, 3)[..3] == ["✓", "?", "✓"]
-}
-
-test "skipped sizes at the start are left out of the verdict's range" {
-  tab = open_with(`A = "a"+`)
-  expect guess(tab, "n/n") == "Agrees up to size 30, starting from size 1. {skipping}"
-  expect guess(tab, "n/n for n >= 1") == "Agrees up to size 30, starting from size 1. {caveat}"
-  write(tab, `Two = "a"* "b" "a"* "b" "a"*`)
-  expect guess(tab, "n!/(2 * (n-2)!)") == "Agrees up to size 30, starting from size 2. {skipping}"
-  expect column(tab, 3) == ticks(1, first: 2)
-}
-
-test "a skipped size doesn't hold back the hint to start later" {
-  tab = open_with(paths)
-  recurrence = "sum(k = 0..n/2 - 1, a(2k) * a(n - 2 - 2k))"
-  expect guess(tab, recurrence)
-    == "Differs at size 0, where it gives 0 and the count is 1. "
-      + "To check only the later sizes, make it end with for n >= 1."
-  expect guess(tab, "{recurrence} for n >= 1")
-    == "Agrees up to size 30, starting from size 2. {skipping}"
-}
-
 test "a skipped size doesn't end a recurrence's starting values" {
   tab = open_with(`D = ("aa" | "bb")*`)
   expect guess(tab, "3 * 2^(n/2 - 2) + a(n-4)")
@@ -268,6 +220,16 @@ test "a guess that's skipped at every size is told that nothing was checked" {
   expect guess(tab, "1/0") == "Can’t be compared at size 1, where it divides by zero."
 }
 
+// The hint to start later.
+
+test "a guess that's only wrong at the start can be told to skip it" {
+  tab = open_with("Sum = Part*\nPart = x+")
+  expect guess(tab, "2^(n-1)")
+    == "Differs at size 0, where it gives 1/2 and the count is 1. {hint(1)}"
+  expect guess(tab, "2^(n-1) for n >= 1") == "Agrees up to size 30, starting from size 1. {caveat}"
+  expect column(tab, 3)[..2] == ["skipped", "✓"]
+}
+
 test "the hint to start later never names a size over 4" {
   tab = open_with(`W = "a"*`)
   expect guess(tab, "1 + C(3, n)") == "{one_too_many(0)} {hint(4)}"
@@ -281,15 +243,62 @@ test "the hint to start later leaves out fewer sizes when few are counted" {
   expect guess(tab, "2^(120n) + C(3, n)") == one_too_many(0)
 }
 
-test "a wrong guess is only told how far it agrees if that's more than one size" {
-  tab = open_with(`W = "a"*`)
-  expect guess(tab, "1 + C(n, 2)") == "{one_too_many(2)} It agrees from size 0 to size 1."
-  expect guess(tab, "1 + C(n, 1)") == one_too_many(1)
+test "a skipped size doesn't hold back the hint to start later" {
+  tab = open_with(paths)
+  recurrence = "sum(k = 0..n/2 - 1, a(2k) * a(n - 2 - 2k))"
+  expect guess(tab, recurrence)
+    == "Differs at size 0, where it gives 0 and the count is 1. {hint(1)}"
+  expect guess(tab, "{recurrence} for n >= 1")
+    == "Agrees up to size 30, starting from size 2. {skipping}"
 }
 
-test "F and C can be written as fib and binomial" {
-  tab = open_with(strip)
-  for formula in ["fib(n + 1)", "sum(k = 0..n, binomial(n - k, k))"] {
-    expect guess(tab, formula) == "Agrees up to size 30. {caveat}"
-  }
+// The limit on work.
+
+test "the sizes before a guess begins can't make it too slow" {
+  set_time_limit(120s)
+  tab = open_with(`W = "a"*`)
+  halving = "sum(k = 0..2^(30-n) - 1, 1)"
+  expect pasted(tab, "{halving} for n >= 30")
+    == "Agrees up to size 30, starting from size 30. {caveat}"
+  expect column(tab, 3) == ticks(1, first: 30)
+  expect pasted(tab, "{halving} for n >= 29")
+    == "Differs at size 29, where it gives 2 and the count is 1."
+  expect pasted(tab, halving) == "Can’t be compared at size 0, where it takes too long to work out."
+}
+
+test "a slow formula can be tried on just the last sizes" {
+  set_time_limit(120s)
+  tab = open_with("S = ([1] | [2] | [3])*")
+  click(tab, "Count up to size 100")
+  expect pasted(tab, "sum(i=0..n, sum(j=0..i, C(i,j) C(j,n-i-j))) for n >= 99")
+    == "Agrees up to size 100, starting from size 99. {caveat}"
+}
+
+// The field and the table.
+
+test "each definition keeps its own guess, which is checked again after an edit" {
+  tab = open_with("S = T*\nT = [1] | [2]")
+  expect guess(tab, "a(n-1) + a(n-2)") == "Agrees up to size 30, starting from size 2. {caveat}"
+  click(tab, role(:tab, "T"))
+  expect tab.value("Guess a formula") == ""
+  click(tab, role(:tab, "S"))
+  write(tab, "S = T*\nT = [1] | [2] | [3]")
+  expect verdict(tab).starts_with("Differs at size 3, where it gives 3 and the count is 4.")
+}
+
+test "a guess stays with its definition's name, and doesn't follow a renaming" {
+  tab = open_with("A = a*")
+  expect guess(tab, "1") == "Agrees up to size 30. {caveat}"
+  write(tab, "B = a*")
+  expect tab.value("Guess a formula") == "" and verdict(tab).starts_with("Try")
+  write(tab, "A = a*")
+  expect tab.value("Guess a formula") == "1" and verdict(tab) == "Agrees up to size 30. {caveat}"
+}
+
+test "no digit of a wrong guess is cut off" {
+  tab = open_page()
+  tab.resize(1200, 700)
+  _ = guess(tab, "9^n")
+  (aside, cells) = (tab.bounding_box(css("aside")), tab.bounding_box(css(".count-table table")))
+  expect cells.x + cells.width <= aside.x + aside.width - 8.0
 }
