@@ -1,8 +1,8 @@
 #!/usr/bin/env node
 // Runs the largest checks through the built page, whose worker has a browser's stack and speed.
 import assert from "node:assert/strict"
-import { setTimeout as sleep } from "node:timers/promises"
 import { withTab } from "./support/chromium.mjs"
+import { openPage, openSheet, until } from "./support/page.mjs"
 
 const choices = (text, times) => Array(times).fill(text).join(" | ")
 const chain = length => Array.from({ length }, (_, i) => `A${i} = A${i + 1}\n`).join("") + `A${length} = empty | "a" S`
@@ -34,22 +34,16 @@ const comparisons = [
 
 // Opens a notepad with one of S's checks filled in, and waits for the answer.
 async function ask(tab, check, sheet) {
-  await tab.run(packed => { location.hash = packed }, Buffer.from(JSON.stringify(sheet)).toString("base64url"))
-  for (;;) {
-    const found = await tab.run((check, text) => {
-      const answer = document.getElementById(`${check}-answer`)?.textContent.replaceAll("\u2009", "")
-      if (document.querySelector("textarea").value != text || !answer || answer.endsWith("…")) return null
-      return { answer, pictures: document.querySelectorAll(`#${check} .picture`).length }
-    }, check, sheet.text)
-
-    if (found) return found
-    await sleep(20)
-  }
+  await openSheet(tab, sheet)
+  return until(tab, check => {
+    const answer = document.getElementById(`${check}-answer`)?.textContent.replaceAll("\u2009", "")
+    if (!answer || answer.endsWith("…")) return null
+    return { answer, pictures: document.querySelectorAll(`#${check} .picture`).length }
+  }, check)
 }
 
 await withTab(async tab => {
-  await tab.send("Page.navigate", { url: tab.origin })
-  while (!await tab.run(() => !!document.querySelector(".shelf"))) await sleep(20)
+  await openPage(tab)
   for (const [check, field, cases] of [["lookup", "lookups", lookups], ["comparison", "rivals", comparisons]]) {
     for (const [text, asked, expected, drawn] of cases) {
       const { answer, pictures } = await ask(tab, check, { text, [field]: { S: asked } })

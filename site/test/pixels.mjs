@@ -3,8 +3,8 @@
 // pixels, so this takes screenshots of the built page. Something is seen if hiding it changes
 // enough pixels by enough, whichever style paints it.
 import assert from "node:assert/strict"
-import { setTimeout as sleep } from "node:timers/promises"
 import { withTab } from "./support/chromium.mjs"
+import { openPage, openSheet, until } from "./support/page.mjs"
 
 // Contrast is WCAG's ratio, which should be 3 for a graphic that carries meaning.
 const strong = { contrast: 3, pixels: 10 }
@@ -54,17 +54,20 @@ const fans = [
 
 const colors = ["", "red", "orange", "yellow", "green", "blue", "purple", "white", "black"]
 
-async function open(tab, text, lookups = {}) {
-  await tab.run(text => { location.hash = text }, Buffer.from(JSON.stringify({ text, lookups })).toString("base64url"))
-  await until(tab, text => {
-    return document.querySelector("textarea").value == text && !!document.querySelector(".sheet:not(.stale) .shelf")
-  }, text)
-}
+// This runs in the page, and leaves its functions there for the checks of edges.
+function defineGeometry() {
+  window.boxesIn = (picture, selector) => [...picture.querySelectorAll(selector)].map(it => it.getBoundingClientRect())
 
-// Waits for something to be true of the page, and for it to stop moving.
-async function until(tab, isReady, ...values) {
-  while (!await tab.run(isReady, ...values)) await sleep(20)
-  await tab.run(() => Promise.allSettled(document.getAnimations().map(it => it.finished)))
+  window.isNear = (box, { x, y }, margin) => {
+    return x > box.left - margin && x < box.right + margin && y > box.top - margin && y < box.bottom + margin
+  }
+
+  // Where an edge is on the screen: its two ends, and a point for each unit of its length.
+  window.routeOf = edge => {
+    const length = edge.getTotalLength()
+    const at = along => edge.getPointAtLength(along).matrixTransform(edge.getScreenCTM())
+    return { ends: [at(0), at(length)], points: Array.from({ length: Math.ceil(length) }, (_, along) => at(along)) }
+  }
 }
 
 async function drawAs(tab, style) {
@@ -137,7 +140,7 @@ async function look(tab, size, kinds) {
 
 async function checkDividers(tab, where) {
   for (const [text, size, expected] of readings) {
-    await open(tab, text)
+    await openSheet(tab, { text })
     for (const style of ["Objects", "How they’re built"]) {
       await drawAs(tab, style)
       const pictures = await look(tab, size, { [divider]: strong, [letter]: thin })
@@ -153,7 +156,7 @@ async function checkDividers(tab, where) {
 
 async function checkOthers(tab, where) {
   for (const [text, size, style, kinds] of others) {
-    await open(tab, text)
+    await openSheet(tab, { text })
     await drawAs(tab, style)
     const marks = (await look(tab, size, kinds)).flat()
     for (const kind of Object.keys(kinds)) {
@@ -167,22 +170,20 @@ async function checkOthers(tab, where) {
 // edges changes nothing.
 async function checkEdges(tab, where) {
   for (const [text, size, style] of fans) {
-    await open(tab, text)
+    await openSheet(tab, { text })
     await drawAs(tab, style)
     await photographWithAndWithout(tab, size, "line, polyline")
     const { points, breaks } = await tab.run(size => {
       let points = 0, breaks = 0
       for (const picture of document.querySelectorAll(`#size-${size} .picture`)) {
-        const boxes = [...picture.querySelectorAll(".body")].map(it => it.getBoundingClientRect())
-        const isIn = (box, { x, y }) => x > box.left - 4 && x < box.right + 4 && y > box.top - 4 && y < box.bottom + 4
+        const boxes = boxesIn(picture, ".body")
         const distance = (box, { x, y }) => Math.hypot(box.x + box.width / 2 - x, box.y + box.height / 2 - y)
         for (const line of picture.querySelectorAll(":is(line, polyline):not(.to-divider)")) {
-          const length = line.getTotalLength()
-          const at = along => line.getPointAtLength(along).matrixTransform(line.getScreenCTM())
-          const ends = [at(0), at(length)].map(end => boxes.toSorted((a, b) => distance(a, end) - distance(b, end))[0])
-          for (let along = 0; along < length; along++) {
-            const point = at(along), x = Math.floor(point.x), y = Math.floor(point.y)
-            if (ends.some(box => isIn(box, point))) continue
+          const route = routeOf(line)
+          const joined = route.ends.map(end => boxes.toSorted((a, b) => distance(a, end) - distance(b, end))[0])
+          for (const point of route.points) {
+            if (joined.some(box => isNear(box, point, 4))) continue
+            const x = Math.floor(point.x), y = Math.floor(point.y)
             points++
             if ([-1, 0, 1].every(dy => `${shown(x, y + dy)}` == `${hidden(x, y + dy)}`)) breaks++
           }
@@ -198,18 +199,15 @@ async function checkEdges(tab, where) {
 
 // In a lookup's picture and in the twins', an edge only enters the boxes that its ends are in.
 async function checkBoxes(tab, where) {
-  await open(tab, balanced, { S: "aabbbbaa" })
+  await openSheet(tab, { text: balanced, lookups: { S: "aabbbbaa" } })
   await until(tab, () => !!document.querySelector("#lookup .picture"))
   const pictures = await tab.run(() => {
     return [...document.querySelectorAll(":is(#lookup, .twins) li .picture")].map(picture => {
-      const boxes = [...picture.querySelectorAll(".is-step .body")].map(it => it.getBoundingClientRect())
-      const isIn = (box, { x, y }) => x > box.left - 2 && x < box.right + 2 && y > box.top - 2 && y < box.bottom + 2
+      const boxes = boxesIn(picture, ".is-step .body")
       const edges = [...picture.querySelectorAll("line, polyline")]
-      const behind = edges.filter(edge => {
-        const length = edge.getTotalLength()
-        const at = along => edge.getPointAtLength(along).matrixTransform(edge.getScreenCTM())
-        const points = Array.from({ length }, (_, along) => at(along))
-        return boxes.some(box => !isIn(box, at(0)) && !isIn(box, at(length)) && points.some(it => isIn(box, it)))
+      const touches = (box, points) => points.some(point => isNear(box, point, 2))
+      const behind = edges.map(routeOf).filter(({ ends, points }) => {
+        return boxes.some(box => touches(box, points) && !touches(box, ends))
       })
 
       return `${behind.length} of ${edges.length}`
@@ -220,7 +218,7 @@ async function checkBoxes(tab, where) {
 }
 
 async function checkColors(tab, where) {
-  await open(tab, `S = ${colors.map(it => `[1 ${it}]`).join(" ")}`)
+  await openSheet(tab, { text: `S = ${colors.map(it => `[1 ${it}]`).join(" ")}` })
   const [tiles] = await look(tab, colors.length, { ".is-tile .body": strong })
   for (let i = 0; i < colors.length; i++) {
     for (let j = 0; j < i; j++) {
@@ -231,8 +229,8 @@ async function checkColors(tab, where) {
 }
 
 await withTab(async tab => {
-  await tab.send("Page.navigate", { url: tab.origin })
-  await until(tab, () => !!document.querySelector(".shelf"))
+  await openPage(tab)
+  await tab.run(defineGeometry)
   for (const [scheme, width] of [["light", 1280], ["dark", 1280], ["light", 390]]) {
     await tab.send("Emulation.setEmulatedMedia", { features: [{ name: "prefers-color-scheme", value: scheme }] })
     await tab.send("Emulation.setDeviceMetricsOverride", { width, height: 1200, deviceScaleFactor: 1, mobile: false })
