@@ -43,7 +43,7 @@ pub spec fn is_search_of(grammar: Grammar, exhibit: Exhibit, search: Search) -> 
       twins.size == search.clear_sizes and are_twins(grammar, twins)
     } else {
       search.clear_sizes == exhibit.drawn_sizes
-        or count_below(exhibit, search.clear_sizes + 1) > most_to_search
+        or count_below(exhibit, search.clear_sizes + 1) > 6000
     }
 }
 
