@@ -11,6 +11,20 @@ test "the page opens on the Catalan numbers" {
   expect column(tab, 2).join(" ") == "1 1 2 5 14 42 132 429 1430 4862 16796"
 }
 
+test "the example in README.md runs as it's shown" {
+  tab = open_page()
+  tab.click("My notepads")
+  click(tab, "New notepad")
+  tab.paste("Definitions", "Strip = ([1] | [2])*")
+  wait(1s)
+  expect tab.texts(css(".sequence")) == ["1, 1, 2, 3, 5, 8, 13, 21, 34, 55, 89, 144, 233, …"]
+  tab.type("Guess a formula", "F(n)")
+  expect tab.texts(css("#verdict")) == ["Differs at size 0, where it gives 0 and the count is 1."]
+  tab.type("Guess a formula", "F(n + 1)")
+  expect tab.texts(css("#verdict"))
+    == ["Agrees up to size 30. That’s as far as it was checked, so it isn’t a proof."]
+}
+
 test "each definition has its own counts, and the first is shown when the chosen one goes" {
   tab = open_with("Strip = Tile*\nTile = [1] | [2] | [2 red]")
   expect column(tab, 2)[..6].join(" ") == "1 1 3 5 11 21"
