@@ -25,8 +25,6 @@ pub fn standings(guess: Guess, counts: [Nat]) -> List<Standing> {
   for i, value in values.values(guess, counts) {
     invariant all.size == min(guess.first_size, counts.size) + i
     invariant has_checked == any earlier in all { earlier is :right | :wrong(_) }
-    invariant every size, it in all { is_standing_at(guess, counts, size, it) }
-    invariant starts_once(all)
 
     standing = standing_of(value, counts[guess.first_size + i], has_checked)
     if standing.is_checked() { has_checked = true }

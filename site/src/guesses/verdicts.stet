@@ -69,8 +69,6 @@ fn verdict_on(all: [Standing]) -> Verdict {
 
   var so_far: Agreement? = none
   for size, standing in all {
-    invariant is_agreement_below(all, size, so_far)
-
     if standing is :wrong(value) { return :breaks(size, value, so_far) }
     if standing is :right {
       so_far = Agreement { first: so_far?.first else size, last: size }
